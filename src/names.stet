@@ -1,0 +1,33 @@
+// How a surname is compared with what a visitor remembers of it.
+//
+// A surname fits a beginning if its key starts with that beginning. Every key ends with a mark, so
+// "li" fits both Li and Lind, and "li$" fits only Li.
+import text_search
+import unicode
+
+pub const end_mark = "$"
+
+pub fn key(surname: Str) -> Text { letters(surname) + end_mark }
+
+// The beginning is empty, and fits every surname, if no letters were typed.
+pub fn beginning(typed: Str) -> Text {
+  if unicode.trim(typed).ends_with(end_mark) { key(typed) } else { letters(typed) }
+}
+
+// Returns the text in lower case, without accents, spaces or punctuation.
+fn letters(text: Str) -> Text {
+  var kept = ""
+  for c in unicode.nfkd(text).chars {
+    if is_part_of_spelling(c) { kept.push_char(c) }
+  }
+
+  text_search.fold(unicode.nfc(kept))
+}
+
+fn is_part_of_spelling(c: Char) -> Bool {
+  // Unicode calls these apostrophes letters, but nobody would type them as such.
+  if c is '\u{2b9}'..='\u{2bf}' { return false }
+
+  // The categories are letters, marks and numbers. In many scripts, the vowels are marks.
+  unicode.category(c).label[0] is 'L' | 'M' | 'N' and not unicode.is_default_ignorable(c)
+}

@@ -1,0 +1,41 @@
+test key {
+  "Müller"         => "muller$"
+  "Mu\u{308}ller"  => "muller$"
+  "O'Brien"        => "obrien$"
+  "O’Brien"        => "obrien$"
+  "Kaʻiulani"      => "kaiulani$"
+  " van der Berg " => "vanderberg$"
+  "St. John-Smith" => "stjohnsmith$"
+  "Weiß"           => "weiss$"
+  "Łęcka"          => "lecka$"
+  "IŞIK"           => "isik$"
+  "Işık"           => "isik$"
+  "Παππάς"         => "παππασ$"
+  "शर्मा"           => "शर्मा$"
+  "김"             => "김$"
+  "Ke$ha"          => "keha$"
+  "?"              => "$"
+}
+
+test beginning {
+  "MÜ"   => "mu"
+  "St."  => "st"
+  "Li$"  => "li$"
+  "Li$ " => "li$"
+  "-"    => ""
+  ""     => ""
+}
+
+test "a surname fits itself, with or without the end mark" (surname: Text) {
+  expect key(surname).starts_with(beginning(surname))
+  expect key(surname) == beginning(surname + "$")
+}
+
+// The program offers the letters of keys as answers, so typing one back has to mean that letter.
+test "every letter of a key can be typed as it's shown" {
+  set_time_limit(120s)
+  for code in 0..0x2_0000 {
+    c = Char.of(u32(code)) else continue
+    for letter in key("{c}").chars { expect beginning("{letter}") == "{letter}" }
+  }
+}
