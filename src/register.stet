@@ -1,0 +1,81 @@
+// The register's entries, and the CSV file that holds them.
+import csv
+import unicode
+
+pub type Year = Int where 1 <= it <= 9999, "has to be from 1 to 9999"
+pub type Number = Int where it >= 1, "has to be 1 or more"
+
+pub data Partner { given_name: Text, surname: Text, former_surnames: List<Text> = [] }
+pub data Marriage { volume: Number, page: Number, year: Year, partners: [Partner; 2] }
+
+type Surname = Text
+  where not unicode.trim(it).is_empty(), "can't be blank (write ? if it's unknown)"
+
+// One line of the file. A partner's former surnames share a cell, with semicolons between them.
+data Row {
+  volume: Number,
+  page: Number,
+  year: Year,
+  given_1: Text,
+  surname_1: Surname,
+  former_1: Text,
+  given_2: Text,
+  surname_2: Surname,
+  former_2: Text,
+}
+
+Row is csv.Csv
+
+pub data MissingColumn { name: Text }
+
+MissingColumn is Shown {
+  fn text(self) -> Text { "the first line has no column named {@name}" }
+}
+
+// Returns the marriages in the file's order, or fails at the first line that's wrong.
+pub fn parse(text: Str) -> List<Marriage> {
+  var reader = csv.named_reader(text, ',')
+  for name in csv.column_names<Row>() {
+    if not reader.names.has(name) { fail MissingColumn { name } }
+  }
+
+  var marriages = List<Marriage>()
+  while reader.next() {
+    row = reader.decode<Row>()
+    partners = [
+      partner(row.given_1, row.surname_1, row.former_1),
+      partner(row.given_2, row.surname_2, row.former_2),
+    ]
+
+    marriages.push(Marriage { volume: row.volume, page: row.page, year: row.year, partners })
+  }
+
+  marriages
+}
+
+fn partner(given_name: Str, surname: Str, former_cell: Str) -> Partner {
+  var former_surnames = List<Text>()
+  for part in former_cell.split(';') {
+    former = unicode.trim(part)
+    if not former.is_empty() { former_surnames.push(former) }
+  }
+
+  Partner { given_name: unicode.trim(given_name), surname: unicode.trim(surname), former_surnames }
+}
+
+pub fn header_line() -> Text { csv_line(csv.column_names<Row>()) }
+
+pub fn Marriage.line(self) -> Text {
+  var cells: List<Text> = ["{@volume}", "{@page}", "{@year}"]
+  for each in @partners {
+    cells.extend([each.given_name, each.surname, each.former_surnames.join(";")])
+  }
+
+  csv_line(cells)
+}
+
+fn csv_line(cells: [Text]) -> Text {
+  var line = ""
+  csv.add_exact_row(edit line, cells, ',', :lf)
+  line
+}
