@@ -1,0 +1,58 @@
+// What a visitor remembers: how two surnames began, and perhaps roughly the year.
+import ./names
+import ./register { Year }
+
+const years_either_way = 2
+
+pub data Years { first: Year, last: Year } where first <= last
+
+// The beginnings are kept in alphabetical order, so nothing that's worked out from a Query can
+// depend on the order in which they were typed.
+pub type Query { pub readonly first: Text, pub readonly second: Text, pub readonly years: Years? }
+
+pub fn Query.new(one: Str, other: Str, years: Years?) -> Query {
+  // Neither beginning is lost or changed.
+  claim (result.first, result.second) == (names.beginning(one), names.beginning(other))
+    or (result.first, result.second) == (names.beginning(other), names.beginning(one))
+  claim result.years == years
+
+  a = names.beginning(one)
+  b = names.beginning(other)
+  if a <= b { Query { first: a, second: b, years } } else { Query { first: b, second: a, years } }
+}
+
+pub proof fn swapping_gives_the_same_query(one: Str, other: Str, years: Years?) {
+  claim Query.new(one, other, years) == Query.new(other, one, years)
+}
+
+pub fn Query.covers(self, year: Year) -> Bool {
+  if @years is some(years) { years.first <= year <= years.last } else { true }
+}
+
+pub data BadYears { typed: Text }
+
+BadYears is Shown {
+  fn text(self) -> Text {
+    "\"{@typed}\" isn't a year such as 1950, or a range such as 1945-1955"
+  }
+}
+
+// A single year is taken as rough, and a range as exact.
+pub fn parse_years(typed: Str) -> Years {
+  (start, end) = typed.cut('-')
+  first = parse_year(start) else fail BadYears { typed }
+  last_typed = end else return around(first)
+  last = parse_year(last_typed) else fail BadYears { typed }
+  if first > last { fail BadYears { typed } }
+  Years { first, last }
+}
+
+fn parse_year(digits: Str) -> Year? { Year.of(try digits.parse_digits(10)) }
+
+fn around(year: Year) -> Years {
+  claim every other: Year {
+    (result.first <= other <= result.last) == ((other - year).abs() <= 2)
+  }
+
+  Years { first: max(year - years_either_way, 1), last: min(year + years_either_way, 9999) }
+}

@@ -1,0 +1,24 @@
+test parse_years {
+  "1950"      => Years { first: 1948, last: 1952 }
+  "1945-1955" => Years { first: 1945, last: 1955 }
+  "1950-1950" => Years { first: 1950, last: 1950 }
+  "1"         => Years { first: 1, last: 3 }
+  "9999"      => Years { first: 9997, last: 9999 }
+}
+
+test "what isn't a year or a range is refused" {
+  typed =
+    each("", "0", "10000", "-1950", "1950-", "1950-55", "1-2-3", "+1950", "berg", "9".repeat(30))
+  expect parse_years(typed) fails BadYears { .. }
+}
+
+test "the beginnings are folded, and then put in order" {
+  query = Query.new("Sch", "mü", none)
+  expect query.first == "mu" and query.second == "sch"
+}
+
+test "a range covers both of its ends, and no years means any year" {
+  query = Query.new("a", "b", parse_years("1945-1955"))
+  expect [1944, 1945, 1955, 1956].filter(year => query.covers(year)) == [1945, 1955]
+  expect Query.new("a", "b", none).covers(each(1, 1950, 9999))
+}
