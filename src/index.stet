@@ -1,0 +1,113 @@
+// A register that's ready to be searched. Each year has its own pair of grids.
+import parallel
+import ./dictionary { Dictionary, Id }
+import ./grid { Grid }
+import ./names
+import ./points { Points }
+import ./query { Query }
+import ./register { Marriage, Partner, Year }
+import ./span { Span }
+
+pub type Index {
+  // By year, volume and page. A point's label is a place here.
+  pub readonly marriages: List<Marriage>,
+  dictionary: Dictionary,
+  years: List<YearGrids>,
+}
+
+type YearGrids { year: Year, plus: Grid, minus: Grid }
+
+// The dictionary's id for each surname, as the register spells it.
+type Spellings = Map<Text, Id>
+
+pub fn Index.new(take marriages: List<Marriage>) -> Index {
+  marriages.sort_by(marriage => (marriage.year, marriage.volume, marriage.page))
+
+  // Most surnames are repeated, so each spelling is only folded once.
+  surnames = distinct_surnames(marriages)
+  keys = parallel.map(surnames, surname => names.key(surname))
+  dictionary = Dictionary.new(keys)
+  var spellings = Spellings()
+  for i, surname in surnames { spellings[surname] = dictionary.id(keys[i]) }
+
+  years = parallel.map(year_spans(marriages), span => {
+    YearGrids.new(marriages, span, dictionary, spellings)
+  })
+
+  Index { marriages, dictionary, years }
+}
+
+fn distinct_surnames(marriages: [Marriage]) -> List<Text> {
+  var surnames = Set<Text>()
+  for marriage in marriages {
+    for partner in marriage.partners {
+      surnames.add(partner.surname)
+      for former in partner.former_surnames { surnames.add(former) }
+    }
+  }
+
+  surnames.keys()
+}
+
+fn year_spans(sorted: [Marriage]) -> List<Span> {
+  var spans = List<Span>(), start = 0
+  for of_one_year in sorted.chunks_by(marriage => marriage.year) {
+    spans.push(Span { start, end: start + of_one_year.size })
+    start += of_one_year.size
+  }
+
+  spans
+}
+
+fn YearGrids.new(
+  marriages: [Marriage],
+  span: Span,
+  dictionary: Dictionary,
+  spellings: Spellings,
+) -> YearGrids {
+  var points = Points {}
+  for place in span.start..span.end {
+    [first, second] = marriages[place].partners
+    points.add_marriage(dictionary, ids(first, spellings), ids(second, spellings), u32(place))
+  }
+
+  Points { plus, minus } = take points
+  YearGrids { year: marriages[span.start].year, plus: Grid.new(plus), minus: Grid.new(minus) }
+}
+
+fn ids(partner: Partner, spellings: Spellings) -> List<Id> {
+  var found: List<Id> = [spellings[partner.surname]]
+  for former in partner.former_surnames { found.push(spellings[former]) }
+  found
+}
+
+// Counts the marriages that fit, without visiting them.
+pub fn Index.count(self, query: Query) -> Size {
+  xs = @dictionary.starting_with(query.first)
+  ys = @dictionary.starting_with(query.second)
+  var count = 0
+  for grids in @years {
+    if query.covers(grids.year) {
+      count += grids.plus.count(xs, ys) - grids.minus.count(xs, ys)
+    }
+  }
+
+  count
+}
+
+// Returns the places in `marriages` of those that fit.
+pub fn Index.list(self, query: Query) -> List<u32> {
+  // No marriage is listed twice.
+  claim every i in 0..result.size, j in 0..i { result[j] < result[i] }
+
+  xs = @dictionary.starting_with(query.first)
+  ys = @dictionary.starting_with(query.second)
+  var places = List<u32>()
+  for grids in @years {
+    if query.covers(grids.year) { grids.plus.list(xs, ys, edit places) }
+  }
+
+  places.sort()
+  places.dedup()
+  places
+}

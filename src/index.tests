@@ -1,0 +1,49 @@
+import ./model
+import ./register
+
+fn pages(lines: Str, one: Str, other: Str) -> List<Int> {
+  index = Index.new(register.parse(register.header_line() + lines))
+  query = Query.new(one, other, none)
+  found = index.list(query).map(place => Int(index.marriages[place].page))
+  expect index.count(query) == found.size
+  found
+}
+
+test "either partner may have either beginning" {
+  lines = "1,1,1950,A,Müller,,B,Schmidt,\n1,2,1950,C,Schulz,,D,Murphy,\n1,3,1950,E,Munk,,F,Li,\n"
+  expect pages(lines, "mu", "sch") == [1, 2]
+  expect pages(lines, "mu", "-") == [1, 2, 3]
+  expect pages(lines, "mux", "sch") == []
+}
+
+test "a marriage is found once, though both partners fit both beginnings" {
+  expect pages("1,1,1950,A,Martin,Marx;Mann,B,Martin,Maier\n", "m", "ma") == [1]
+}
+
+test "a former surname matches, but one partner can't stand for both beginnings" {
+  lines = "1,1,1950,A,Roth,Weiß,B,Li,\n"
+  expect pages(lines, "weiss", "li") == [1]
+  expect pages(lines, "weiss", "roth") == []
+  expect pages(lines, "li", "li") == []
+}
+
+test "two marriages of people with the same names are both found" {
+  expect pages("1,1,1950,A,Li,,B,Kim,\n".repeat(2), "li", "kim") == [1, 1]
+}
+
+test "an empty register has no marriages" { expect pages("", "-", "-") == [] }
+
+test "the index agrees with a plain search" (entries: model.Entries) {
+  marriages = model.marriages_of(entries)
+  index = Index.new(marriages)
+  for years in model.year_choices() {
+    for a in model.beginnings {
+      for b in model.beginnings {
+        expected = model.plain_search(marriages, a, b, years)
+        query = Query.new(a, b, years)
+        expect index.count(query) == expected.size
+        expect index.list(query).map(place => index.marriages[place]) == expected
+      }
+    }
+  }
+}
