@@ -4,7 +4,7 @@ import ./dictionary { Dictionary, Id }
 import ./grid { Grid }
 import ./names
 import ./points { Points }
-import ./query { Query }
+import ./query { Query, Years, is_in }
 import ./register { Marriage, Partner, Year }
 import ./span { Span }
 
@@ -84,10 +84,13 @@ fn ids(partner: Partner, spellings: Spellings) -> List<Id> {
 // Counts the marriages that fit, without visiting them.
 pub fn Index.count(self, query: Query) -> Size {
   xs = @dictionary.starting_with(query.first)
-  ys = @dictionary.starting_with(query.second)
+  @count_rectangle(xs, @dictionary.starting_with(query.second), query.years)
+}
+
+fn Index.count_rectangle(self, xs: Span, ys: Span, years: Years?) -> Size {
   var count = 0
   for grids in @years {
-    if query.covers(grids.year) {
+    if is_in(grids.year, years) {
       count += grids.plus.count(xs, ys) - grids.minus.count(xs, ys)
     }
   }
@@ -104,10 +107,24 @@ pub fn Index.list(self, query: Query) -> List<u32> {
   ys = @dictionary.starting_with(query.second)
   var places = List<u32>()
   for grids in @years {
-    if query.covers(grids.year) { grids.plus.list(xs, ys, edit places) }
+    if is_in(grids.year, query.years) { grids.plus.list(xs, ys, edit places) }
   }
 
   places.sort()
   places.dedup()
   places
+}
+
+// A letter that can come next in a name, and how many marriages would then fit.
+pub data Choice { letter: Char, count: Size }
+
+// Returns the letters that can follow `beginning` in a marriage that fits it and `other`.
+pub fn Index.next_letters(self, beginning: Str, other: Str, years: Years?) -> List<Choice> {
+  var choices = List<Choice>()
+  for branch in @dictionary.branches(beginning) {
+    count = @count_rectangle(@dictionary.starting_with(other), branch.ids, years)
+    if count > 0 { choices.push(Choice { letter: branch.letter, count }) }
+  }
+
+  choices
 }

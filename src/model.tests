@@ -50,3 +50,16 @@ pub const beginnings: List<Text> = ["", "a", "b", "c", "a$", "aa", "ab", "ab$", 
 pub fn year_choices() -> List<Years?> {
   [none, Years { first: 1951, last: 1952 }, Years { first: 1950, last: 1950 }]
 }
+
+// Returns each answer to "what follows `asked`?" that leaves any marriages, and how many it leaves.
+pub fn plain_choices(
+  marriages: [Marriage],
+  asked: Str,
+  other: Str,
+  years: Years?,
+) -> List<(Char, Int)> {
+  if asked.ends_with("$") { return [] }
+  "$abcdefghijklmnopqrstuvwxyz".char_list()
+    .map(letter => (letter, plain_search(marriages, "{asked}{letter}", other, years).size))
+    .filter(((_, count)) => count > 0)
+}

@@ -25,8 +25,8 @@ pub proof fn swapping_gives_the_same_query(one: Str, other: Str, years: Years?) 
   claim Query.new(one, other, years) == Query.new(other, one, years)
 }
 
-pub fn Query.covers(self, year: Year) -> Bool {
-  if @years is some(years) { years.first <= year <= years.last } else { true }
+pub fn is_in(year: Year, years: Years?) -> Bool {
+  if years is some(range) { range.first <= year <= range.last } else { true }
 }
 
 pub data BadYears { typed: Text }

@@ -18,7 +18,7 @@ test "the beginnings are folded, and then put in order" {
 }
 
 test "a range covers both of its ends, and no years means any year" {
-  query = Query.new("a", "b", parse_years("1945-1955"))
-  expect [1944, 1945, 1955, 1956].filter(year => query.covers(year)) == [1945, 1955]
-  expect Query.new("a", "b", none).covers(each(1, 1950, 9999))
+  years = parse_years("1945-1955")
+  expect [1944, 1945, 1955, 1956].filter(year => is_in(year, years)) == [1945, 1955]
+  expect is_in(each(1, 1950, 9999), none)
 }
