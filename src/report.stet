@@ -1,0 +1,94 @@
+// Words an answer for the clerk.
+import unicode
+import ./index { Index }
+import ./names { end_mark }
+import ./query { Query }
+import ./register { Partner }
+import ./search { Answer, Question }
+
+const choices_per_line = 6
+
+pub fn text(index: Index, query: Query, answer: Answer) -> Text {
+  match answer {
+    :listed(places) => {
+      if places.is_empty() { return "No marriages {subject(query)}.\n" }
+      "{heading(places.size, query)}:\n{listing(index, places)}"
+    }
+    :too_many(count, question) => {
+      advice = if question is some(asked) { asking(asked) } else { advice_for_whole_names(query) }
+      "{heading(count, query)}. That's too many to list.\n{advice}"
+    }
+  }
+}
+
+fn heading(count: Size, query: Query) -> Text {
+  "{count.with_commas()} {if count == 1 { "marriage" } else { "marriages" }} {subject(query)}"
+}
+
+fn subject(query: Query) -> Text {
+  period = match query.years {
+    none => "in any year"
+    some(years) if years.first == years.last => "in {years.first}"
+    some(years) => "from {years.first} to {years.last}"
+  }
+
+  "between {shown_beginning(query.first)} and {shown_beginning(query.second)} {period}"
+}
+
+fn shown_beginning(beginning: Str) -> Text {
+  if beginning.is_empty() { return "anyone" }
+  if beginning.ends_with(end_mark) { beginning } else { "{beginning}…" }
+}
+
+// format_table also makes any control characters in the register's names harmless.
+fn listing(index: Index, places: [u32]) -> Text {
+  var rows: List<List<Text>> = [["Volume", "Page", "Year", "Partners"]]
+  for place in places {
+    marriage = index.marriages[place]
+    couple = "{full_name(marriage.partners[0])} and {full_name(marriage.partners[1])}"
+    rows.push(["{marriage.volume}", "{marriage.page}", "{marriage.year}", couple])
+  }
+
+  unicode.format_table(rows, [:right, :right, :right, :left])
+}
+
+fn full_name(partner: Partner) -> Text {
+  var name = if partner.given_name.is_empty() { "" } else { "{partner.given_name} " }
+  name.add(partner.surname)
+  if not partner.former_surnames.is_empty() {
+    name.add(" (formerly {partner.former_surnames.join(", ")})")
+  }
+
+  name
+}
+
+fn asking(question: Question) -> Text {
+  wording = if not question.beginning.is_empty() {
+    "which letter comes after \"{question.beginning}\"?"
+  } else if question.other.is_empty() {
+    "which letter does either surname start with?"
+  } else {
+    "which letter does the other surname start with?"
+  }
+
+  cells = question.choices.map(choice => {
+    "{question.beginning}{choice.letter} {choice.count.with_commas()}"
+  })
+
+  var lines = "Ask: {wording} That leaves at most {question.worst_case().with_commas()}.\n"
+  rows = cells.chunks(choices_per_line).map(row => copy row)
+  for line in unicode.format_table(rows, []).lines() { lines.add("  {line}\n") }
+  if question.choices.any(choice => "{choice.letter}" == end_mark) {
+    lines.add("A {end_mark} means that the name ends there.\n")
+  }
+
+  lines
+}
+
+fn advice_for_whole_names(query: Query) -> Text {
+  match query.years {
+    none => "Ask: roughly which year was it?\n"
+    some(years) if years.first < years.last => "Ask: which of those years was it?\n"
+    some(_) => "The names and the year can't be narrowed any further, so list them all.\n"
+  }
+}

@@ -1,0 +1,59 @@
+import ./query { parse_years }
+import ./register
+
+const entries = """
+  2,7,1951,Ada,Lind,Roth;Weiß,Ben,Kim,
+  1,310,1950,,Kim,,Mei,Li,
+  1,310,1950,Sam,Li,,Noor,Kim,
+  9,1,1990,Eva\u{1b}[2J,Zorn,,Ida,Zorn,
+  """
+
+fn reported(one: Str, other: Str, years: Str?, limit: Size) -> Text {
+  index = Index.new(register.parse(register.header_line() + entries))
+  query = Query.new(one, other, if years is some(typed) { parse_years(typed) } else { none })
+  text(index, query, search.answer(index, query, limit))
+}
+
+test "a list gives each marriage's volume and page" {
+  expect reported("Li", "K", "1950", 3) == """
+    3 marriages between k… and li… from 1948 to 1952:
+    Volume  Page  Year  Partners
+         1   310  1950  Kim and Mei Li
+         1   310  1950  Sam Li and Noor Kim
+         2     7  1951  Ada Lind (formerly Roth, Weiß) and Ben Kim
+
+    """
+}
+
+test "an empty list says what was looked for" {
+  expect reported("Li$", "-", "1960-1960", 3) == "No marriages between anyone and li$ in 1960.\n"
+}
+
+test "a name can't send control codes to the terminal" {
+  expect reported("z", "z", none, 3) == """
+    1 marriage between z… and z… in any year:
+    Volume  Page  Year  Partners
+         9     1  1990  Eva\u{fffd}[2J Zorn and Ida Zorn
+
+    """
+}
+
+test "a long list gets a question, and what each answer would leave" {
+  expect reported("li", "k", none, 2) == """
+    3 marriages between k… and li… in any year. That's too many to list.
+    Ask: which letter comes after "li"? That leaves at most 2.
+      li$ 2  lin 1
+    A $ means that the name ends there.
+
+    """
+}
+
+fn advice(one: Str, other: Str, years: Str?) -> Text { reported(one, other, years, 1).lines()[1] }
+
+test advice {
+  "-", "-", none             => "Ask: which letter does either surname start with? That leaves at most 3."
+  "kim$", "-", none          => "Ask: which letter does the other surname start with? That leaves at most 3."
+  "kim$", "li$", none        => "Ask: roughly which year was it?"
+  "kim$", "li$", "1950"      => "Ask: which of those years was it?"
+  "kim$", "li$", "1950-1950" => "The names and the year can't be narrowed any further, so list them all."
+}
