@@ -2,19 +2,49 @@
 import cli
 import io
 import system
+import ./index { Index }
 import ./invent
+import ./query { Query, parse_years }
 import ./register
+import ./report
+import ./search
+
+const default_limit = 20
 
 // Finds marriages in a register from the beginnings of both partners' surnames.
+// A NAME is a surname's first letters. Give - if it's unknown, or end it with $ if it's whole.
+// YEARS is a rough year, such as 1950 for 1948 to 1952, or an exact range, such as 1945-1955.
 type Command =
+  | find(register: cli.File, name: Name, other_name: Name, years: Text?, Find)  // search once
   | invent(count: Size, Invent)  // print a made-up register of COUNT marriages
+
+type Name = Text where system.raw_name_bytes(it).utf8() is not none, "isn't UTF-8"
+
+data Find {
+  limit: Size = default_limit,  // list at most N marriages, and ask a question if there are more
+  all: Bool,                    // list them all, however many there are
+}
 
 data Invent {
   seed: Int = 1,  // another seed gives another register
 }
 
 Command is cli.Cli
+Find is cli.Cli
 Invent is cli.Cli
+
+fn load(path: Path) -> Index {
+  marriages = register.parse(io.read_text(path))
+  Index.new(marriages)
+}
+
+// Returns 1 if no marriage fits, as grep does.
+fn find(path: Path, query: Query, limit: Size?) -> u8 {
+  index = load(path)
+  answer = search.answer(index, query, limit)
+  io.with_stdout(add => add(report.text(index, query, answer)))
+  if answer is :listed([]) { 1 } else { 0 }
+}
 
 fn print_invented(count: Size, seed: Int) {
   io.with_stdout(add => {
@@ -25,6 +55,11 @@ fn print_invented(count: Size, seed: Int) {
 
 fn run(command: Command) -> u8 {
   match command {
+    :find(file, one, other, typed_years, options) => {
+      years = if typed_years is some(typed) { parse_years(typed) } else { none }
+      limit = if options.all { none } else { options.limit }
+      return find(file.path(), Query.new(one, other, years), limit)
+    }
     :invent(count, options) => print_invented(count, options.seed)
   }
 

@@ -1,7 +1,83 @@
 // These tests run the real main on a simulated machine.
-import server/scenarios { run_command, start_command }
+import server/scenarios { CommandResult, run_command, start_command, write_file }
 
-fn with_tool(scene: fn()) { scenarios.run(main, autostart: false, scene) }
+const sample = """
+  volume,page,year,given_1,surname_1,former_1,given_2,surname_2,former_2
+  7,15,1961,Eva,Schulz,,"Ida, Jr.",Schulz,Murphy;Roth
+  3,204,1950,Ada,Müller,,Ben,Schmidt,
+  3,205,1950,Carl,Li,,Dora,Kim,
+
+  """
+
+const both_listed = """
+  2 marriages between mu… and sch… in any year:
+  Volume  Page  Year  Partners
+       3   204  1950  Ada Müller and Ben Schmidt
+       7    15  1961  Eva Schulz and Ida, Jr. Schulz (formerly Murphy, Roth)
+
+  """
+
+const one_listed = """
+  1 marriage between mu… and sch… from 1950 to 1954:
+  Volume  Page  Year  Partners
+       3   204  1950  Ada Müller and Ben Schmidt
+
+  """
+
+const question = """
+  2 marriages between mu… and sch… in any year. That's too many to list.
+  Ask: which letter comes after "mu"? That leaves at most 1.
+    mul 1  mur 1
+
+  """
+
+fn with_tool(scene: fn()) {
+  scenarios.run(main, autostart: false, files: [("r", sample)], scene)
+}
+
+fn refusal(message: Str) -> CommandResult {
+  CommandResult { exit_code: 2, stderr: "marriages: {message}\n" }
+}
+
+test "find lists volumes and pages, whichever name is first" with scenarios {
+  with_tool(() => {
+    expect run_command("find r Mü Sch") == CommandResult { stdout: both_listed }
+    expect run_command("find r sch mu") == CommandResult { stdout: both_listed }
+    expect run_command("find r mu sch 1952") == CommandResult { stdout: one_listed }
+    expect run_command("find r - kim$").stdout.contains("Carl Li and Dora Kim")
+    expect run_command("find r mu sch 1953") == CommandResult {
+      exit_code: 1,
+      stdout: "No marriages between mu… and sch… from 1951 to 1955.\n",
+    }
+  })
+}
+
+test "find asks a question about a list that's over the limit" with scenarios {
+  with_tool(() => {
+    expect run_command("find r mu sch --limit 1") == CommandResult { stdout: question }
+    expect run_command("find r mu sch --limit 1 --all") == CommandResult { stdout: both_listed }
+  })
+}
+
+test "the limit is 20 unless it's given" with scenarios {
+  with_tool(() => {
+    write_file("20", run_command("invent 20").stdout)
+    write_file("21", run_command("invent 21").stdout)
+    expect run_command("find 20 - -").stdout.lines().size == 22
+    expect run_command("find 21 - -").stdout.contains("too many")
+  })
+}
+
+test "find refuses what it can't read, and prints no results" with scenarios {
+  with_tool(() => {
+    write_file("damaged", sample + "3,206,195O,Emil,Munk,,Vera,Schell,\n")
+    expect run_command("find damaged mu sch") == refusal("year: must be a whole number, on line 5")
+    expect run_command("find x mu sch") == refusal("\"x\": no such file or folder")
+    expect run_command("find r van der berg")
+      == refusal("\"berg\" isn't a year such as 1950, or a range such as 1945-1955")
+    expect run_command("find r mu").exit_code == 2
+  })
+}
 
 test "invent prints a register" with scenarios {
   with_tool(() => {
