@@ -1,5 +1,5 @@
 // These tests run the real main on a simulated machine.
-import server/scenarios { CommandResult, run_command, start_command, write_file }
+import server/scenarios { CommandResult, becomes_true, run_command, start_command, write_file }
 
 const sample = """
   volume,page,year,given_1,surname_1,former_1,given_2,surname_2,former_2
@@ -76,6 +76,27 @@ test "find refuses what it can't read, and prints no results" with scenarios {
     expect run_command("find r van der berg")
       == refusal("\"berg\" isn't a year such as 1950, or a range such as 1945-1955")
     expect run_command("find r mu").exit_code == 2
+  })
+}
+
+test "the desk answers each line, and carries on after a mistake" with scenarios {
+  with_tool(() => {
+    expect run_command("desk r", input: "sch mu\nmu sch 1952\n")
+      == CommandResult { stdout: "{both_listed}\n{one_listed}\n" }
+    expect run_command("desk r --limit 1", input: "all\nmu sch\nall") == CommandResult {
+      exit_code: 2,
+      stdout: "{question}\n{both_listed}\n",
+      stderr: "marriages: there's no search to list yet\n",
+    }
+  })
+}
+
+test "at a terminal, the desk explains itself and answers without waiting for more" with scenarios {
+  with_tool(() => {
+    process = start_command("desk r", has_terminal: true)
+    expect becomes_true(1s, () => process.terminal_output().contains("Type two beginnings"))
+    process.type_text("mu sch\n")
+    expect becomes_true(1s, () => process.terminal_output().contains("Ada Müller"))
   })
 }
 

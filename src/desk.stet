@@ -1,0 +1,61 @@
+// A clerk's run of searches, one to a line, in which a question can be answered with just a letter.
+import unicode
+import ./index { Index }
+import ./names
+import ./query { Query, parse_years }
+import ./report
+import ./search { Question }
+
+pub const instructions = """
+  Type two beginnings and perhaps a year, as in: mu sch 1950
+  Then type a letter to answer a question, or "all" for the whole list. Ctrl-D leaves.
+  """
+
+pub type Desk { limit: Size, last_query: Query? = none, open_question: Question? = none }
+
+pub table Mistake | message: Str {
+  not_utf8        | "the line isn't UTF-8"
+  no_search_yet   | "there's no search to list yet"
+  no_question     | "there's no question to answer, so type two beginnings"
+  not_understood  | "type two beginnings and perhaps a year, with no spaces inside a name"
+}
+
+Mistake is Shown {
+  fn text(self) -> Text { @message }
+}
+
+pub fn Desk.new(limit: Size) -> Desk { Desk { limit } }
+
+// Returns what to print for a line.
+pub fn Desk.reply(edit self, index: Index, line: [u8]) -> Text {
+  // After a mistake, the open question can still be answered.
+  claim if fails { identical(self, old self) }
+
+  typed = unicode.nfc(line.utf8() else fail Mistake.not_utf8)
+  match unicode.words(typed) {
+    [] => ""
+    [word] if word.equals_no_case_ascii("all") => {
+      @search(index, @last_query else fail Mistake.no_search_yet, none)
+    }
+    [letter] if is_one_letter(letter) => @search(index, @narrowed(letter), @limit)
+    [one, other] => @search(index, Query.new(one, other, none), @limit)
+    [one, other, years] => @search(index, Query.new(one, other, parse_years(years)), @limit)
+    else => fail Mistake.not_understood
+  }
+}
+
+fn is_one_letter(word: Str) -> Bool {
+  word.char_count() == 1 and not names.beginning(word).is_empty()
+}
+
+fn Desk.narrowed(self, letter: Str) -> Query {
+  question = @open_question else fail Mistake.no_question
+  Query.new(question.beginning + letter, question.other, @last_query?.years)
+}
+
+fn Desk.search(edit self, index: Index, query: Query, limit: Size?) -> Text {
+  answer = search.answer(index, query, limit)
+  @last_query = query
+  @open_question = if answer is :too_many(_, question) { question } else { none }
+  report.text(index, query, answer) + "\n"
+}
