@@ -61,28 +61,55 @@ fn Grid.positions(self, xs: Span) -> Span {
   Span { start: @xs.partition_point(x => x < xs.start), end: @xs.partition_point(x => x < xs.end) }
 }
 
-// Counts the points in a rectangle, in time that doesn't depend on how many there are.
-pub fn Grid.count(self, xs: Span, ys: Span) -> Size {
+// Cuts the grid at each of the ys in `edges`, and counts the points between each cut and the next
+// whose x is in `xs`. The time that it takes doesn't depend on how many points there are.
+pub fn Grid.count_bands(self, xs: Span, edges: [Size]) -> List<Size> {
+  require edges.size >= 1, edges.is_sorted()
+
+  // Every point is below an edge that's past the top of the tree.
   positions = @positions(xs)
-  @count_below(positions, ys.end) - @count_below(positions, ys.start)
-}
-
-fn Grid.count_below(self, positions: Span, y: Size) -> Size {
-  if y >> @levels.size != 0 { return positions.size() }
-
-  var span = positions, count = 0
-  for depth, level in @levels {
-    if span.is_empty() { break }
-    (low, high) = level.halves(span)
-    if (y >> (@levels.size - 1 - depth)) & 1 == 1 {
-      count += low.size()
-      span = high
-    } else {
-      span = low
-    }
+  var below = List.filled(edges.size, positions.size())
+  inside = edges.partition_point(y => y < 1 << @levels.size)
+  if inside > 0 {
+    @count_below(0, positions, 0, edges[..inside], edit below[..inside])
   }
 
-  count
+  for i in 1..below.size { below[i - 1] = below[i] - below[i - 1] }
+  below.truncate(edges.size - 1)
+  below
+}
+
+// Sets the number of points below each edge that passes through a node, given how many are below
+// the node itself. The edges go down the tree together for as long as their bits agree.
+fn Grid.count_below(
+  self,
+  node_depth: Size,
+  node_span: Span,
+  below_node: Size,
+  edges: [Size],
+  edit counts: [Size],
+) {
+  var span = node_span, below = below_node, first = 0
+  for depth in node_depth..@levels.size {
+    if span.is_empty() { break }
+    (low, high) = @levels[depth].halves(span)
+    bit = 1 << (@levels.size - 1 - depth)
+    if edges[edges.size - 1] & bit == 0 {
+      span = low
+      continue
+    }
+
+    if edges[first] & bit == 0 {
+      end = first + edges[first..].partition_point(y => y & bit == 0)
+      @count_below(depth + 1, low, below, edges[first..end], edit counts[first..end])
+      first = end
+    }
+
+    below += low.size()
+    span = high
+  }
+
+  counts[first..].fill(below)
 }
 
 // Adds the label of each point in a rectangle to `found`.

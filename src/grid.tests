@@ -2,7 +2,7 @@ import random
 
 fn expect_plain_answers(grid: Grid, points: [Point], xs: Span, ys: Span) {
   inside = points.filter(point => xs.start <= point.x < xs.end and ys.start <= point.y < ys.end)
-  expect grid.count(xs, ys) == inside.size
+  expect grid.count_bands(xs, [ys.start, ys.end]) == [inside.size]
 
   var found = List<u32>()
   grid.list(xs, ys, edit found)
@@ -22,6 +22,19 @@ test "the levels, worked by hand" {
 
 test "any points and any rectangle" (points: List<Point>, xs: Span, ys: Span) {
   expect_plain_answers(Grid.new(points), points, xs, ys)
+}
+
+test "many bands at once, some empty and some above every point" (
+  places: List<(Bool, u8)>,
+  cuts: List<u16>,
+) {
+  points = places.map(((is_left, y)) => Point { x: if is_left { 0 } else { 1 }, y, label: 0 })
+  edges: List<Size> = ([u16(100)] + cuts).map(cut => Size(cut % 300)).sorted()
+  expected = List.filled_by(cuts.size, i => {
+    points.count(point => point.x == 1 and edges[i] <= point.y < edges[i + 1])
+  })
+
+  expect Grid.new(points).count_bands(between(1, 2), edges) == expected
 }
 
 type Small = u32 where it <= 4

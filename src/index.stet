@@ -83,19 +83,21 @@ fn ids(partner: Partner, spellings: Spellings) -> List<Id> {
 
 // Counts the marriages that fit, without visiting them.
 pub fn Index.count(self, query: Query) -> Size {
-  xs = @dictionary.starting_with(query.first)
-  @count_rectangle(xs, @dictionary.starting_with(query.second), query.years)
+  ys = @dictionary.starting_with(query.second)
+  @count_bands(@dictionary.starting_with(query.first), [ys.start, ys.end], query.years)[0]
 }
 
-fn Index.count_rectangle(self, xs: Span, ys: Span, years: Years?) -> Size {
-  var count = 0
+// The minus points only cancel properly in a band that's the span of some beginning.
+fn Index.count_bands(self, xs: Span, edges: [Size], years: Years?) -> List<Size> {
+  var counts = List<Size>.filled(edges.size - 1, 0)
   for grids in @years {
-    if is_in(grids.year, years) {
-      count += grids.plus.count(xs, ys) - grids.minus.count(xs, ys)
-    }
+    if not is_in(grids.year, years) { continue }
+    plus = grids.plus.count_bands(xs, edges)
+    minus = grids.minus.count_bands(xs, edges)
+    for band in 0..counts.size { counts[band] += plus[band] - minus[band] }
   }
 
-  count
+  counts
 }
 
 // Returns the places in `marriages` of those that fit.
@@ -120,11 +122,14 @@ pub data Choice { letter: Char, count: Size }
 
 // Returns the letters that can follow `beginning` in a marriage that fits it and `other`.
 pub fn Index.next_letters(self, beginning: Str, other: Str, years: Years?) -> List<Choice> {
-  var choices = List<Choice>()
-  for branch in @dictionary.branches(beginning) {
-    count = @count_rectangle(@dictionary.starting_with(other), branch.ids, years)
-    if count > 0 { choices.push(Choice { letter: branch.letter, count }) }
-  }
+  branches = @dictionary.branches(beginning)
+  last = branches.last() else return []
 
-  choices
+  // Each branch ends where the next one starts.
+  var edges = branches.map(branch => branch.ids.start)
+  edges.push(last.ids.end)
+  counts = @count_bands(@dictionary.starting_with(other), edges, years)
+  List
+    .filled_by(branches.size, i => Choice { letter: branches[i].letter, count: counts[i] })
+    .filter(choice => choice.count > 0)
 }
