@@ -15,8 +15,7 @@ pub fn text(index: Index, query: Query, answer: Answer) -> Text {
       "{heading(places.size, query)}:\n{listing(index, places)}"
     }
     :too_many(count, question) => {
-      advice = if question is some(asked) { asking(asked) } else { advice_for_whole_names(query) }
-      "{heading(count, query)}. That's too many to list.\n{advice}"
+      "{heading(count, query)}. That's too many to list.\n{advice(query, count, question)}"
     }
   }
 }
@@ -62,6 +61,12 @@ fn full_name(partner: Partner) -> Text {
   name
 }
 
+fn advice(query: Query, count: Size, question: Question?) -> Text {
+  asked = question else return "Both names are whole. {other_ways(query)}\n"
+  if asked.worst_case() < count { return asking(asked) }
+  "{asking(asked)}One more letter may not shorten the list. {other_ways(query)}\n"
+}
+
 fn asking(question: Question) -> Text {
   wording = if not question.beginning.is_empty() {
     "which letter comes after \"{question.beginning}\"?"
@@ -85,10 +90,11 @@ fn asking(question: Question) -> Text {
   lines
 }
 
-fn advice_for_whole_names(query: Query) -> Text {
+fn other_ways(query: Query) -> Text {
+  listing_all = "list them with --all (at the desk, type all)."
   match query.years {
-    none => "Ask: roughly which year was it?\n"
-    some(years) if years.first < years.last => "Ask: which of those years was it?\n"
-    some(_) => "The names and the year can't be narrowed any further, so list them all.\n"
+    none => "Ask roughly which year it was, or {listing_all}"
+    some(years) if years.first < years.last => "Ask for the exact year, or {listing_all}"
+    some(_) => "You can {listing_all}"
   }
 }

@@ -48,12 +48,32 @@ test "a long list gets a question, and what each answer would leave" {
     """
 }
 
-fn advice(one: Str, other: Str, years: Str?) -> Text { reported(one, other, years, 1).lines()[1] }
+test "a name that's unknown is asked for by its first letter" {
+  expect reported("-", "-", none, 1).lines()[1]
+    == "Ask: which letter does either surname start with? That leaves at most 3."
+  expect reported("kim$", "-", none, 1).lines()[1]
+    == "Ask: which letter does the other surname start with? That leaves at most 3."
+}
 
-test advice {
-  "-", "-", none             => "Ask: which letter does either surname start with? That leaves at most 3."
-  "kim$", "-", none          => "Ask: which letter does the other surname start with? That leaves at most 3."
-  "kim$", "li$", none        => "Ask: roughly which year was it?"
-  "kim$", "li$", "1950"      => "Ask: which of those years was it?"
-  "kim$", "li$", "1950-1950" => "The names and the year can't be narrowed any further, so list them all."
+test "when a letter may not help, the clerk is told what else to try" {
+  expect reported("l", "k", none, 2) == """
+    3 marriages between k… and l… in any year. That's too many to list.
+    Ask: which letter comes after "k"? That leaves at most 3.
+      ki 3
+    One more letter may not shorten the list. Ask roughly which year it was, or {listing_all}
+
+    """
+}
+
+const listing_all = "list them with --all (at the desk, type all)."
+
+test "with both names whole, only the year is left to ask about" {
+  (years, expected) = each(
+    (none, "Ask roughly which year it was, or"),
+    (some("1950"), "Ask for the exact year, or"),
+    (some("1950-1950"), "You can"),
+  )
+
+  expect reported("kim$", "li$", years, 1).lines()[1..]
+    == ["Both names are whole. {expected} {listing_all}"]
 }
