@@ -13,10 +13,21 @@ pub type Answer =
 pub fn answer(index: Index, query: Query, limit: Size?) -> Answer {
   claim (result is :too_many(_, _)) == (limit is some(most) and index.count(query) > most)
 
-  // Asking about either name would leave a worst case that's at least as large.
+  // No marriage is listed twice.
+  claim if result is :listed(places) {
+    places == index.list(query) and every i in 0..places.size, j in 0..i { places[i] != places[j] }
+  }
+
+  // A long list gets a question if either name can go on, and neither has a smaller worst case.
+  spec after_first = index.next_letters(query.first, query.second, query.years)
+  spec after_second = index.next_letters(query.second, query.first, query.years)
+  claim if result is :too_many(_, none) { after_first.is_empty() and after_second.is_empty() }
   claim if result is :too_many(_, some(asked)) {
-    is_no_worse(asked, index.next_letters(query.first, query.second, query.years))
-      and is_no_worse(asked, index.next_letters(query.second, query.first, query.years))
+    not asked.choices.is_empty()
+      and (asks(asked, query.first, query.second, after_first)
+        or asks(asked, query.second, query.first, after_second))
+      and is_no_worse(asked, after_first)
+      and is_no_worse(asked, after_second)
   }
 
   count = index.count(query)
@@ -28,6 +39,10 @@ pub fn answer(index: Index, query: Query, limit: Size?) -> Answer {
   }
 
   :listed(index.list(query))
+}
+
+spec fn asks(question: Question, beginning: Str, other: Str, choices: [Choice]) -> Bool {
+  question.beginning == beginning and question.other == other and question.choices == choices
 }
 
 spec fn is_no_worse(asked: Question, others: [Choice]) -> Bool {
