@@ -16,3 +16,16 @@
    smallest worst case, and every marriage in the list is still there after one of the answers.
 6. The volume and page that are shown are the ones in the register. A register that can't be read
    in full is refused, and never searched in part.
+
+## Other rules
+- A surname is matched from its very start: "berg" doesn't find van der Berg, nor "jones"
+  Smith-Jones. "mu" finds Müller, but "mue" doesn't. Given names aren't searched.
+- A list is in order of year, volume and page, and then as in the file.
+- Every line of the register is a marriage of its own, even if two lines are the same.
+- A volume or a page is a number from 1, and a year is from 1 to 9999. Other columns are ignored.
+- A blank surname is refused. One with no letters, such as ?, is found by `-` or by `$` alone.
+- If both names have the same worst case, the question is about the one that's first in the alphabet.
+- The counts beside a question can add up to more than the list, since a marriage with several
+  fitting surnames can remain after more than one answer.
+- At the desk, spaces separate the names, so van der Berg is typed as vanderberg. After a line that
+  it can't understand, the desk says so and carries on, and exits with 2 at the end.
