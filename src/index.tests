@@ -34,11 +34,13 @@ test "two marriages of people with the same names are both found" {
 test "an empty register has no marriages" { expect pages("", "-", "-") == [] }
 
 test "the index agrees with a plain search" (entries: model.Entries) {
-  marriages = model.marriages_of(entries)
+  set_time_limit(120s)
+  alphabet = each(model.Alphabet.all)
+  marriages = model.marriages_of(entries, alphabet)
   index = Index.new(marriages)
   for years in model.year_choices() {
-    for a in model.beginnings {
-      for b in model.beginnings {
+    for a in alphabet.beginnings() {
+      for b in alphabet.beginnings() {
         expected = model.plain_search(marriages, a, b, years)
         query = Query.new(a, b, years)
         expect index.count(query) == expected.size

@@ -1,11 +1,26 @@
 // A plain version of the search, written from the spec's words, and small registers to try it on.
-// It only knows ASCII names, and calls nothing of the program's.
+// It calls nothing of the program's, and only knows how to fold the letters that are listed here.
 import ./query { Years }
 import ./register { Marriage, Partner }
 
+table folded_letter(c: Char) -> Text {
+  'A' or 'Á'                     => "a"
+  'B'                            => "b"
+  'C'                            => "c"
+  'Ś'                            => "s"
+  'ß'                            => "ss"
+  'Б'                            => "б"
+  'В'                            => "в"
+  'ς'                            => "σ"
+  '\u{301}' or '-' or '’' or ' ' => ""
+  else                           => "{c}"
+}
+
+pub fn folded(name: Str) -> Text { name.char_list().map(c => folded_letter(c)).join("") }
+
 fn starts(surname: Str, typed: Str) -> Bool {
-  if typed.strip_suffix("$") is some(whole) { return surname.equals_no_case_ascii(whole) }
-  surname.lower_ascii().starts_with(typed)
+  if typed.strip_suffix("$") is some(whole) { return folded(surname) == folded(whole) }
+  folded(surname).starts_with(folded(typed))
 }
 
 fn fits(partner: Partner, typed: Str) -> Bool {
@@ -24,6 +39,22 @@ pub fn plain_search(marriages: [Marriage], a: Str, b: Str, years: Years?) -> Lis
 
 // With only three letters, names often share a beginning or are the same.
 pub type Letter = a | b | c
+
+// How the three are written. In UTF-8, the Cyrillic letters start with the same byte, and the
+// Korean ones with the same two. With punctuation, a name may have no letters at all.
+pub table Alphabet | a: Str     | b: Str | c: Str {
+  ascii            | "A"        | "B"    | "C"
+  accents          | "A\u{301}" | "Ś"    | "ß"
+  punctuation      | "Á"        | "’"    | "B -"
+  two_bytes        | "Б"        | "В"    | "ς"
+  more_bytes       | "김"       | "길"   | "𠮷"
+}
+
+// Replaces each a, b and c with that letter of the alphabet.
+pub fn Alphabet.written(self, text: Str) -> Text {
+  text.replace("a", @a).replace("b", @b).replace("c", @c)
+}
+
 pub type Surname = List<Letter> where 1 <= it.size <= 3
 pub type Surnames = List<Surname> where 1 <= it.size <= 3
 pub type FewYears = Int where 1950 <= it <= 1953
@@ -32,20 +63,27 @@ pub data Entry { year: FewYears, volume: FewNumbers, page: FewNumbers, partners:
 pub type Entries = List<Entry> where it.size <= 30
 
 // Each marriage gets its own given names, so that no two are equal.
-pub fn marriages_of(entries: [Entry]) -> List<Marriage> {
+pub fn marriages_of(entries: [Entry], alphabet: Alphabet) -> List<Marriage> {
   List.filled_by(entries.size, i => {
     entry = entries[i]
-    partners = [partner("P{i}", entry.partners[0]), partner("Q{i}", entry.partners[1])]
+    partners = [
+      partner("P{i}", entry.partners[0], alphabet),
+      partner("Q{i}", entry.partners[1], alphabet),
+    ]
+
     Marriage { volume: entry.volume, page: entry.page, year: entry.year, partners }
   })
 }
 
-fn partner(given_name: Str, surnames: Surnames) -> Partner {
-  spelled = surnames.map(letters => letters.map(letter => letter.name).join("").upper_ascii())
+fn partner(given_name: Str, surnames: Surnames, alphabet: Alphabet) -> Partner {
+  spelled = surnames.map(letters => alphabet.written(letters.map(letter => letter.name).join("")))
   Partner { given_name, surname: spelled[0], former_surnames: spelled[1..] }
 }
 
-pub const beginnings: List<Text> = ["", "a", "b", "c", "a$", "aa", "ab", "ab$", "ba", "abc", "d"]
+// These are as a visitor would type them, and not yet folded.
+pub fn Alphabet.beginnings(self) -> List<Text> {
+  ["", "a", "b", "c", "a$", "aa", "ab", "ab$", "ba", "abc", "d"].map(text => @written(text))
+}
 
 pub fn year_choices() -> List<Years?> {
   [none, Years { first: 1951, last: 1952 }, Years { first: 1950, last: 1950 }]
@@ -59,7 +97,7 @@ pub fn plain_choices(
   years: Years?,
 ) -> List<(Char, Int)> {
   if asked.ends_with("$") { return [] }
-  "$abcdefghijklmnopqrstuvwxyz".char_list()
+  "$abcdefghijklmnopqrstuvwxyzσбв길김𠮷".char_list()
     .map(letter => (letter, plain_search(marriages, "{asked}{letter}", other, years).size))
     .filter(((_, count)) => count > 0)
 }

@@ -49,18 +49,19 @@ type YearsIndex = Int where 0 <= it < 3
 
 test "the question agrees with a plain search" (entries: model.Entries, which: YearsIndex) {
   set_time_limit(120s)
-  marriages = model.marriages_of(entries)
+  alphabet = each(model.Alphabet.all)
+  marriages = model.marriages_of(entries, alphabet)
   index = Index.new(marriages)
   years = model.year_choices()[which]
-  for a in model.beginnings {
-    for b in model.beginnings {
+  for a in alphabet.beginnings() {
+    for b in alphabet.beginnings() {
       found = answer(index, Query.new(a, b, years), 0)
       expect found == answer(index, Query.new(b, a, years), 0)
       if model.plain_search(marriages, a, b, years).is_empty() {
         expect found == :listed([])
       } else {
         :too_many(_, question) = found else panic("more than 0 marriages were listed")
-        expect_best(question, marriages, a, b, years)
+        expect_best(question, marriages, model.folded(a), model.folded(b), years)
       }
     }
   }
