@@ -1,4 +1,5 @@
-import ./register
+import ./model
+import ./register { Marriage, Partner }
 
 const entries = """
   1,1,1950,A,Li,,B,Kim,
@@ -40,4 +41,78 @@ test "a line that makes no sense is refused" {
 
   var desk = Desk.new(1)
   expect desk.reply(sample(), [0xfc, ' ', 'k']) fails Mistake.not_utf8
+}
+
+// Plays a visitor who has one marriage in mind, but starts by remembering nothing of the names.
+// `pick` chooses among the truthful answers.
+fn expect_found_by_answering(
+  marriages: [Marriage],
+  wanted: Marriage,
+  limit: Size,
+  typed_year: Str,
+  pick: Size,
+) {
+  index = Index.new(marriages)
+  years = if typed_year.is_empty() { none } else { parse_years(typed_year) }
+  var desk = Desk.new(limit), reply = desk.reply(index, "- - {typed_year}")
+  var left = model.plain_search(marriages, "", "", years), answers = 0
+  while desk.open_question is some(question) {
+    Question { beginning, other, choices } = copy question
+    truthful = choices.filter(choice => {
+      model.plain_search(left, "{beginning}{choice.letter}", other, years).has(wanted)
+    })
+
+    expect not truthful.is_empty()
+    choice = truthful[pick % truthful.size]
+    left = model.plain_search(marriages, "{beginning}{choice.letter}", other, years)
+    reply = desk.reply(index, "{choice.letter}")
+    expect left.size == choice.count and reply.starts_with("{choice.count} marriage")
+
+    // A name has at most six letters once it's folded, and then its end.
+    answers += 1
+    expect answers <= 14
+  }
+
+  if left.size > limit {
+    expect reply.contains("Both names are whole")
+    reply = desk.reply(index, "all")
+  }
+
+  expect left.has(wanted)
+  expect reply.trim().lines()[2..].map(line => line.words().list()[..4].join(" "))
+    == left.map(each => {
+      "{each.volume} {each.page} {each.year} {each.partners[0].given_name}"
+    })
+}
+
+type Limit = Int where 0 <= it <= 3
+
+test "truthful answers lead to any marriage" (drawn: model.Entries, limit: Limit, pick: u8) {
+  set_time_limit(120s)
+  marriages = model.marriages_of(drawn, each(model.Alphabet.all))
+  for wanted in marriages {
+    typed_year = if wanted.page == 1 { "" } else { "{wanted.year + 1}" }
+    expect_found_by_answering(marriages, wanted, limit, typed_year, pick)
+  }
+}
+
+// With a limit of 0, the desk asks for every letter of both names.
+fn expect_can_be_spelled_out(surname: Str) {
+  partners = [Partner { given_name: "", surname }, Partner { given_name: "", surname: "?" }]
+  index = Index.new([Marriage { volume: 1, page: 1, year: 1950, partners }])
+  var desk = Desk.new(0), reply = desk.reply(index, "- $")
+  while desk.open_question is some(question) {
+    reply = desk.reply(index, "{question.choices[0].letter}")
+    expect reply.starts_with("1 marriage")
+  }
+
+  expect reply.contains("Both names are whole")
+}
+
+test "any surname can be spelled out at the desk" (surname: Text) {
+  expect_can_be_spelled_out(surname)
+}
+
+test "so can one in which dropping an accent lets two letters join" {
+  expect_can_be_spelled_out(each("\u{1100}\u{301}\u{1161}", "ক\u{9c7}\u{301}\u{9be}"))
 }

@@ -21,7 +21,9 @@ fn letters(text: Str) -> Text {
     if is_part_of_spelling(c) { kept.push_char(c) }
   }
 
-  text_search.fold(unicode.nfc(kept))
+  // Dropping an accent can bring two letters together that are written as one. If they were left
+  // apart, typing a key back would give another key.
+  unicode.nfc(text_search.fold(unicode.nfc(kept)))
 }
 
 fn is_part_of_spelling(c: Char) -> Bool {
