@@ -4,3 +4,5 @@ pub data Span { start: Size, end: Size } where start <= end
 pub fn Span.size(self) -> Size { @end - @start }
 
 pub fn Span.is_empty(self) -> Bool { @start == @end }
+
+pub spec fn Span.has(self, n: Int) -> Bool { @start <= n < @end }
