@@ -1,26 +1,48 @@
 // A register that's ready to be searched. Each year has its own pair of grids.
 import parallel
 import ./dictionary { Dictionary, Id }
-import ./grid { Grid }
+import ./fit
+import ./grid { Grid, Point, count_inside, has_label_inside }
 import ./names
-import ./points { Points }
+import ./points { Points, has_any }
 import ./query { Query, Years, is_in }
 import ./register { Marriage, Partner, Year }
 import ./span { Span }
+
+part proofs/index
 
 pub type Index {
   // By year, volume and page. A point's label is a place here.
   pub readonly marriages: List<Marriage>,
   dictionary: Dictionary,
   years: List<YearGrids>,
+  spellings: ProofOnly<Spellings>,
 }
+  claim are_right(@spellings, @dictionary) and are_spelled(@marriages, @spellings)
+  claim every grids in @years { grids.is_right(@marriages, @dictionary, @spellings) }
+  claim every i, grids in @years {
+    grids.span.start == if i == 0 { 0 } else { @years[i - 1].span.end }
+  }
+  claim @marriages.size == if @years.last() is some(last) { last.span.end } else { 0 }
+  claim @marriages.size <= 1 << 32 and every grids in @years { grids.span.end <= @marriages.size }
 
-type YearGrids { year: Year, plus: Grid, minus: Grid }
+type YearGrids { year: Year, plus: Grid, minus: Grid, span: ProofOnly<Span> }
 
 // The dictionary's id for each surname, as the register spells it.
 type Spellings = Map<Text, Id>
 
 pub fn Index.new(take marriages: List<Marriage>) -> Index {
+  // No marriage is lost, repeated or changed, so each keeps its volume and page.
+  claim is_permutation(result.marriages, marriages)
+
+  // They're in order of year, volume and page, and then as they were given.
+  claim result.marriages.sorted((a, b) => (a.year, a.volume, a.page) < (b.year, b.volume, b.page))
+  claim keeps_ties(
+    result.marriages,
+    marriages,
+    (a, b) => (a.year, a.volume, a.page) < (b.year, b.volume, b.page),
+  )
+
   marriages.sort_by(marriage => (marriage.year, marriage.volume, marriage.page))
 
   // Most surnames are repeated, so each spelling is only folded once.
@@ -28,13 +50,22 @@ pub fn Index.new(take marriages: List<Marriage>) -> Index {
   keys = parallel.map(surnames, surname => names.key(surname))
   dictionary = Dictionary.new(keys)
   var spellings = Spellings()
-  for i, surname in surnames { spellings[surname] = dictionary.id(keys[i]) }
+  for i, surname in surnames {
+    invariant are_right(spellings, dictionary)
 
-  years = parallel.map(year_spans(marriages), span => {
-    YearGrids.new(marriages, span, dictionary, spellings)
-  })
+    spellings[surname] = dictionary.id(keys[i])
+  }
 
-  Index { marriages, dictionary, years }
+  spans = year_spans(marriages)
+  years = parallel.map(spans, span => YearGrids.new(marriages, span, dictionary, spellings))
+  prove every i, grids in years {
+    grids.span == spans[i]
+      and grids.is_right(marriages, dictionary, spellings)
+      and are_spelled(marriages[spans[i].start..spans[i].end], spellings)
+  }
+
+  prove every n in 0..=spans.size { are_spelled(marriages[..end_of(spans[..n])], spellings) }
+  Index { marriages, dictionary, years, spellings: proof_only(spellings) }
 }
 
 fn distinct_surnames(marriages: [Marriage]) -> List<Text> {
@@ -50,10 +81,16 @@ fn distinct_surnames(marriages: [Marriage]) -> List<Text> {
 }
 
 fn year_spans(sorted: [Marriage]) -> List<Span> {
+  claim are_years(result, sorted) and end_of(result) == sorted.size
+
   var spans = List<Span>(), start = 0
-  for of_one_year in sorted.chunks_by(marriage => marriage.year) {
-    spans.push(Span { start, end: start + of_one_year.size })
-    start += of_one_year.size
+  while start < sorted.size {
+    invariant are_years(spans, sorted) and start == end_of(spans) <= sorted.size
+
+    year = sorted[start].year
+    size = sorted[start..].find_where(marriage => marriage.year != year) else sorted.size - start
+    spans.push(Span { start, end: start + size })
+    start += size
   }
 
   spans
@@ -65,36 +102,108 @@ fn YearGrids.new(
   dictionary: Dictionary,
   spellings: Spellings,
 ) -> YearGrids {
+  require span.start < span.end <= marriages.size
+  claim result.span == span and span.end <= 1 << 32
+  claim are_spelled(marriages[span.start..span.end], spellings)
+  claim if every place in span.start..span.end {
+    marriages[place].year == marriages[span.start].year
+  } {
+    result.is_right(marriages, dictionary, spellings)
+  }
+
   var points = Points {}
   for place in span.start..span.end {
+    invariant stand_for(
+      points.plus, points.minus, marriages, span.start, place, dictionary, spellings,
+    )
+    invariant are_spelled(marriages[span.start..place], spellings)
+    invariant place == span.start or place <= 1 << 32
+
     [first, second] = marriages[place].partners
     points.add_marriage(dictionary, ids(first, spellings), ids(second, spellings), u32(place))
   }
 
-  Points { plus, minus } = take points
-  YearGrids { year: marriages[span.start].year, plus: Grid.new(plus), minus: Grid.new(minus) }
+  spec added = points
+  plus = Grid.new(take points.plus)
+  minus = Grid.new(take points.minus)
+  proof {
+    order_is_ignored(plus.points(), added.plus)
+    order_is_ignored(minus.points(), added.minus)
+  }
+
+  YearGrids { year: marriages[span.start].year, plus, minus, span: proof_only(span) }
 }
 
 fn ids(partner: Partner, spellings: Spellings) -> List<Id> {
+  claim is_spelled(partner, spellings)
+  claim every span: Span { has_any(span, result) == has_id_in(partner, span, spellings) }
+
   var found: List<Id> = [spellings[partner.surname]]
-  for former in partner.former_surnames { found.push(spellings[former]) }
+  for i, former in partner.former_surnames {
+    invariant found.size == i + 1
+    invariant every k, id in found { spellings.get(fit.surnames(partner)[k]) == id }
+
+    found.push(spellings[former])
+  }
+
   found
 }
 
 // Counts the marriages that fit, without visiting them.
 pub fn Index.count(self, query: Query) -> Size {
+  // Each marriage that fits is counted once, and no other is.
+  claim result == fit.count_fitting(@marriages, query.first, query.second, query.years)
+
+  xs = @dictionary.starting_with(query.first)
   ys = @dictionary.starting_with(query.second)
-  @count_bands(@dictionary.starting_with(query.first), [ys.start, ys.end], query.years)[0]
+  proof found_means_fits(self, xs, ys, query.first, query.second, query.years)
+  @count_bands(xs, [ys.start, ys.end], query.years)[0]
 }
 
 // The minus points only cancel properly in a band that's the span of some beginning.
 fn Index.count_bands(self, xs: Span, edges: [Size], years: Years?) -> List<Size> {
+  proved require @dictionary.is_subtree(xs)
+  proved require every i in 1..edges.size {
+    edges[i - 1] <= edges[i] and @dictionary.is_subtree(band_at(edges, i - 1))
+  }
+
+  claim result.size == edges.size - 1
+  claim every band, count in result {
+    count == @count_found(@marriages.size, xs, band_at(edges, band), years)
+  }
+
   var counts = List<Size>.filled(edges.size - 1, 0)
-  for grids in @years {
+  for i, grids in @years {
+    invariant counts.size == edges.size - 1
+    invariant every band, count in counts {
+      count == @count_found(@start_of(i), xs, band_at(edges, band), years)
+    }
+
+    prove every band in 0..counts.size {
+      @count_found(@start_of(i + 1), xs, band_at(edges, band), years)
+        == counts[band]
+          + if fit.is_during(grids.year, years) {
+            count_inside(grids.plus.points(), xs, edges[band], edges[band + 1])
+              - count_inside(grids.minus.points(), xs, edges[band], edges[band + 1])
+          } else {
+            0
+          }
+    } by {
+      one_more_year(self, i, xs, band_at(edges, band), years)
+    }
+
     if not is_in(grids.year, years) { continue }
     plus = grids.plus.count_bands(xs, edges)
     minus = grids.minus.count_bands(xs, edges)
-    for band in 0..counts.size { counts[band] += plus[band] - minus[band] }
+    spec before = counts
+    for band in 0..counts.size {
+      invariant counts.size == before.size
+      invariant every k, count in counts {
+        count == before[k] + if k < band { plus[k] - minus[k] } else { 0 }
+      }
+
+      counts[band] += plus[band] - minus[band]
+    }
   }
 
   counts
@@ -102,18 +211,36 @@ fn Index.count_bands(self, xs: Span, edges: [Size], years: Years?) -> List<Size>
 
 // Returns the places in `marriages` of those that fit.
 pub fn Index.list(self, query: Query) -> List<u32> {
-  // No marriage is listed twice.
+  // A marriage is listed if it fits, and only then.
+  claim every place in result { place < @marriages.size }
+  claim every place, marriage in @marriages {
+    result.has(u32(place)) == fit.fits(marriage, query.first, query.second, query.years)
+  }
+
+  // No marriage is listed twice, so the list is as long as `count` says.
   claim every i in 0..result.size, j in 0..i { result[j] < result[i] }
+  claim result.size == fit.count_fitting(@marriages, query.first, query.second, query.years)
 
   xs = @dictionary.starting_with(query.first)
   ys = @dictionary.starting_with(query.second)
   var places = List<u32>()
-  for grids in @years {
+  for i, grids in @years {
+    invariant every place: u32 {
+      places.has(place)
+        == (place < @start_of(i) and @is_found(@marriages[place], xs, ys, query.years))
+    }
+
+    proof one_more_year(self, i, xs, ys, query.years)
     if is_in(grids.year, query.years) { grids.plus.list(xs, ys, edit places) }
   }
 
   places.sort()
   places.dedup()
+  proof {
+    found_means_fits(self, xs, ys, query.first, query.second, query.years)
+    size_is_count(places, @marriages, query.first, query.second, query.years)
+  }
+
   places
 }
 
@@ -128,6 +255,7 @@ pub fn Index.next_letters(self, beginning: Str, other: Str, years: Years?) -> Li
   // Each branch ends where the next one starts.
   var edges = branches.map(branch => branch.ids.start)
   edges.push(last.ids.end)
+  prove every i, branch in branches { edges[i] <= edges[i + 1] and band_at(edges, i) == branch.ids }
   counts = @count_bands(@dictionary.starting_with(other), edges, years)
   List
     .filled_by(branches.size, i => Choice { letter: branches[i].letter, count: counts[i] })

@@ -1,0 +1,193 @@
+// Why a marriage fits two beginnings just when it's in their rectangle.
+part of index
+
+spec fn are_right(spellings: Spellings, dictionary: Dictionary) -> Bool {
+  every surname, id in spellings { dictionary.entry(id) == names.key(surname).bytes }
+}
+
+spec fn are_spelled(marriages: [Marriage], spellings: Spellings) -> Bool {
+  every marriage in marriages {
+    is_spelled(marriage.partners[0], spellings) and is_spelled(marriage.partners[1], spellings)
+  }
+}
+
+spec fn is_spelled(partner: Partner, spellings: Spellings) -> Bool {
+  every surname in fit.surnames(partner) { spellings.has(surname) }
+}
+
+spec fn has_id_in(partner: Partner, span: Span, spellings: Spellings) -> Bool {
+  any surname in fit.surnames(partner) { spellings.get(surname) is some(id) and span.has(id) }
+}
+
+spec fn is_inside(marriage: Marriage, xs: Span, ys: Span, spellings: Spellings) -> Bool {
+  [a, b] = marriage.partners
+  has_id_in(a, xs, spellings) and has_id_in(b, ys, spellings)
+    or has_id_in(b, xs, spellings) and has_id_in(a, ys, spellings)
+}
+
+// The spans follow one another from the first marriage to the last, and each has a single year.
+spec fn are_years(spans: [Span], marriages: [Marriage]) -> Bool {
+  (every i, span in spans {
+    span.start == end_of(spans[..i]) and span.start < span.end <= marriages.size
+  })
+    and (every span in spans {
+      every place in span.start..span.end { marriages[place].year == marriages[span.start].year }
+    })
+}
+
+spec fn end_of(spans: [Span]) -> Int {
+  if spans.last() is some(last) { last.end } else { 0 }
+}
+
+// The points count and list just the marriages from `start` to `end` that are in a rectangle.
+spec fn stand_for(
+  plus: [Point],
+  minus: [Point],
+  marriages: [Marriage],
+  start: Int,
+  end: Int,
+  dictionary: Dictionary,
+  spellings: Spellings,
+) -> Bool {
+  0 <= start <= end <= marriages.size
+    and (every xs: Span, ys: Span {
+      if dictionary.is_subtree(xs) and dictionary.is_subtree(ys) {
+        count_inside(plus, xs, ys.start, ys.end) - count_inside(minus, xs, ys.start, ys.end)
+          == marriages[start..end].count(marriage => is_inside(marriage, xs, ys, spellings))
+      }
+    })
+    and every xs: Span, ys: Span, place: u32 {
+      if dictionary.is_subtree(xs) and dictionary.is_subtree(ys) {
+        has_label_inside(plus, xs, ys, place)
+          == (start <= place < end and is_inside(marriages[place], xs, ys, spellings))
+      }
+    }
+}
+
+spec fn YearGrids.is_right(
+  self,
+  marriages: [Marriage],
+  dictionary: Dictionary,
+  spellings: Spellings,
+) -> Bool {
+  opaque
+  stand_for(
+    @plus.points(),
+    @minus.points(),
+    marriages,
+    @span.start,
+    @span.end,
+    dictionary,
+    spellings,
+  ) and every place in @span.start..@span.end { marriages[place].year == @year }
+}
+
+// Where the marriages of the years from this one on start.
+spec fn Index.start_of(self, i: Int) -> Int {
+  claim 0 <= result <= @marriages.size
+
+  if 0 <= i < @years.size { @years[i].span.start } else { @marriages.size }
+}
+
+spec fn Index.is_found(self, marriage: Marriage, xs: Span, ys: Span, years: Years?) -> Bool {
+  fit.is_during(marriage.year, years) and is_inside(marriage, xs, ys, @spellings)
+}
+
+spec fn Index.count_found(self, end: Int, xs: Span, ys: Span, years: Years?) -> Int {
+  require 0 <= end <= @marriages.size
+
+  @marriages[..end].count(marriage => @is_found(marriage, xs, ys, years))
+}
+
+proof fn order_is_ignored(a: [Point], b: [Point]) {
+  require is_permutation(a, b)
+  claim every xs: Span, ys: Span {
+    count_inside(a, xs, ys.start, ys.end) == count_inside(b, xs, ys.start, ys.end)
+  }
+
+  claim every xs: Span, ys: Span, label: u32 {
+    has_label_inside(a, xs, ys, label) == has_label_inside(b, xs, ys, label)
+  }
+}
+
+proof fn one_more_year(index: Index, i: Int, xs: Span, ys: Span, years: Years?) {
+  require 0 <= i < index.years.size,
+    index.dictionary.is_subtree(xs),
+    index.dictionary.is_subtree(ys)
+
+  spec grids = index.years[i]
+  claim index.count_found(index.start_of(i + 1), xs, ys, years)
+    == index.count_found(index.start_of(i), xs, ys, years)
+      + if fit.is_during(grids.year, years) {
+        count_inside(grids.plus.points(), xs, ys.start, ys.end)
+          - count_inside(grids.minus.points(), xs, ys.start, ys.end)
+      } else {
+        0
+      }
+
+  claim every place: u32 {
+    (fit.is_during(grids.year, years) and has_label_inside(grids.plus.points(), xs, ys, place))
+      == (index.start_of(i) <= place < index.start_of(i + 1)
+        and index.is_found(index.marriages[place], xs, ys, years))
+  }
+
+  claim index.start_of(i) <= index.start_of(i + 1)
+
+  unfold grids.is_right(index.marriages, index.dictionary, index.spellings)
+  of_year = index.marriages[grids.span.start..grids.span.end]
+  prove index.marriages[..grids.span.end] == index.marriages[..grids.span.start] + of_year
+  prove of_year.count(marriage => index.is_found(marriage, xs, ys, years))
+    == if fit.is_during(grids.year, years) {
+      of_year.count(marriage => is_inside(marriage, xs, ys, index.spellings))
+    } else {
+      0
+    }
+}
+
+proof fn id_tells_name(index: Index, partner: Partner, span: Span, beginning: [u8]) {
+  require is_spelled(partner, index.spellings), index.dictionary.is_span_of(span, beginning)
+  claim has_id_in(partner, span, index.spellings) == fit.has_name(partner, beginning)
+}
+
+proof fn found_means_fits(index: Index, xs: Span, ys: Span, one: [u8], other: [u8], years: Years?) {
+  require index.dictionary.is_span_of(xs, one), index.dictionary.is_span_of(ys, other)
+  claim every marriage in index.marriages {
+    index.is_found(marriage, xs, ys, years) == fit.fits(marriage, one, other, years)
+  } by {
+    id_tells_name(index, marriage.partners[0], xs, one)
+    id_tells_name(index, marriage.partners[1], xs, one)
+    id_tells_name(index, marriage.partners[0], ys, other)
+    id_tells_name(index, marriage.partners[1], ys, other)
+  }
+
+  claim index.count_found(index.marriages.size, xs, ys, years)
+    == fit.count_fitting(index.marriages, one, other, years)
+}
+
+spec fn band_at(edges: [Size], i: Int) -> Span {
+  require 0 <= i < edges.size - 1, edges[i] <= edges[i + 1]
+
+  Span { start: edges[i], end: edges[i + 1] }
+}
+
+proof fn size_is_count(
+  places: [u32],
+  marriages: [Marriage],
+  one: [u8],
+  other: [u8],
+  years: Years?,
+) {
+  require marriages.size <= 1 << 32, every place in places { place < marriages.size }
+  require every i in 0..places.size, j in 0..i { places[j] < places[i] }
+  require every place, marriage in marriages {
+    places.has(u32(place)) == fit.fits(marriage, one, other, years)
+  }
+
+  claim places.size == fit.count_fitting(marriages, one, other, years)
+  decreases marriages.size
+
+  if marriages.last() is some(last) {
+    earlier = if fit.fits(last, one, other, years) { places[..places.size - 1] } else { places }
+    size_is_count(earlier, marriages[..marriages.size - 1], one, other, years)
+  }
+}
