@@ -24,3 +24,39 @@ pub spec fn surnames(partner: Partner) -> [Text] { [partner.surname] + partner.f
 pub spec fn count_fitting(marriages: [Marriage], one: [u8], other: [u8], years: Years?) -> Int {
   marriages.count(marriage => fits(marriage, one, other, years))
 }
+
+pub spec fn is_whole(beginning: [u8]) -> Bool { beginning.last() == '$' }
+
+// The marriage still fits once the visitor says that `letter` follows `asked`.
+pub spec fn fits_after(
+  marriage: Marriage,
+  asked: Str,
+  letter: Char,
+  other: Str,
+  years: Years?,
+) -> Bool {
+  fits(marriage, "{asked}{letter}", other, years)
+}
+
+pub spec fn count_after(
+  marriages: [Marriage],
+  asked: Str,
+  letter: Char,
+  other: Str,
+  years: Years?,
+) -> Int {
+  count_fitting(marriages, "{asked}{letter}", other, years)
+}
+
+pub proof fn swapping_changes_nothing(
+  marriages: [Marriage],
+  one: [u8],
+  other: [u8],
+  years: Years?,
+) {
+  claim every marriage in marriages {
+    fits(marriage, one, other, years) == fits(marriage, other, one, years)
+  }
+
+  claim count_fitting(marriages, one, other, years) == count_fitting(marriages, other, one, years)
+}

@@ -1,6 +1,6 @@
 // A register that's ready to be searched. Each year has its own pair of grids.
 import parallel
-import ./dictionary { Dictionary, Id }
+import ./dictionary { Branch, Dictionary, Id, begins, longer_begins, one_next_letter }
 import ./fit
 import ./grid { Grid, Point, count_inside, has_label_inside }
 import ./names
@@ -247,17 +247,99 @@ pub fn Index.list(self, query: Query) -> List<u32> {
 // A letter that can come next in a name, and how many marriages would then fit.
 pub data Choice { letter: Char, count: Size }
 
+// The choices are the letters that would leave any marriages, each with how many it would leave.
+pub spec fn are_all_answers(
+  choices: [Choice],
+  marriages: [Marriage],
+  asked: Str,
+  other: Str,
+  years: Years?,
+) -> Bool {
+  (every choice in choices {
+    choice.count > 0
+      and choice.count == fit.count_after(marriages, asked, choice.letter, other, years)
+  })
+    and every letter: Char {
+      if fit.count_after(marriages, asked, letter, other, years) > 0 {
+        any choice in choices { choice.letter == letter }
+      }
+    }
+}
+
+// Each marriage that fits is still there after one of the choices.
+pub spec fn lose_nobody(
+  choices: [Choice],
+  marriages: [Marriage],
+  asked: Str,
+  other: Str,
+  years: Years?,
+) -> Bool {
+  every marriage in marriages {
+    if fit.fits(marriage, asked, other, years) {
+      any choice in choices { fit.fits_after(marriage, asked, choice.letter, other, years) }
+    }
+  }
+}
+
 // Returns the letters that can follow `beginning` in a marriage that fits it and `other`.
 pub fn Index.next_letters(self, beginning: Str, other: Str, years: Years?) -> List<Choice> {
+  claim if fit.is_whole(beginning) {
+    result.is_empty()
+  } else {
+    are_all_answers(result, @marriages, beginning, other, years)
+      and lose_nobody(result, @marriages, beginning, other, years)
+  }
+
+  if names.is_whole(beginning) { return [] }
   branches = @dictionary.branches(beginning)
+  counts = @count_branches(branches, beginning, other, years)
+  all = List.filled_by(branches.size, i => Choice { letter: branches[i].letter, count: counts[i] })
+  choices = all.filter(choice => choice.count > 0)
+  prove every i, branch in branches {
+    if counts[i] > 0 { choices.has(all[i]) }
+  }
+
+  prove every branch in branches {
+    if fit.count_after(@marriages, beginning, branch.letter, other, years) > 0 {
+      any choice in choices { choice.letter == branch.letter }
+    }
+  }
+
+  proof branches_are_enough(self, branches, choices, beginning, other, years)
+  choices
+}
+
+fn Index.count_branches(
+  self,
+  branches: [Branch],
+  _beginning: Str,
+  other: Str,
+  years: Years?,
+) -> List<Size> {
+  proved require every branch in branches {
+    @dictionary.is_span_of(branch.ids, "{_beginning}{branch.letter}")
+  }
+
+  proved require every i in 1..branches.size { branches[i - 1].ids.end == branches[i].ids.start }
+  claim result.size == branches.size
+  claim every i, count in result {
+    count == fit.count_after(@marriages, _beginning, branches[i].letter, other, years)
+  }
+
   last = branches.last() else return []
 
   // Each branch ends where the next one starts.
   var edges = branches.map(branch => branch.ids.start)
   edges.push(last.ids.end)
+  xs = @dictionary.starting_with(other)
   prove every i, branch in branches { edges[i] <= edges[i + 1] and band_at(edges, i) == branch.ids }
-  counts = @count_bands(@dictionary.starting_with(other), edges, years)
-  List
-    .filled_by(branches.size, i => Choice { letter: branches[i].letter, count: counts[i] })
-    .filter(choice => choice.count > 0)
+  prove every branch in branches {
+    @count_found(@marriages.size, xs, branch.ids, years)
+      == fit.count_after(@marriages, _beginning, branch.letter, other, years)
+  } by {
+    found_means_fits(self, xs, branch.ids, other, "{_beginning}{branch.letter}", years)
+    fit.swapping_changes_nothing(@marriages, other, "{_beginning}{branch.letter}", years)
+  }
+
+  @count_bands(xs, edges, years)
 }

@@ -7,7 +7,14 @@ import unicode
 
 pub const end_mark = "$"
 
-pub fn key(surname: Str) -> Text { letters(surname) + end_mark }
+pub fn key(surname: Str) -> Text {
+  claim is_whole(result)
+
+  letters(surname) + end_mark
+}
+
+// No letter can follow a beginning that's a whole name.
+pub fn is_whole(beginning: Str) -> Bool { beginning.ends_with(end_mark) }
 
 // The beginning is empty, and fits every surname, if no letters were typed.
 pub fn beginning(typed: Str) -> Text {

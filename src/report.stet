@@ -36,7 +36,7 @@ fn subject(query: Query) -> Text {
 
 fn shown_beginning(beginning: Str) -> Text {
   if beginning.is_empty() { return "anyone" }
-  if beginning.ends_with(end_mark) { beginning } else { "{beginning}…" }
+  if names.is_whole(beginning) { beginning } else { "{beginning}…" }
 }
 
 // format_table also makes any control characters in the register's names harmless.

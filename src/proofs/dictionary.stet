@@ -105,12 +105,15 @@ pub proof fn longer_begins(text: [u8], beginning: Str, letter: Char) {
   claim if begins(text, "{beginning}{letter}") { begins(text, beginning) }
 }
 
-proof fn one_next_letter(text: [u8], beginning: Str, a: Char, b: Char) {
-  claim if begins(text, "{beginning}{a}") and begins(text, "{beginning}{b}") { "{a}" == "{b}" }
+pub proof fn one_next_letter(text: [u8], beginning: Str, a: Char, b: Char) {
+  claim if begins(text, "{beginning}{a}") and begins(text, "{beginning}{b}") { a == b }
 
   if begins(text, "{beginning}{a}") and begins(text, "{beginning}{b}") {
     prove "{a}"[0] == text[beginning.size] == "{b}"[0]
     prove "{a}".size == "{b}".size
+    prove "{a}" == "{b}"
+    utf8_one(Int(a))
+    utf8_one(Int(b))
   }
 }
 

@@ -2,7 +2,9 @@
 part of index
 
 spec fn are_right(spellings: Spellings, dictionary: Dictionary) -> Bool {
-  every surname, id in spellings { dictionary.entry(id) == names.key(surname).bytes }
+  every surname, id in spellings {
+    dictionary.entry(id) == names.key(surname).bytes and fit.is_whole(names.key(surname))
+  }
 }
 
 spec fn are_spelled(marriages: [Marriage], spellings: Spellings) -> Bool {
@@ -189,5 +191,107 @@ proof fn size_is_count(
   if marriages.last() is some(last) {
     earlier = if fit.fits(last, one, other, years) { places[..places.size - 1] } else { places }
     size_is_count(earlier, marriages[..marriages.size - 1], one, other, years)
+  }
+}
+
+// Next letters
+
+// Every entry that goes on after the beginning has its next letter among the branches.
+spec fn Index.has_all_branches(self, branches: [Branch], beginning: Str) -> Bool {
+  (every branch in branches {
+    @dictionary.is_span_of(branch.ids, "{beginning}{branch.letter}")
+  })
+    and every id: Id {
+      if @dictionary.entry(id) is some(entry)
+          and begins(entry, beginning)
+          and entry != beginning.bytes {
+        any branch in branches { branch.ids.has(id) }
+      }
+    }
+}
+
+proof fn key_has_a_branch(index: Index, branches: [Branch], beginning: Str, surname: Text) {
+  require index.has_all_branches(branches, beginning), not fit.is_whole(beginning)
+  require index.spellings.has(surname), begins(names.key(surname), beginning)
+  claim any branch in branches { begins(names.key(surname), "{beginning}{branch.letter}") }
+
+  id = index.spellings[surname]
+  prove any branch in branches { branch.ids.has(id) }
+}
+
+proof fn name_has_a_branch(index: Index, branches: [Branch], beginning: Str, partner: Partner) {
+  require index.has_all_branches(branches, beginning), not fit.is_whole(beginning)
+  require is_spelled(partner, index.spellings)
+  claim if fit.has_name(partner, beginning) {
+    any branch in branches { fit.has_name(partner, "{beginning}{branch.letter}") }
+  }
+
+  claim every letter: Char {
+    if fit.has_name(partner, "{beginning}{letter}") {
+      any branch in branches { branch.letter == letter }
+    }
+  } by {
+    prove every surname in fit.surnames(partner) {
+      if begins(names.key(surname), "{beginning}{letter}") {
+        any branch in branches { branch.letter == letter }
+      }
+    } by {
+      longer_begins(names.key(surname), beginning, letter)
+      key_has_a_branch(index, branches, beginning, surname)
+      prove every branch in branches {
+        if begins(names.key(surname), "{beginning}{branch.letter}") { branch.letter == letter }
+      } by {
+        one_next_letter(names.key(surname), beginning, letter, branch.letter)
+      }
+    }
+  }
+
+  prove every surname in fit.surnames(partner) {
+    if begins(names.key(surname), beginning) {
+      any branch in branches { begins(names.key(surname), "{beginning}{branch.letter}") }
+    }
+  } by {
+    key_has_a_branch(index, branches, beginning, surname)
+  }
+}
+
+proof fn branches_are_enough(
+  index: Index,
+  branches: [Branch],
+  choices: [Choice],
+  beginning: Str,
+  other: Str,
+  years: Years?,
+) {
+  spec marriages = index.marriages
+
+  require index.has_all_branches(branches, beginning), not fit.is_whole(beginning)
+  require every branch in branches {
+    if fit.count_after(marriages, beginning, branch.letter, other, years) > 0 {
+      any choice in choices { choice.letter == branch.letter }
+    }
+  }
+
+  claim lose_nobody(choices, marriages, beginning, other, years)
+  claim every letter: Char {
+    if fit.count_after(marriages, beginning, letter, other, years) > 0 {
+      any choice in choices { choice.letter == letter }
+    }
+  }
+
+  prove every marriage in marriages {
+    (if fit.fits(marriage, beginning, other, years) {
+      any branch in branches {
+        fit.fits_after(marriage, beginning, branch.letter, other, years)
+      }
+    })
+      and every letter: Char {
+        if fit.fits_after(marriage, beginning, letter, other, years) {
+          any branch in branches { branch.letter == letter }
+        }
+      }
+  } by {
+    name_has_a_branch(index, branches, beginning, marriage.partners[0])
+    name_has_a_branch(index, branches, beginning, marriage.partners[1])
   }
 }
