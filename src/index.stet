@@ -295,7 +295,7 @@ pub fn Index.next_letters(self, beginning: Str, other: Str, years: Years?) -> Li
   counts = @count_branches(branches, beginning, other, years)
   all = List.filled_by(branches.size, i => Choice { letter: branches[i].letter, count: counts[i] })
   choices = all.filter(choice => choice.count > 0)
-  prove every i, branch in branches {
+  prove every i in 0..branches.size {
     if counts[i] > 0 { choices.has(all[i]) }
   }
 

@@ -1,6 +1,8 @@
 // Answers a query with a list of marriages, or with the best question for narrowing a long one.
-import ./index { Choice, Index }
+import ./fit
+import ./index { Choice, Index, are_all_answers, lose_nobody }
 import ./query { Query }
+import ./register { Marriage }
 
 // Asks for the letter that follows `beginning`. `other` is the query's other beginning.
 pub data Question { beginning: Text, other: Text, choices: List<Choice> }
@@ -11,27 +13,44 @@ pub type Answer =
 
 // Lists the marriages unless there are more than `limit`. With no limit, it always lists them.
 pub fn answer(index: Index, query: Query, limit: Size?) -> Answer {
-  claim (result is :too_many(_, _)) == (limit is some(most) and index.count(query) > most)
+  spec marriages = index.marriages
+  spec fitting = fit.count_fitting(marriages, query.first, query.second, query.years)
+  claim (result is :too_many(_, _)) == (limit is some(most) and fitting > most)
+  claim if result is :too_many(shown, _) { shown == fitting }
 
-  // No marriage is listed twice.
-  claim if result is :listed(places) {
-    places == index.list(query) and every i in 0..places.size, j in 0..i { places[i] != places[j] }
+  // The list has every marriage that fits and no other, once each and in the index's order.
+  claim if result is :listed(places) { is_the_list(places, marriages, query) }
+
+  // A long list gets a question unless both names are whole.
+  claim if result is :too_many(_, question) {
+    (question is none) == (fit.is_whole(query.first) and fit.is_whole(query.second))
   }
 
-  // A long list gets a question if either name can go on, and neither has a smaller worst case.
-  spec after_first = index.next_letters(query.first, query.second, query.years)
-  spec after_second = index.next_letters(query.second, query.first, query.years)
-  claim if result is :too_many(_, none) { after_first.is_empty() and after_second.is_empty() }
+  // Its counts are what the answers really leave, and each marriage is left by some answer.
+  claim if result is :too_many(_, some(asked)) {
+    (asked.beginning, asked.other) == (query.first, query.second)
+      or (asked.beginning, asked.other) == (query.second, query.first)
+  }
+
   claim if result is :too_many(_, some(asked)) {
     not asked.choices.is_empty()
-      and (asks(asked, query.first, query.second, after_first)
-        or asks(asked, query.second, query.first, after_second))
-      and is_no_worse(asked, after_first)
-      and is_no_worse(asked, after_second)
+      and are_all_answers(asked.choices, marriages, asked.beginning, asked.other, query.years)
+      and lose_nobody(asked.choices, marriages, asked.beginning, asked.other, query.years)
+  }
+
+  // If the other name could be asked about, some answer to that would leave at least as many.
+  claim if result is :too_many(_, some(asked)) and not fit.is_whole(asked.other) {
+    any letter: Char {
+      every choice in asked.choices {
+        choice.count
+          <= fit.count_after(marriages, asked.other, letter, asked.beginning, query.years)
+      }
+    }
   }
 
   count = index.count(query)
   if limit is some(most) and count > most {
+    proof fit.swapping_changes_nothing(marriages, query.first, query.second, query.years)
     return :too_many(count, best_question([
       question_about(index, query.first, query.second, query),
       question_about(index, query.second, query.first, query),
@@ -41,14 +60,14 @@ pub fn answer(index: Index, query: Query, limit: Size?) -> Answer {
   :listed(index.list(query))
 }
 
-spec fn asks(question: Question, beginning: Str, other: Str, choices: [Choice]) -> Bool {
-  question.beginning == beginning and question.other == other and question.choices == choices
-}
-
-spec fn is_no_worse(asked: Question, others: [Choice]) -> Bool {
-  others.size == 0 or any other in others {
-    every choice in asked.choices { choice.count <= other.count }
-  }
+pub spec fn is_the_list(places: [u32], marriages: [Marriage], query: Query) -> Bool {
+  (every i in 0..places.size, j in 0..i { places[j] < places[i] })
+    and (every place in places { place < marriages.size })
+    and (every place, marriage in marriages {
+      (any listed in places { listed == place })
+        == fit.fits(marriage, query.first, query.second, query.years)
+    })
+    and places.size == fit.count_fitting(marriages, query.first, query.second, query.years)
 }
 
 fn question_about(index: Index, beginning: Str, other: Str, query: Query) -> Question {
