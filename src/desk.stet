@@ -31,6 +31,21 @@ pub fn Desk.reply(edit self, index: Index, line: [u8]) -> Text {
   // After a mistake, the open question can still be answered.
   claim if fails { identical(self, old self) }
 
+  // A reply is always the answer to the search that the desk then remembers.
+  claim if succeeds and not result.is_empty() {
+    @has_answered(index, @limit, result) or @has_answered(index, none, result)
+  }
+
+  // A letter adds to the name that was asked about, and keeps the other name and the years.
+  claim if line.utf8() is some(text)
+      and unicode.words(unicode.nfc(text)) is [word]
+      and is_one_letter(word)
+      and (old @open_question) is some(asked)
+      and (old @last_query) is some(earlier)
+      and not word.equals_no_case_ascii("all") {
+    succeeds and @last_query == asked.answered(names.beginning(word), earlier.years)
+  }
+
   typed = unicode.nfc(line.utf8() else fail Mistake.not_utf8)
   match unicode.words(typed) {
     [] => ""
@@ -50,12 +65,21 @@ fn is_one_letter(word: Str) -> Bool {
 
 fn Desk.narrowed(self, letter: Str) -> Query {
   question = @open_question else fail Mistake.no_question
-  Query.new(question.beginning + letter, question.other, @last_query?.years)
+  question.answered(names.beginning(letter), @last_query?.years)
 }
 
 fn Desk.search(edit self, index: Index, query: Query, limit: Size?) -> Text {
+  claim @last_query == query and @limit == old @limit and @has_answered(index, limit, result)
+
   answer = search.answer(index, query, limit)
   @last_query = query
   @open_question = if answer is :too_many(_, question) { question } else { none }
   report.text(index, query, answer) + "\n"
+}
+
+spec fn Desk.has_answered(self, index: Index, limit: Size?, reply: Str) -> Bool {
+  query = @last_query else return false
+  answer = search.answer(index, query, limit)
+  reply == "{report.text(index, query, answer)}\n"
+    and @open_question == if answer is :too_many(_, question) { question } else { none }
 }

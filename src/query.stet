@@ -16,8 +16,10 @@ pub fn Query.new(one: Str, other: Str, years: Years?) -> Query {
     or (result.first, result.second) == (names.beginning(other), names.beginning(one))
   claim result.years == years
 
-  a = names.beginning(one)
-  b = names.beginning(other)
+  Query.of_folded(names.beginning(one), names.beginning(other), years)
+}
+
+pub fn Query.of_folded(a: Str, b: Str, years: Years?) -> Query {
   if a <= b { Query { first: a, second: b, years } } else { Query { first: b, second: a, years } }
 }
 

@@ -1,7 +1,7 @@
 // Answers a query with a list of marriages, or with the best question for narrowing a long one.
 import ./fit
 import ./index { Choice, Index, are_all_answers, lose_nobody }
-import ./query { Query }
+import ./query { Query, Years }
 import ./register { Marriage }
 
 // Asks for the letter that follows `beginning`. `other` is the query's other beginning.
@@ -72,6 +72,17 @@ pub spec fn is_the_list(places: [u32], marriages: [Marriage], query: Query) -> B
 
 fn question_about(index: Index, beginning: Str, other: Str, query: Query) -> Question {
   Question { beginning, other, choices: index.next_letters(beginning, other, query.years) }
+}
+
+// Returns the search that's left once the visitor has named the next letter, which is folded.
+pub fn Question.answered(self, letter: Str, years: Years?) -> Query {
+  claim result.years == years
+  claim every marriage: Marriage {
+    fit.fits(marriage, result.first, result.second, years)
+      == fit.fits(marriage, "{@beginning}{letter}", @other, years)
+  }
+
+  Query.of_folded(@beginning + letter, @other, years)
 }
 
 // The most marriages that can be left once the question is answered.
