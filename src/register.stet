@@ -34,6 +34,13 @@ MissingColumn is Shown {
 
 // Returns the marriages in the file's order, or fails at the first line that's wrong.
 pub fn parse(text: Str) -> List<Marriage> {
+  // The file is never read in part: there's a marriage for each row after the first.
+  spec table = csv.table_of(csv.without_bom(text, true), ',')
+  claim if succeeds { result.size == table.size - 1 }
+
+  // Each has the volume, page and year that were decoded from its own row.
+  claim if succeeds { are_decoded_rows(result) }
+
   var reader = csv.named_reader(text, ',')
   for name in csv.column_names<Row>() {
     if not reader.names.has(name) { fail MissingColumn { name } }
@@ -41,6 +48,10 @@ pub fn parse(text: Str) -> List<Marriage> {
 
   var marriages = List<Marriage>()
   while reader.next() {
+    invariant reader.separator_byte() == ',' and not reader.is_exact()
+    invariant table.size == 1 + marriages.size + csv.table_of(reader.remaining(), ',').size
+    invariant are_decoded_rows(marriages)
+
     row = reader.decode<Row>()
     partners = [
       partner(row.given_1, row.surname_1, row.former_1),
@@ -51,6 +62,20 @@ pub fn parse(text: Str) -> List<Marriage> {
   }
 
   marriages
+}
+
+spec fn are_decoded_rows(marriages: [Marriage]) -> Bool {
+  csv.Reader.decode<Row>.calls.size == marriages.size and every i, marriage in marriages {
+    csv.Reader.decode<Row>.calls[i].result is some(row) and is_from(marriage, row)
+  }
+}
+
+spec fn is_from(marriage: Marriage, row: Row) -> Bool {
+  marriage.volume == row.volume
+    and marriage.page == row.page
+    and marriage.year == row.year
+    and marriage.partners[0].surname == unicode.trim(row.surname_1)
+    and marriage.partners[1].surname == unicode.trim(row.surname_2)
 }
 
 fn partner(given_name: Str, surname: Str, former_cell: Str) -> Partner {

@@ -1,3 +1,5 @@
+import random
+
 const header = "volume,page,year,given_1,surname_1,former_1,given_2,surname_2,former_2\n"
 
 fn sample() -> Marriage {
@@ -46,4 +48,78 @@ test "one bad line refuses the whole register" {
   )
 
   expect problem("{header}{sample().line()}{line}\n") == "{message}, on line 3"
+}
+
+fn quoted_line(cells: [Text], order: [Int]) -> Text {
+  order.map(i => "\"{cells[i].replace("\"", "\"\"")}\"").join(",") + "\r\n"
+}
+
+// The names are wrapped in letters, so that trimming leaves them as they are.
+fn wrapped(partner: Partner) -> Partner {
+  Partner {
+    given_name: "G{partner.given_name}g",
+    surname: "S{partner.surname}s",
+    former_surnames: partner.former_surnames.map(former => "F{former.replace(";", "")}f"),
+  }
+}
+
+test "any entries are read as written, with the columns in any order" (
+  drawn: List<Marriage>,
+  seed: Int,
+) {
+  marriages = drawn.map(each => Marriage {
+    ..each,
+    partners: [wrapped(each.partners[0]), wrapped(each.partners[1])],
+  })
+
+  var order = List.filled_by(10, i => i), rng = random.new(seed)
+  rng.shuffle(edit order)
+
+  var text = quoted_line("{header.trim()},note".split(',').map(name => Text(name)), order)
+  for each in marriages {
+    [a, b] = each.partners
+    text += quoted_line(
+      [
+        "{each.volume}",
+        "{each.page}",
+        "{each.year}",
+        a.given_name,
+        a.surname,
+        a.former_surnames.join(";"),
+        b.given_name,
+        b.surname,
+        b.former_surnames.join(";"),
+        "7",
+      ],
+      order,
+    )
+  }
+
+  expect parse(text) == marriages
+}
+
+fn volume_in(cell: Str) -> Int? {
+  marriages = parse("{header}\"{cell}\",1,1950,A,B,,C,D,\n") catch _ { return none }
+  marriages[0].volume
+}
+
+// A number is never rounded, cut short or guessed at.
+test volume_in {
+  "007"                 => 7
+  " 12 "                => 12
+  "12.0"                => 12
+  "9007199254740993"    => 9_007_199_254_740_993
+  "9223372036854775808" => none
+  "12.5"                => none
+  "12a"                 => none
+  "12 13"               => none
+  "1,200"               => none
+  "1.200"               => none
+  "1.000"               => none
+  "1e3"                 => none
+  "-12"                 => none
+}
+
+test "a column that's named twice is refused, since either could be meant" {
+  expect problem("{header.trim()},page\n1,2,1950,A,B,,C,D,,3\n").contains("line 1")
 }
