@@ -58,6 +58,10 @@ fn expect_found_by_answering(
   var left = model.plain_search(marriages, "", "", years), answers = 0
   while desk.open_question is some(question) {
     Question { beginning, other, choices } = copy question
+    offered = reply.lines().filter(line => line.starts_with("  ")).join(" ").words().list()
+    expect offered.join(" ")
+      == choices.map(each => "{beginning}{each.letter} {each.count}").join(" ")
+
     truthful = choices.filter(choice => {
       model.plain_search(left, "{beginning}{choice.letter}", other, years).has(wanted)
     })

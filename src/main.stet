@@ -40,13 +40,32 @@ FindOptions is cli.Cli
 DeskOptions is cli.Cli
 InventOptions is cli.Cli
 
+// No command searches anything but an index of all that was read from a register.
+claim before Index.new(marriages) {
+  last register.parse(text) returned parsed
+    and identical(parsed, marriages)
+    and any io.read_text(_, _) returned contents { contents == text }
+}
+
 fn load(path: Path) -> Index {
+  claim before io.read_text(from, _) { from == path }
+  claim if succeeds {
+    any Index.new(_) returned index { identical(index, result) }
+  }
+
   marriages = register.parse(io.read_text(path))
   Index.new(marriages)
 }
 
 // Returns 1 if no marriage fits, as grep does.
 fn find(path: Path, query: Query, limit: Size?) -> u8 {
+  // It prints the answer for the register in that file, and nothing else.
+  claim if succeeds {
+    any load(from) returned index {
+      from == path and io.printed() == report.text(index, query, search.answer(index, query, limit))
+    }
+  }
+
   index = load(path)
   answer = search.answer(index, query, limit)
   io.with_stdout(add => add(report.text(index, query, answer)))

@@ -3,12 +3,19 @@ import unicode
 import ./index { Index }
 import ./names { end_mark }
 import ./query { Query }
-import ./register { Partner }
+import ./register { Marriage, Partner }
 import ./search { Answer, Question }
 
 const choices_per_line = 6
+const alignments: List<unicode.Align> = [:right, :right, :right, :left]
 
 pub fn text(index: Index, query: Query, answer: Answer) -> Text {
+  // A list is printed as its heading and then its table.
+  claim if answer is :listed(places) and not places.is_empty() {
+    result
+      == "{heading(places.size, query)}:\n{unicode.format_table(table_rows(index, places), alignments)}"
+  }
+
   match answer {
     :listed(places) => {
       if places.is_empty() { return "No marriages {subject(query)}.\n" }
@@ -41,6 +48,16 @@ fn shown_beginning(beginning: Str) -> Text {
 
 // format_table also makes any control characters in the register's names harmless.
 fn listing(index: Index, places: [u32]) -> Text {
+  unicode.format_table(table_rows(index, places), alignments)
+}
+
+fn table_rows(index: Index, places: [u32]) -> List<List<Text>> {
+  // Under their headings, each row has the volume, page and year of the marriage at its place.
+  claim result.size == places.size + 1 and result[0] == ["Volume", "Page", "Year", "Partners"]
+  claim every i, place in places {
+    index.marriages.get(place) is some(marriage) and shows(result[i + 1], marriage)
+  }
+
   var rows: List<List<Text>> = [["Volume", "Page", "Year", "Partners"]]
   for place in places {
     marriage = index.marriages[place]
@@ -48,7 +65,14 @@ fn listing(index: Index, places: [u32]) -> Text {
     rows.push(["{marriage.volume}", "{marriage.page}", "{marriage.year}", couple])
   }
 
-  unicode.format_table(rows, [:right, :right, :right, :left])
+  rows
+}
+
+spec fn shows(row: [Text], marriage: Marriage) -> Bool {
+  row.size == 4
+    and parsed_int(row[0]) == marriage.volume
+    and parsed_int(row[1]) == marriage.page
+    and parsed_int(row[2]) == marriage.year
 }
 
 fn full_name(partner: Partner) -> Text {

@@ -1,5 +1,5 @@
 import ./query { parse_years }
-import ./register
+import ./register { Marriage }
 
 const entries = """
   2,7,1951,Ada,Lind,Roth;Weiß,Ben,Kim,
@@ -76,4 +76,17 @@ test "with both names whole, only the year is left to ask about" {
 
   expect reported("kim$", "li$", years, 1).lines()[1..]
     == ["Both names are whole. {expected} {listing_all}"]
+}
+
+test "whatever the names hold, each marriage is one line that starts with its numbers" (
+  marriages: List<Marriage>,
+) {
+  index = Index.new(marriages)
+  query = Query.new("", "", none)
+  lines = text(index, query, search.answer(index, query, none)).lines()
+  expected = marriages.sorted_by(each => (each.year, each.volume, each.page))
+  expect lines.size == if marriages.is_empty() { 1 } else { marriages.size + 2 }
+  for i, each in expected {
+    expect lines[i + 2].words().list()[..3].join(" ") == "{each.volume} {each.page} {each.year}"
+  }
 }
