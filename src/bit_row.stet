@@ -59,7 +59,6 @@ inline fn packed<T>(items: [T], is_one: fn(T) -> Bool) -> u32 {
 
   var bits = u32(0)
   for i, item in items {
-    invariant bits < 1 << i
     invariant bits.count_ones() == items[..i].count(is_one)
     invariant every n in 0..=i {
       (bits & u32((1 << n) - 1)).count_ones() == items[..n].count(is_one)

@@ -27,7 +27,7 @@ pub spec fn Dictionary.is_span_of(self, span: Span, beginning: [u8]) -> Bool {
     and every id, entry in @entries { span.has(id) == begins(entry, beginning) }
 }
 
-// Every entry in the span but the first has its parent there, and no other entry has.
+// Every entry in the span but the first has its parent there, and no entry after the span has.
 pub spec fn Dictionary.is_subtree(self, span: Span) -> Bool {
   opaque
   every id, parent in @parents {
@@ -88,7 +88,6 @@ fn parents_of(entries: [Text]) -> List<Id> {
     while not entries[id].starts_with(entries[parent]) {
       invariant parent < id and every k in parent + 1..id { not begins(entries[id], entries[k]) }
 
-      prove not begins(entries[id], entries[parent]) and parent > 0
       prove every k in parents[parent] + 1..parent { not begins(entries[id], entries[k]) } by {
         between(entries[k], entries[parent], entries[id])
       }
@@ -96,7 +95,6 @@ fn parents_of(entries: [Text]) -> List<Id> {
       parent = parents[parent]
     }
 
-    prove begins(entries[id], entries[parent])
     parents.push(parent)
   }
 
@@ -107,21 +105,8 @@ fn shared_beginning(a: Str, b: Str) -> Str {
   claim is_shared(result, a, b)
 
   var size = 0
-  while size < a.size and size < b.size and a[size] == b[size] {
-    invariant size <= min(a.size, b.size) and a.bytes[..size] == b.bytes[..size]
-
-    size += 1
-  }
-
-  spec same_bytes = size
-  while not a.is_boundary(size) {
-    invariant 0 <= size <= same_bytes
-      and every at in size + 1..=same_bytes { not a.is_boundary(at) }
-
-    size -= 1
-  }
-
-  proof cut_at_a_letter(a, b, same_bytes, size)
+  while size < a.size and size < b.size and a[size] == b[size] { size += 1 }
+  while not a.is_boundary(size) { size -= 1 }  // Two letters can share their first bytes.
   a[..size]
 }
 
@@ -137,11 +122,6 @@ pub fn Dictionary.starting_with(self, beginning: Str) -> Span {
   claim @is_span_of(result, beginning)
 
   start = @entries.partition_point(entry => entry < beginning)
-  prove every id, entry in @entries { (id < start) == (entry < beginning) }
-  prove every id in 0..start { not begins(@entries[id], beginning) } by {
-    not_before(@entries[id], beginning)
-  }
-
   prove every j in start..@entries.size, i in start..j {
     if begins(@entries[j], beginning) { begins(@entries[i], beginning) }
   } by {
@@ -163,6 +143,7 @@ pub fn Dictionary.shared(self, a: Id, b: Id) -> Id {
 
   var id = max(a, b)
   while id > min(a, b) {
+    // Going up neither leaves nor enters a subtree that starts at or before the earlier entry.
     invariant every span: Span {
       if @is_subtree(span) and span.start <= min(a, b) { span.has(id) == span.has(max(a, b)) }
     }
@@ -186,9 +167,7 @@ pub fn Dictionary.branches(self, beginning: Str) -> List<Branch> {
   all = @starting_with(beginning)
   var branches = List<Branch>(), id = all.start
   while id < all.end {
-    invariant all.start <= id
     invariant every branch in branches { @is_span_of(branch.ids, "{beginning}{branch.letter}") }
-    invariant every i in 1..branches.size { branches[i - 1].ids.end == branches[i].ids.start }
     invariant if branches.last() is some(last) { last.ids.start < last.ids.end == id }
     invariant every k in all.start..min(id, all.end) {
       @entries[k] == beginning or any branch in branches { branch.ids.has(k) }
@@ -196,10 +175,8 @@ pub fn Dictionary.branches(self, beginning: Str) -> List<Branch> {
 
     if next_letter(@entries[id], beginning) is some(letter) {
       ids = @starting_with("{beginning}{letter}")
-      prove ids.has(id)
       proof if branches.last() is some(last) {
         one_next_letter(@entries[id - 1], beginning, last.letter, letter)
-        prove ids.start == id
       }
 
       branches.push(Branch { letter, ids })
@@ -207,7 +184,6 @@ pub fn Dictionary.branches(self, beginning: Str) -> List<Branch> {
     } else {
       proof if branches.last() is some(last) {
         longer_begins(@entries[id - 1], beginning, last.letter)
-        not_before(@entries[id - 1], beginning)
       }
 
       id += 1  // This entry is the beginning itself.

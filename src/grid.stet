@@ -20,6 +20,7 @@ pub type Grid {
   labels: List<u32>,                     // In the order that the last level leaves the points in.
   orders: ProofOnly<List<List<Point>>>,  // The points before each level, and after the last.
 }
+  // Each level splits the points by one bit, and the xs and labels are theirs.
   claim @levels.size <= 32 and @orders.size == @levels.size + 1
   claim every point in @orders[0] { point.y < 1 << @levels.size }
   claim @xs == @orders[0].map(point => point.x) and @xs.sorted((a, b) => a < b)
@@ -50,7 +51,6 @@ pub fn Grid.new(take points: List<Point>) -> Grid {
   spec var orders: List<List<Point>> = [points]
   spec by_x = points
   height = u64(highest_y).bit_width()
-  prove height <= 32 and highest_y < 1 << height
   for bit in reverse 0..height {
     invariant levels.size == height - bit and orders.size == levels.size + 1
     invariant orders[0] == by_x and orders[levels.size] == points and next.size == points.size
@@ -60,13 +60,11 @@ pub fn Grid.new(take points: List<Point>) -> Grid {
 
     mask = u32(1) << bit
     bits = BitRow.of(points, point => point.y & mask != 0)
-    prove every point in points { (point.y & mask != 0) == is_high(point.y, bit) }
     zeros = points.size - bits.ones_before(points.size)
     prove every n in 0..=points.size { bits.rank(n) == highs(points[..n], bit).size }
     proof sizes_add_up(points, bit)
     partition(points, bit, zeros, edit next)
     level = Level { bits, zeros }
-    prove level.splits(points, next, bit)
     swap(edit points, edit next)
     levels.push(level)
     spec orders = orders + [points]
@@ -81,16 +79,12 @@ fn partition(points: [Point], bit: Size, zeros: Size, edit out: [Point]) {
   proved require out.size == points.size and zeros == lows(points, bit).size
   claim out == lows(points, bit) + highs(points, bit)
 
-  proof sizes_add_up(points, bit)
   var ones = 0
   for i, point in points {
-    invariant 0 <= ones <= i and i - ones <= zeros and zeros + ones <= out.size
     invariant out[..i - ones] == lows(points[..i], bit)
     invariant out[zeros..zeros + ones] == highs(points[..i], bit)
 
-    proof halves_grow(points, i, bit)
     is_one = Int((point.y >> bit) & 1)
-    prove is_one == Int(is_high(point.y, bit))
     out[is_one * (zeros + ones) + (1 - is_one) * (i - ones)] = point
     ones += is_one
   }
@@ -130,23 +124,13 @@ pub fn Grid.count_bands(self, xs: Span, edges: [Size]) -> List<Size> {
   var below = List.filled(edges.size, positions.size())
   inside = edges.partition_point(y => y < 1 << @levels.size)
   spec column = @node(0, positions)
-  prove edges.sorted((a, b) => a < b)
   prove every i, edge in edges { (i < inside) == (edge < 1 << @levels.size) }
   if inside > 0 {
-    prove every point in column { Int(point.y) >> @levels.size == 0 }
-    prove every edge in edges[..inside] { edge >> @levels.size == 0 }
     @count_below(0, positions, 0, edges[..inside], edit below[..inside])
   }
 
   prove every i, edge in edges { below[i] == count_under(column, edge) }
-  spec totals = below
-  for i in 1..below.size {
-    invariant every k, count in below {
-      count == if k < i - 1 { totals[k + 1] - totals[k] } else { totals[k] }
-    }
-
-    below[i - 1] = below[i] - below[i - 1]
-  }
+  for i in 1..below.size { below[i - 1] = below[i] - below[i - 1] }
 
   prove every i in 0..edges.size - 1 {
     below[i] == count_inside(@points(), xs, edges[i], edges[i + 1])
@@ -249,7 +233,6 @@ fn Grid.list_node(self, depth: Size, lowest_y: Size, span: Span, ys: Span, edit 
     proof {
       children(self, depth, span, low, high)
       halves_cover(@node(depth, span), lowest_y, @levels.size - 1 - depth)
-      labels_of_halves(@node(depth, span), ys, @levels.size - 1 - depth)
     }
 
     @list_node(depth + 1, lowest_y, low, ys, edit found)

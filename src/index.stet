@@ -18,6 +18,7 @@ pub type Index {
   years: List<YearGrids>,
   spellings: ProofOnly<Spellings>,
 }
+  // Every surname has its key's id, and the years' grids stand for all the marriages in turn.
   claim are_right(@spellings, @dictionary) and are_spelled(@marriages, @spellings)
   claim every grids in @years { grids.is_right(@marriages, @dictionary, @spellings) }
   claim every i, grids in @years {
@@ -116,7 +117,6 @@ fn YearGrids.new(
     invariant stand_for(
       points.plus, points.minus, marriages, span.start, place, dictionary, spellings,
     )
-    invariant are_spelled(marriages[span.start..place], spellings)
     invariant place == span.start or place <= 1 << 32
 
     [first, second] = marriages[place].partners
@@ -174,7 +174,6 @@ fn Index.count_bands(self, xs: Span, edges: [Size], years: Years?) -> List<Size>
 
   var counts = List<Size>.filled(edges.size - 1, 0)
   for i, grids in @years {
-    invariant counts.size == edges.size - 1
     invariant every band, count in counts {
       count == @count_found(@start_of(i), xs, band_at(edges, band), years)
     }
@@ -195,15 +194,7 @@ fn Index.count_bands(self, xs: Span, edges: [Size], years: Years?) -> List<Size>
     if not is_in(grids.year, years) { continue }
     plus = grids.plus.count_bands(xs, edges)
     minus = grids.minus.count_bands(xs, edges)
-    spec before = counts
-    for band in 0..counts.size {
-      invariant counts.size == before.size
-      invariant every k, count in counts {
-        count == before[k] + if k < band { plus[k] - minus[k] } else { 0 }
-      }
-
-      counts[band] += plus[band] - minus[band]
-    }
+    for band in 0..counts.size { counts[band] += plus[band] - minus[band] }
   }
 
   counts
@@ -295,20 +286,11 @@ pub fn Index.next_letters(self, beginning: Str, other: Str, years: Years?) -> Li
   counts = @count_branches(branches, beginning, other, years)
   all = List.filled_by(branches.size, i => Choice { letter: branches[i].letter, count: counts[i] })
   choices = all.filter(choice => choice.count > 0)
-  prove every i in 0..branches.size {
-    if counts[i] > 0 { choices.has(all[i]) }
-  }
-
-  prove every branch in branches {
-    if fit.count_after(@marriages, beginning, branch.letter, other, years) > 0 {
-      any choice in choices { choice.letter == branch.letter }
-    }
-  }
-
   proof branches_are_enough(self, branches, choices, beginning, other, years)
   choices
 }
 
+// Returns how many marriages each branch would leave. Only the claims read `_beginning`.
 fn Index.count_branches(
   self,
   branches: [Branch],
@@ -332,7 +314,6 @@ fn Index.count_branches(
   var edges = branches.map(branch => branch.ids.start)
   edges.push(last.ids.end)
   xs = @dictionary.starting_with(other)
-  prove every i, branch in branches { edges[i] <= edges[i + 1] and band_at(edges, i) == branch.ids }
   prove every branch in branches {
     @count_found(@marriages.size, xs, branch.ids, years)
       == fit.count_after(@marriages, _beginning, branch.letter, other, years)

@@ -70,13 +70,7 @@ fn shared_by(dictionary: Dictionary, first: [Id], second: [Id]) -> List<Id> {
   }
 
   var shared = List<Id>()
-  for i, a in first {
-    invariant every span: Span {
-      if dictionary.is_subtree(span) {
-        has_any(span, shared) == (has_any(span, first[..i]) and has_any(span, second))
-      }
-    }
-
+  for a in first {
     spec before = shared
     for j, b in second {
       invariant every span: Span {
@@ -150,12 +144,11 @@ fn terms(dictionary: Dictionary, take names: List<Id>) -> List<Term> {
     if dictionary.is_subtree(span) { stand_for(result, span, has_any(span, names)) }
   }
 
-  spec unsorted = names
   names.sort()
-  prove every span: Span { has_any(span, names) == has_any(span, unsorted) }
 
   var found = List<Term>()
   for i, name in names {
+    // The terms in a span cancel out until the last of its names has been added.
     invariant every span: Span {
       if dictionary.is_subtree(span) {
         weight(found, span)

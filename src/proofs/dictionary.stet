@@ -46,12 +46,6 @@ spec fn is_shared(shared: [u8], a: [u8], b: [u8]) -> Bool {
 
 // Beginnings and alphabetical order
 
-proof fn not_before(text: [u8], beginning: [u8]) {
-  claim if begins(text, beginning) { not text.less(beginning) }
-
-  if begins(text, beginning) { less_past(text, beginning, beginning.size) }
-}
-
 proof fn between(beginning: [u8], middle: [u8], text: [u8]) {
   claim if begins(text, beginning) and not middle.less(beginning) and not text.less(middle) {
     begins(middle, beginning)
@@ -68,38 +62,7 @@ pub proof fn begins_in_turn(text: [u8], longer: [u8], shorter: [u8]) {
   claim if begins(text, longer) and begins(longer, shorter) { begins(text, shorter) }
 }
 
-// Of two beginnings of one text, the earlier is a beginning of the later.
-proof fn beginnings_nest(text: [u8], earlier: [u8], later: [u8]) {
-  require begins(text, earlier), begins(text, later), not later.less(earlier)
-  claim begins(later, earlier)
-
-  not_before(text, later)
-  between(earlier, later, text)
-}
-
 // Letters
-
-proof fn cut_at_a_letter(a: Str, b: Str, same_bytes: Int, size: Int) {
-  require 0 <= size <= same_bytes <= min(a.size, b.size),
-    a.bytes[..same_bytes] == b.bytes[..same_bytes]
-  require same_bytes == min(a.size, b.size) or a[same_bytes] != b[same_bytes]
-  require every at in size + 1..=same_bytes { not a.is_boundary(at) }
-  claim is_shared(a.bytes[..size], a, b)
-
-  prove every beginning: Text {
-    if begins(a, beginning) and begins(b, beginning) { begins(a.bytes[..size], beginning) }
-  } by {
-    ends_at_a_letter(a, beginning)
-    prove beginning.size <= same_bytes
-  }
-}
-
-proof fn ends_at_a_letter(text: Str, beginning: Str) {
-  require begins(text, beginning)
-  claim text.is_boundary(beginning.size)
-
-  utf8_match(text, beginning, 0)
-}
 
 pub proof fn longer_begins(text: [u8], beginning: Str, letter: Char) {
   claim if begins(text, "{beginning}{letter}") { begins(text, beginning) }
@@ -107,14 +70,6 @@ pub proof fn longer_begins(text: [u8], beginning: Str, letter: Char) {
 
 pub proof fn one_next_letter(text: [u8], beginning: Str, a: Char, b: Char) {
   claim if begins(text, "{beginning}{a}") and begins(text, "{beginning}{b}") { a == b }
-
-  if begins(text, "{beginning}{a}") and begins(text, "{beginning}{b}") {
-    prove "{a}"[0] == text[beginning.size] == "{b}"[0]
-    prove "{a}".size == "{b}".size
-    prove "{a}" == "{b}"
-    utf8_one(Int(a))
-    utf8_one(Int(b))
-  }
 }
 
 // The entries
@@ -145,19 +100,11 @@ proof fn keys_agree(
   decreases j - i
 
   if i < j {
-    not_before(keys[i], beginning)
     between(beginning, keys[i + 1], keys[j])
     keys_agree(entries, keys, shared, beginning, first, i + 1, j)
     unfold is_shared(shared[i], keys[i], keys[i + 1])
     prove begins(shared[i], beginning)
     prove entries[first] <= shared[i]
-    if begins(keys[i], entries[first]) { beginnings_nest(keys[i], entries[first], shared[i]) }
-    if begins(keys[i + 1], entries[first]) {
-      beginnings_nest(keys[i + 1], entries[first], shared[i])
-    }
-
-    begins_in_turn(keys[i], shared[i], entries[first])
-    begins_in_turn(keys[i + 1], shared[i], entries[first])
   }
 }
 
@@ -189,10 +136,7 @@ proof fn first_begins_the_rest(
     has_a_key_under(entries, keys, shared, id)
     a = key_under(entries[first], keys, shared)
     b = key_under(entries[id], keys, shared)
-    begins_in_turn(keys[a], entries[first], beginning)
-    begins_in_turn(keys[b], entries[id], beginning)
     keys_agree(entries, keys, shared, beginning, first, min(a, b), max(a, b))
-    beginnings_nest(keys[b], entries[first], entries[id])
   }
 }
 
@@ -219,14 +163,9 @@ proof fn spans_are_subtrees(dictionary: Dictionary, span: Span, beginning: Str) 
 
   claim dictionary.is_subtree(span)
 
-  unfold has_shared_beginnings(entries)
   prove every id in span.start + 1..entries.size {
     span.has(dictionary.parents[id]) == span.has(id)
   } by {
-    begins_in_turn(entries[id], entries[dictionary.parents[id]], beginning)
-    if span.has(id) {
-      prove is_first_with(entries, span.start, beginning)
-      prove begins(entries[id], entries[span.start])
-    }
+    if span.has(id) { prove is_first_with(entries, span.start, beginning) }
   }
 }

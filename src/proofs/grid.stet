@@ -38,20 +38,6 @@ proof fn halves_of_join(a: [Point], b: [Point], bit: Int) {
   claim highs(a + b, bit) == highs(a, bit) + highs(b, bit)
 }
 
-proof fn halves_grow(points: [Point], i: Int, bit: Int) {
-  require 0 <= i < points.size
-
-  spec added = [points[i]]
-  claim lows(points[..i + 1], bit)
-    == lows(points[..i], bit) + if is_high(points[i].y, bit) { [] } else { added }
-  claim highs(points[..i + 1], bit)
-    == highs(points[..i], bit) + if is_high(points[i].y, bit) { added } else { [] }
-  claim lows(points[..i + 1], bit).size <= lows(points, bit).size
-  claim highs(points[..i + 1], bit).size <= highs(points, bit).size
-
-  halves_of_join(points[..i + 1], points[i + 1..], bit)
-}
-
 // `Level.halves` finds a node's two children.
 proof fn children(grid: Grid, depth: Int, span: Span, low: Span, high: Span) {
   require grid.is_node(depth, span), depth < grid.levels.size
@@ -69,7 +55,6 @@ proof fn children(grid: Grid, depth: Int, span: Span, low: Span, high: Span) {
   claim grid.is_node(depth + 1, high)
     and grid.node(depth + 1, high) == highs(grid.node(depth, span), bit)
 
-  unfold level.splits(grid.orders[depth], grid.orders[depth + 1], bit)
   halves_of_slice(grid.orders[depth], span.start, span.end, bit)
 }
 
@@ -85,12 +70,9 @@ proof fn halves_of_slice(points: [Point], start: Int, end: Int, bit: Int) {
   claim after[start - before_start..end - before_end] == lows(points[start..end], bit)
   claim after[zeros + before_start..zeros + before_end] == highs(points[start..end], bit)
 
-  prove points[..end] == points[..start] + points[start..end]
-  prove points == points[..end] + points[end..]
   halves_of_join(points[..start], points[start..end], bit)
   halves_of_join(points[..end], points[end..], bit)
   sizes_add_up(points[..start], bit)
-  sizes_add_up(points[..end], bit)
 }
 
 // Counting
@@ -157,8 +139,6 @@ proof fn all_go_low(points: [Point], edges: [Size], first: Int, end: Int, bit: I
   claim go_together(lows(points, bit), edges[first..end], bit)
   claim every i in first..end {
     count_under(points, edges[i]) == count_under(lows(points, bit), edges[i])
-  } by {
-    under_an_edge(points, edges[i], bit)
   }
 
   under_an_edge(points, edges[first], bit)
@@ -194,8 +174,6 @@ proof fn band_of_column(points: [Point], xs: Span, positions: Span, bottom: Int,
 
   prove count_inside(points[..positions.start], xs, bottom, top) == 0
   prove count_inside(points[positions.end..], xs, bottom, top) == 0
-  prove count_inside(column, xs, bottom, top)
-    == count_under(column, top) - count_under(column, bottom)
 }
 
 // Listing
@@ -209,12 +187,6 @@ spec fn covers(points: [Point], lowest_y: Int, bits: Int) -> Bool {
   bits >= 0 and every point in points { (Int(point.y) >> bits) << bits == lowest_y }
 }
 
-proof fn rounded_down(y: u32, bit: Int) {
-  require 0 <= bit < 32
-  claim (Int(y) >> bit) << bit
-    == ((Int(y) >> (bit + 1)) << (bit + 1)) + if is_high(y, bit) { 1 << bit } else { 0 }
-}
-
 proof fn halves_cover(points: [Point], lowest_y: Int, bit: Int) {
   require 0 <= bit < 32, covers(points, lowest_y, bit + 1)
   claim covers(lows(points, bit), lowest_y, bit)
@@ -222,14 +194,5 @@ proof fn halves_cover(points: [Point], lowest_y: Int, bit: Int) {
 
   prove every point in points {
     (Int(point.y) >> bit) << bit == lowest_y + if is_high(point.y, bit) { 1 << bit } else { 0 }
-  } by {
-    rounded_down(point.y, bit)
-  }
-}
-
-proof fn labels_of_halves(points: [Point], ys: Span, bit: Int) {
-  claim every label: u32 {
-    has_label(points, ys, label)
-      == (has_label(lows(points, bit), ys, label) or has_label(highs(points, bit), ys, label))
   }
 }

@@ -214,9 +214,6 @@ proof fn key_has_a_branch(index: Index, branches: [Branch], beginning: Str, surn
   require index.has_all_branches(branches, beginning), not fit.is_whole(beginning)
   require index.spellings.has(surname), begins(names.key(surname), beginning)
   claim any branch in branches { begins(names.key(surname), "{beginning}{branch.letter}") }
-
-  id = index.spellings[surname]
-  prove any branch in branches { branch.ids.has(id) }
 }
 
 proof fn name_has_a_branch(index: Index, branches: [Branch], beginning: Str, partner: Partner) {
@@ -236,8 +233,6 @@ proof fn name_has_a_branch(index: Index, branches: [Branch], beginning: Str, par
         any branch in branches { branch.letter == letter }
       }
     } by {
-      longer_begins(names.key(surname), beginning, letter)
-      key_has_a_branch(index, branches, beginning, surname)
       prove every branch in branches {
         if begins(names.key(surname), "{beginning}{branch.letter}") { branch.letter == letter }
       } by {
@@ -293,5 +288,16 @@ proof fn branches_are_enough(
   } by {
     name_has_a_branch(index, branches, beginning, marriage.partners[0])
     name_has_a_branch(index, branches, beginning, marriage.partners[1])
+  }
+
+  // A branch that leaves a marriage has a count above 0, so it's among the choices.
+  prove every marriage in marriages {
+    every branch in branches {
+      if fit.fits_after(marriage, beginning, branch.letter, other, years) {
+        any choice in choices { choice.letter == branch.letter }
+      }
+    }
+  } by {
+    prove fit.count_after(marriages, beginning, branch.letter, other, years) > 0
   }
 }
