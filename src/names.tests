@@ -31,6 +31,15 @@ test "a surname fits itself, with or without the end mark" (surname: Text) {
   expect key(surname) == beginning(surname + "$")
 }
 
+// The proofs take a key as it comes. With a mark inside one, a whole name could find a longer one.
+test "no character gives a key a second end mark" {
+  set_time_limit(120s)
+  for code in 0..0x11_0000 {
+    c = Char.of(u32(code)) else continue
+    expect key("{c}").count(end_mark) == 1
+  }
+}
+
 // The program offers the letters of keys as answers, so typing one back has to mean that letter.
 test "every letter of a key can be typed as it's shown" {
   set_time_limit(120s)
