@@ -20,9 +20,11 @@
 ## Other rules
 - A surname is matched from its very start: "berg" doesn't find van der Berg, nor "jones"
   Smith-Jones. "mu" finds Müller, but "mue" doesn't. Given names aren't searched.
+- Korean is matched by whole syllables, so 기 doesn't find 김.
 - A list is in order of year, volume and page, and then as in the file.
 - Every line of the register is a marriage of its own, even if two lines are the same.
 - A volume or a page is a number from 1, and a year is from 1 to 9999. Other columns are ignored.
+- A number is shown plainly, so 007 and 7.0 are both 7. One such as 7.5 or 1,200 is refused.
 - A blank surname is refused. One with no letters, such as ?, is found by `-` or by `$` alone.
 - If both names have the same worst case, the question is about the one that's first in the alphabet.
 - The counts beside a question can add up to more than the list, since a marriage with several

@@ -48,20 +48,45 @@ A couple's points grow with the square of how many surnames they've had.
 
 ## What's proved
 
-- Swapping the two names gives the very same query, which is all that the search is told.
-- No marriage is listed twice.
-- A list is held back exactly when its count is over the limit.
-- Given the counts for each next letter, the question is about the name with the smallest worst
-  case. One is asked whenever either name has a next letter. Working out the counts is only tested.
-- A rough year is widened by two years either way. Reading and applying it is only tested.
-- A line that the desk refuses leaves its last search and its open question as they were.
+These hold for every register and every search. src/fit.stet says what it means for a marriage to
+fit, in terms of names that are already folded. The longer proofs are in src/proofs/.
+
+- **The right marriages are found.** A list has every marriage that fits, by present or former
+  surnames, and no other. The proof runs through the bit rows, the wavelet tree, the dictionary and
+  the minus points.
+- **Each is listed once and counted once.** The count is the number that fit, and so is the length
+  of the list. A list is held back exactly when that's over the limit.
+- **Swapping the two names** gives the very same query, which is all that the search is told.
+- **The question is the best one.** There's one unless both names are whole. It offers every letter
+  that would leave any marriages, with just how many, and every marriage in the list is left by one
+  of them. Asking about the other name wouldn't have a smaller worst case.
+- **A letter at the desk** is folded and added to the name that was asked about, and the other name
+  and the years stay. A line that the desk refuses leaves its last search and open question alone.
+- **A register is never searched in part.** If it's accepted, each row has become one marriage, with
+  the volume, page, year and present surnames that the CSV library decoded from that row. The index
+  holds those marriages unchanged, in order of year, volume and page, and then as in the file.
+- **The volume and page shown are the marriage's own,** in the cells that are handed to the library
+  that lays out the table. When `find` lists marriages, it prints their heading and that table.
+- **A rough year** is widened by two years either way.
+
+The proofs are about calls that return, and rely on the claims of Stet's own libraries.
 
 ## What's only tested
 
-- That the marriages found are just those that fit, that each is counted once, and that narrowing
-  loses none. The search is compared with a plain one on generated registers, and the built program
-  with a scan in Python on a million marriages (test/large.py).
-- The bit rows, the wavelet tree and the dictionary, each against a plain version.
-- How names are folded, how a register is read or refused, and what's printed.
+- How names are folded, and so that a letter which the desk offers means the same when it's typed.
+- How a cell becomes a number or a list of former surnames, and which registers are refused.
+- How the command line, a typed search and a range of years are read, and the exit codes.
+- The table's layout and its names, the wording of a question with its counts, and that the desk
+  prints its replies.
+- Which name is asked about when both have the same worst case.
 
-Indexes and arithmetic that the compiler doesn't prove safe are checked at run time.
+The search is also compared with a plain one, on generated registers in Latin, Cyrillic, Greek,
+Korean and Chinese letters. A generated visitor answers the desk, letter by letter, until each
+marriage is listed. The built program is compared with a scan in Python on a million marriages
+(test/large.py).
+
+## What's checked at run time
+
+It isn't proved that the program never panics or always finishes. That each surname is in the
+dictionary is checked as the index is built, and any indexes and arithmetic that the compiler
+doesn't prove safe are checked as they run. If such a check fails, the program stops.
