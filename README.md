@@ -75,7 +75,7 @@ The proofs are about calls that return, and rely on the claims of Stet's own lib
 
 - How names are folded, and so that a letter which the desk offers means the same when it's typed.
 - How a cell becomes a number or a list of former surnames, and which registers are refused.
-- How the command line, a typed search and a range of years are read, and the exit codes.
+- How the command line, a typed search and its years are read, and the exit codes.
 - The table's layout and its names, the wording of a question with its counts, and that the desk
   prints its replies.
 - Which name is asked about when both have the same worst case.

@@ -250,6 +250,18 @@ proof fn name_has_a_branch(index: Index, branches: [Branch], beginning: Str, par
   }
 }
 
+proof fn one_is_counted(
+  marriages: [Marriage],
+  marriage: Marriage,
+  asked: Str,
+  letter: Char,
+  other: Str,
+  years: Years?,
+) {
+  require marriages.has(marriage), fit.fits_after(marriage, asked, letter, other, years)
+  claim fit.count_after(marriages, asked, letter, other, years) > 0
+}
+
 proof fn branches_are_enough(
   index: Index,
   branches: [Branch],
@@ -298,6 +310,6 @@ proof fn branches_are_enough(
       }
     }
   } by {
-    prove fit.count_after(marriages, beginning, branch.letter, other, years) > 0
+    one_is_counted(marriages, marriage, beginning, branch.letter, other, years)
   }
 }
