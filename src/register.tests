@@ -123,3 +123,8 @@ test volume_in {
 test "a column that's named twice is refused, since either could be meant" {
   expect problem("{header.trim()},page\n1,2,1950,A,B,,C,D,,3\n").contains("line 1")
 }
+
+test "two ditto marks don't make one marriage of two lines" {
+  lines = "1,1,1950,\",Roth,,Ben,Kim,\n1,2,1950,\",Lind,,Carl,Li,\n"
+  expect problem(header + lines) == "a quote joins lines 2 to 3, which look like separate rows"
+}
