@@ -128,3 +128,53 @@ test "two ditto marks don't make one marriage of two lines" {
   lines = "1,1,1950,\",Roth,,Ben,Kim,\n1,2,1950,\",Lind,,Carl,Li,\n"
   expect problem(header + lines) == "a quote joins lines 2 to 3, which look like separate rows"
 }
+
+// A line of the file and a column, and how a quote got into that cell.
+data Slip { line: u8, column: u8, quote: Quote }
+type Quote = alone | before | after
+type Slips = List<Slip> where it.size <= 4
+
+// Each entry's page is its place in the file. There's an ignored column at each end.
+fn slipped_register(entries: Size, slips: [Slip], line_end: Str) -> Text {
+  var lines = List.filled_by(entries + 1, i => {
+    line = if i == 0 { "note,{header.trim()},remark" } else { "n,1,{i},1950,A,B,C,D,E,F,r" }
+    line.split(',').map(cell => Text(cell))
+  })
+
+  for slip in slips {
+    edit cells = lines[Int(slip.line) % lines.size]
+    edit cell = cells[Int(slip.column) % cells.size]
+    cell = match slip.quote {
+      :alone => "\""
+      :before => "\"{cell}"
+      :after => "{cell}\""
+    }
+  }
+
+  lines.map(cells => cells.join(",") + line_end).join("")
+}
+
+fn expect_no_line_is_lost(slips: [Slip]) {
+  marriages = parse(slipped_register(3, slips, each("\n", "\r\n"))) catch _ {
+    expect not slips.is_empty()
+    return
+  }
+
+  expect marriages.map(marriage => Int(marriage.page)) == [1, 2, 3]
+}
+
+test "stray quotes never lose a line, in whichever column they meet" (
+  first: Slip,
+  second: Slip,
+  others: Slips,
+) {
+  expect_no_line_is_lost([first, Slip { ..second, column: first.column }])
+  expect_no_line_is_lost(others)
+}
+
+test "a quoted cell may still have several lines" {
+  note = "\"torn, stained,\nand, in part, burnt\""
+  entry = sample().line().trim()
+  expect parse("note,{header}{note},{entry}\n") == [sample()]
+  expect parse("{header.trim()},note\n{entry},{note}\n") == [sample()]
+}
