@@ -23,6 +23,9 @@
 - Korean is matched by whole syllables, so 기 doesn't find 김.
 - A list is in order of year, volume and page, and then as in the file.
 - Every line of the register is a marriage of its own, even if two lines are the same.
+- A quoted cell may have several lines. But the register is refused if quotes, such as two ditto
+  marks, join a line that looks like an entry to another one or to the header. Such a line has a
+  whole row's commas, and three cells that are numbers or just quotes.
 - A volume or a page is a number from 1, and a year is from 1 to 9999. Other columns are ignored.
 - A number is shown plainly, so 007 and 7.0 are both 7. One such as 7.5 or 1,200 is refused.
 - A blank surname is refused. One with no letters, such as ?, is found by `-` or by `$` alone.

@@ -32,6 +32,14 @@ MissingColumn is Shown {
   fn text(self) -> Text { "the first line has no column named {@name}" }
 }
 
+pub data JoinedLines { first: Int, last: Int }
+
+JoinedLines is Shown {
+  fn text(self) -> Text {
+    "a quote joins lines {@first} to {@last}, which look like separate rows"
+  }
+}
+
 // Returns the marriages in the file's order, or fails at the first line that's wrong.
 pub fn parse(text: Str) -> List<Marriage> {
   // The file is never read in part: there's a marriage for each row after the first.
@@ -42,6 +50,8 @@ pub fn parse(text: Str) -> List<Marriage> {
   claim if succeeds { are_decoded_rows(result) }
 
   var reader = csv.named_reader(text, ',')
+  lines = text.lines()
+  refuse_joined_lines(lines, reader.line, reader.names, csv.column_names<Row>().size, allowed: 0)
   for name in csv.column_names<Row>() {
     if not reader.names.has(name) { fail MissingColumn { name } }
   }
@@ -52,6 +62,7 @@ pub fn parse(text: Str) -> List<Marriage> {
     invariant table.size == 1 + marriages.size + csv.table_of(reader.remaining(), ',').size
     invariant are_decoded_rows(marriages)
 
+    refuse_joined_lines(lines, reader.line, reader.row, reader.names.size, allowed: 1)
     row = reader.decode<Row>()
     partners = [
       partner(row.given_1, row.surname_1, row.former_1),
@@ -62,6 +73,27 @@ pub fn parse(text: Str) -> List<Marriage> {
   }
 
   marriages
+}
+
+// Two stray quotes, such as ditto marks, can be valid CSV for a cell that holds all that's between
+// them. A real note may have several lines too, so this counts the lines that look like entries.
+fn refuse_joined_lines(lines: [Str], first: Size, cells: [Text], columns: Size, allowed: Size) {
+  last = first + cells.sum(cell => cell.count("\n"))
+  if last == first { return }
+
+  entries = lines[first - 1..last].count(line => looks_like_an_entry(line, columns))
+  if entries > allowed { fail JoinedLines { first, last } }
+}
+
+// The line has a cell for each column, and three that could be a volume, a page and a year.
+fn looks_like_an_entry(line: Str, columns: Size) -> Bool {
+  cells = line.split(',').list()
+  cells.size >= columns and cells.count(is_number_or_ditto) >= 3
+}
+
+fn is_number_or_ditto(cell: Str) -> Bool {
+  bare = cell.replace("\"", "")
+  if bare.is_blank() { cell.has('"') } else { bare.trim().to_float() is not none }
 }
 
 spec fn are_decoded_rows(marriages: [Marriage]) -> Bool {

@@ -95,7 +95,13 @@ test "any entries are read as written, with the columns in any order" (
     )
   }
 
-  expect parse(text) == marriages
+  // Names with a whole row's commas and a line break can look like entries that quotes have joined.
+  read = parse(text) catch JoinedLines(_) {
+    expect text.count(",") >= 9 * (marriages.size + 1) + 9
+    return
+  }
+
+  expect read == marriages
 }
 
 fn volume_in(cell: Str) -> Int? {
@@ -177,4 +183,28 @@ test "a quoted cell may still have several lines" {
   entry = sample().line().trim()
   expect parse("note,{header}{note},{entry}\n") == [sample()]
   expect parse("{header.trim()},note\n{entry},{note}\n") == [sample()]
+}
+
+test "so may a note with many commas, or one among many columns of numbers" {
+  entry = sample().line().trim()
+  expect parse("{header.trim()},note\n{entry},\"torn\n{"and, ".repeat(20)}\"\n") == [sample()]
+  expect parse("{header.trim()},note{",".repeat(12)}\n{entry},\"a\nb\"{",7".repeat(12)}\n")
+    == [sample()]
+}
+
+test "a joined line is noticed even if its numbers are dittos" {
+  lines = "\",1,\"\",1950,A,B,,C,D,\n\",1,2,1950,A,B,,C,D,\n"
+  expect problem("note,{header}{lines}").contains("a quote joins lines 2 to 3")
+}
+
+test "joined lines are numbered as in the file, after blank lines and long notes" {
+  text = "\u{feff}\r\n{header.trim()},\"a\nnote\"\n\n1,1,1950,A,B,,C,D,,\"a\r\nb\"\n"
+    + "1,2,1950,A,B,,C,D,,\"\n\n1,3,1950,A,B,,C,D,,\""
+  expect problem(text) == "a quote joins lines 7 to 9, which look like separate rows"
+  expect problem("\n\n{header.trim()},\"\n1,1,1950,A,B,,C,D,,\"\n").contains("lines 3 to 4")
+}
+
+test "names that make two lines look like entries can't be told from stray quotes" {
+  entry = "1,1,1950,\"A,,,,,\n7,7,7,A\",B,,C,D,\n"
+  expect problem(header + entry).contains("a quote joins lines 2 to 3")
 }
