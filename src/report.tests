@@ -90,3 +90,11 @@ test "whatever the names hold, each marriage is one line that starts with its nu
     expect lines[i + 2].words().list()[..3].join(" ") == "{each.volume} {each.page} {each.year}"
   }
 }
+
+const year_warning =
+  "The digits were taken as a name. Give the year after two names, with - for one that's forgotten."
+
+test "a year that's given after just one name doesn't pass for a search that found nothing" {
+  expect reported("Li", "1950", none, 3).lines()
+    == ["No marriages between 1950… and li… in any year.", year_warning]
+}
