@@ -1,5 +1,5 @@
 import ./query { parse_years }
-import ./register { Marriage }
+import ./register { Marriage, Year }
 
 const entries = """
   2,7,1951,Ada,Lind,Roth;Weiß,Ben,Kim,
@@ -97,4 +97,12 @@ const year_warning =
 test "a year that's given after just one name doesn't pass for a search that found nothing" {
   expect reported("Li", "1950", none, 3).lines()
     == ["No marriages between 1950… and li… in any year.", year_warning]
+}
+
+test "however a year is written, and whichever name it displaces, there's a warning" (year: Year) {
+  typed = each("{year}", "{year}-{year + 5}", "{year}s", "c.{year}", "~{year}", "１９５０", "١٩٥٠")
+  name = each("li", "-", "kim$")
+  years = each(none, some("1950"))
+  expect reported(name, typed, years, 3).lines().last() == year_warning
+  expect reported(typed, name, years, 3).lines().last() == year_warning
 }
