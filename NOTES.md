@@ -29,6 +29,8 @@
 - A volume or a page is a number from 1, and a year is from 1 to 9999. Other columns are ignored.
 - A number is shown plainly, so 007 and 7.0 are both 7. One such as 7.5 or 1,200 is refused.
 - A blank surname is refused. One with no letters, such as ?, is found by `-` or by `$` alone.
+- Digits in a name are searched for like letters. If that finds nothing, the clerk is told where a
+  year goes.
 - If both names have the same worst case, the question is about the one that's first in the alphabet.
 - The counts beside a question can add up to more than the list, since a marriage with several
   fitting surnames can remain after more than one answer.

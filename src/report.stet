@@ -18,13 +18,20 @@ pub fn text(index: Index, query: Query, answer: Answer) -> Text {
 
   match answer {
     :listed(places) => {
-      if places.is_empty() { return "No marriages {subject(query)}.\n" }
+      if places.is_empty() { return nothing_found(query) }
       "{heading(places.size, query)}:\n{listing(index, places)}"
     }
     :too_many(count, question) => {
       "{heading(count, query)}. That's too many to list.\n{advice(query, count, question)}"
     }
   }
+}
+
+// A name with digits is probably a misplaced year. It isn't refused, since a surname may have some.
+fn nothing_found(query: Query) -> Text {
+  line = "No marriages {subject(query)}.\n"
+  if not (query.first + query.second).chars.any(unicode.is_digit) { return line }
+  "{line}The digits were taken as a name. Give the year after two names, with - for one that's forgotten.\n"
 }
 
 fn heading(count: Size, query: Query) -> Text {
