@@ -68,3 +68,9 @@ test "so can every beginning of a key, whichever letters meet in it" {
     }
   }
 }
+
+test "rare capitals and accents are ignored like any others" {
+  expect key("Ꞩanders") == key("ꞩanders")
+  expect key("T\u{fe20}S\u{fe21}vetaeva") == "tsvetaeva$"
+  expect key("Dvorˇak") == "dvorak$"
+}
