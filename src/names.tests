@@ -74,3 +74,37 @@ test "rare capitals and accents are ignored like any others" {
   expect key("T\u{fe20}S\u{fe21}vetaeva") == "tsvetaeva$"
   expect key("Dvorˇak") == "dvorak$"
 }
+
+test "every letter matches its other case" {
+  set_time_limit(120s)
+  for code in 0..0x2_0000 {
+    c = Char.of(u32(code)) else continue
+    if c == '\u{345}' { continue }  // The Greek iota below is an accent, whose capital is a letter.
+    expect key("{unicode.upper_char(c)}") == key("{c}")
+    expect key("{unicode.lower_char(c)}") == key("{c}")
+  }
+}
+
+test "no accent changes a name" {
+  // These are Unicode's blocks of combining accents, and its loose accents and apostrophes.
+  (first, last) = each(
+    (0x300, 0x36f),
+    (0x483, 0x489),
+    (0x1ab0, 0x1ace),
+    (0x1dc0, 0x1dff),
+    (0x20d0, 0x20f0),
+    (0xfe20, 0xfe2f),
+    (0x2b9, 0x2df),
+    (0xa788, 0xa78c),
+  )
+
+  for code in first..=last {
+    accent = Char.of(u32(code)) else panic("these are all characters")
+    for letter in "aαб".chars { expect key("{letter}{accent}z") == "{letter}z$" }
+  }
+}
+
+test "marks that make another letter are kept" {
+  (marked, plain) = each(("Й", "И"), ("и\u{306}", "и"), ("ゴ", "コ"), ("ﾊﾟ", "ﾊ"), ("खा", "ख"))
+  expect key(marked) != key(plain)
+}
