@@ -20,7 +20,8 @@
 ## Other rules
 - A surname is matched from its very start: "berg" doesn't find van der Berg, nor "jones"
   Smith-Jones. "mu" finds Müller, but "mue" doesn't. Given names aren't searched.
-- Korean is matched by whole syllables, so 기 doesn't find 김.
+- Korean is matched by whole syllables, so 기 doesn't find 김. Marks that make another letter have
+  to match: й isn't и, ゴ isn't コ, and the vowel signs of Hindi or Thai count.
 - A list is in order of year, volume and page, and then as in the file.
 - Every line of the register is a marriage of its own, even if two lines are the same.
 - A quoted cell may have several lines. But the register is refused if quotes, such as two ditto

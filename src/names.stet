@@ -25,7 +25,8 @@ pub fn beginning(typed: Str) -> Text {
 fn letters(text: Str) -> Text {
   var kept = ""
   for c in unicode.nfkd(text).chars {
-    if is_part_of_spelling(c) { kept.push_char(c) }
+    makes_short_i = c == '\u{306}' and kept.ends_with("и")  // й is a letter of its own.
+    if is_part_of_spelling(c) or makes_short_i { kept.push_char(unicode.fold_char(c)) }
   }
 
   // Dropping an accent can bring two letters together that are written as one. If they were left
@@ -34,9 +35,20 @@ fn letters(text: Str) -> Text {
 }
 
 fn is_part_of_spelling(c: Char) -> Bool {
-  // Unicode calls these apostrophes letters, but nobody would type them as such.
-  if c is '\u{2b9}'..='\u{2bf}' { return false }
+  // Unicode calls some of these apostrophes and loose accents letters, but nobody would type them
+  // as such.
+  if c is '\u{2b9}'..='\u{2ff}' | '\u{a788}'..='\u{a78c}' { return false }
+  if unicode.is_default_ignorable(c) { return false }
 
-  // The categories are letters, marks and numbers. In many scripts, the vowels are marks.
-  unicode.category(c).label[0] is 'L' | 'M' | 'N' and not unicode.is_default_ignorable(c)
+  // The categories are letters, numbers and marks. In many scripts, the vowels are marks.
+  match unicode.category(c).label[0] {
+    'L' | 'N' => true
+    'M' => not is_accent(c)
+    else => false
+  }
+}
+
+// `text_search.fold` only drops the common ones. The two marks that voice a kana aren't accents.
+fn is_accent(mark: Char) -> Bool {
+  unicode.script(mark) is :inherited | :cyrillic and mark is not '\u{3099}' | '\u{309a}'
 }
