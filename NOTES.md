@@ -5,6 +5,14 @@
 - How many results are "too many"? It's taken as more than 20, which the clerk can change.
 - Is "the name ends there" an answer to "what's the next letter"? It's taken as one, and counts
   toward the worst case. Otherwise a Li could never be told from all the Lins and Lindqvists.
+- Should a comma or a line break separate former surnames too? Only a semicolon does. So a cell
+  with "Roth, Weiß" is one name that "wei" doesn't find, though it's listed just as two would be.
+  Splitting there would make two names of "Vries, de". Such a cell could also be refused.
+- Should a register have to end with a line break? It needn't, as CSV allows. So a file that's cut
+  short inside its last cell is searched without a warning. A cut between lines can't be seen at all.
+- Should other spellings of a name match? They don't: "th" doesn't find Þórðarson, katakana doesn't
+  find hiragana, and רוזן, with its final letter, doesn't find רוזנברג.
+- Should a year such as 50 be refused, or taken as 1950? It's taken as the years 48 to 52.
 
 ## Rules that must always hold
 1. If one partner's surname starts with one beginning, the other's starts with the other, and the
@@ -27,7 +35,8 @@
 - A quoted cell may have several lines. But the register is refused if quotes, such as two ditto
   marks, join a line that looks like an entry to another one or to the header. Such a line has a
   whole row's commas, and three cells that are numbers or just quotes.
-- A volume or a page is a number from 1, and a year is from 1 to 9999. Other columns are ignored.
+- A volume or a page is a number from 1, and a year is from 1 to 9999. Other columns are ignored,
+  but no two may have the same name.
 - A number is shown plainly, so 007 and 7.0 are both 7. One such as 7.5 or 1,200 is refused.
 - A blank surname is refused. One with no letters, such as ?, is found by `-` or by `$` alone.
 - Digits in a name are searched for like letters. If that finds nothing, the clerk is told where a

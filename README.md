@@ -29,7 +29,8 @@ the last question, and `all` lists the whole of the last search.
 
     $ printf 'mu sch 1950\nn\n' | tmp/marriages desk tmp/register.csv
 
-A register is a CSV file in UTF-8, with these columns in any order:
+A register is a CSV file in UTF-8, with these columns in any order. Semicolons separate a partner's
+former surnames.
 
     volume,page,year,given_1,surname_1,former_1,given_2,surname_2,former_2
     12,340,1951,Ada,Müller,Roth;de Vries,Ben,O'Brien,
@@ -62,7 +63,7 @@ fit, in terms of names that are already folded. The longer proofs are in src/pro
   of them. Asking about the other name wouldn't have a smaller worst case.
 - **A letter at the desk** is folded and added to the name that was asked about, and the other name
   and the years stay. A line that the desk refuses leaves its last search and open question alone.
-- **A register is never searched in part.** If it's accepted, each row has become one marriage, with
+- **No row of the register is skipped.** If it's accepted, each row has become one marriage, with
   the volume, page, year and present surnames that the CSV library decoded from that row. The index
   holds those marriages unchanged, in order of year, volume and page, and then as in the file.
 - **The volume and page shown are the marriage's own,** in the cells that are handed to the library
@@ -74,10 +75,11 @@ The proofs are about calls that return, and rely on the claims of Stet's own lib
 ## What's only tested
 
 - How names are folded, and so that a letter which the desk offers means the same when it's typed.
-- How a cell becomes a number or a list of former surnames, and which registers are refused.
+- How a cell becomes a number or a list of former surnames, and which registers are refused. That
+  includes one in which stray quotes make a single row of several lines.
 - How the command line, a typed search and its years are read, and the exit codes.
-- The table's layout and its names, the wording of a question with its counts, and that the desk
-  prints its replies.
+- The table's layout and its names, and the rest of what's printed: the heading with its count, "No
+  marriages", and a question with its counts. Also that the desk prints its replies.
 - Which name is asked about when both have the same worst case.
 
 The search is also compared with a plain one, on generated registers in Latin, Cyrillic, Greek,
