@@ -117,3 +117,69 @@ test "a reader that goes away ends the tool with 141" with scenarios {
     expect process.wait_for_exit(1m) == 141
   })
 }
+
+// Runs a command on a register r.csv that has these lines below its header.
+fn run_on(lines: Str, command: Str, input: Str = "") -> CommandResult {
+  write_file("r.csv", register.header_line() + lines)
+  run_command(command, input: input)
+}
+
+const roth_and_weiss = "1,1,1950,Ada,Lind,\"Roth, Weiß\",Ben,Kim,\n"
+
+test "a former surname after a comma is found" with scenarios {
+  listed = """
+    1 marriage between kim… and wei… in any year:
+    Volume  Page  Year  Partners
+         1     1  1950  Ada Lind (formerly Roth, Weiß) and Ben Kim
+
+    """
+
+  with_tool(() => {
+    expect run_on(roth_and_weiss, "find r.csv wei kim") == CommandResult { stdout: listed }
+  })
+}
+
+test "so is one after a line break, or any mix of separators" with scenarios {
+  lines = "2,1,1951,Carl,Kim,,Eva,Lind,\"Roth\nWeiß\"\n"
+    + "2,2,1951,Dan,Kim,,Ina,Lind,\"Ott,Roth; ,\r\nWeber ,Weiß,\"\n"
+    + "2,3,1951,Ed,Kim,,Jo,Lind,Roth;Weiß\n"
+  listed = """
+    3 marriages between kim… and we… from 1948 to 1952:
+    Volume  Page  Year  Partners
+         2     1  1951  Carl Kim and Eva Lind (formerly Roth, Weiß)
+         2     2  1951  Dan Kim and Ina Lind (formerly Ott, Roth, Weber, Weiß)
+         2     3  1951  Ed Kim and Jo Lind (formerly Roth, Weiß)
+
+    """
+
+  with_tool(() => {
+    expect run_on(lines, "find r.csv kim we 1950") == CommandResult { stdout: listed }
+  })
+}
+
+test "nothing else separates surnames, and only former ones are split" with scenarios {
+  lines = """
+    4,1,1950,"Ada, Wilma","Roth, Weiß",,Ben,Kim,
+    4,2,1950,Eva,Lind,Roth/Weiß;Ott-Weiß;von Weiß,Carl,Kim,
+    4,3,1950,Ina,Lind,"Vries, de",Dan,Kim,
+
+    """
+  replies = """
+    No marriages between kim… and wei… in any year.
+
+    1 marriage between kim… and vries$ in any year:
+    Volume  Page  Year  Partners
+         4     3  1950  Ina Lind (formerly Vries, de) and Dan Kim
+
+    1 marriage between de$ and kim… in any year:
+    Volume  Page  Year  Partners
+         4     3  1950  Ina Lind (formerly Vries, de) and Dan Kim
+
+
+    """
+
+  with_tool(() => {
+    expect run_on(lines, "desk r.csv", input: "wei kim\nvries$ kim\nde$ kim\n")
+      == CommandResult { stdout: replies }
+  })
+}
