@@ -1,4 +1,7 @@
 import random
+import ./index { Index }
+import ./query { Query }
+import ./search
 
 const header = "volume,page,year,given_1,surname_1,former_1,given_2,surname_2,former_2\n"
 
@@ -102,6 +105,66 @@ test "any entries are read as written, with the columns in any order" (
   }
 
   expect read == marriages
+}
+
+table Separator | text: Str {
+  semicolon     | ";"
+  comma         | ","
+  lf            | "\n"
+  crlf          | "\r\n"
+  cr            | "\r"
+}
+
+table Spacing | text: Str {
+  tight       | ""
+  space       | " "
+  mixed       | "\t\u{a0}\u{3000}"
+}
+
+// A surname as a clerk might enter it. With no letters, it's an empty part of the cell.
+data Entered { before: Spacing, letters: Letters, after: Spacing, separator: Separator }
+type Letters = List<Letter> where it.size <= 3
+type EnteredNames = List<Entered> where it.size <= 6
+
+table Letter | text: Str {
+  ascii      | "A"
+  accented   | "ß"
+  chinese    | "李"
+  korean     | "김"
+  spaced     | "de V"
+  hyphenated | "t-W"
+  slashed    | "h/W"
+}
+
+fn Entered.surname(self) -> Text { @letters.map(letter => letter.text).join("") }
+
+test "every former surname finds its marriage, however they're separated" (entered: EnteredNames) {
+  var cell = ""
+  for i, name in entered {
+    if i > 0 { cell += name.separator.text }
+    cell += "{name.before.text}{name.surname()}{name.after.text}"
+  }
+
+  (side, line, spouse) = each(
+    (0, "1,1,1950,Ada,Lind,\"{cell}\",Ben,Kim,\n", "kim"),
+    (1, "1,1,1950,Ada,Lind,,Ben,Kim,\"{cell}\"\n", "lind"),
+  )
+
+  marriages = parse(header + line)
+  index = Index.new(marriages)
+  surnames = entered.map(name => name.surname()).filter(surname => not surname.is_empty())
+  for surname in surnames {
+    expect search.answer(index, Query.new("{surname}$", spouse, none), none) is :listed([0])
+  }
+
+  // What's read has no trace of the separators, so no answer can depend on them.
+  var partners = [
+    Partner { given_name: "Ada", surname: "Lind" },
+    Partner { given_name: "Ben", surname: "Kim" },
+  ]
+
+  partners[side].former_surnames = surnames
+  expect marriages == [Marriage { volume: 1, page: 1, year: 1950, partners }]
 }
 
 fn volume_in(cell: Str) -> Int? {
