@@ -1,13 +1,13 @@
 # Notes
 
 ## Open questions
+- Should the check for stray quotes let former surnames off? It doesn't, so it comes before rule 8.
+  A cell with a line break and many commas, beside numbers or empty quoted cells, can make two lines
+  look like entries. That register is refused, though with semicolons it would be read.
 - How rough is "roughly the year"? It's taken as two years either way. A range of years is exact.
 - How many results are "too many"? It's taken as more than 20, which the clerk can change.
 - Is "the name ends there" an answer to "what's the next letter"? It's taken as one, and counts
   toward the worst case. Otherwise a Li could never be told from all the Lins and Lindqvists.
-- Should a comma or a line break separate former surnames too? Only a semicolon does. So a cell
-  with "Roth, Weiß" is one name that "wei" doesn't find, though it's listed just as two would be.
-  Splitting there would make two names of "Vries, de". Such a cell could also be refused.
 - Should a register have to end with a line break? It needn't, as CSV allows. So a file that's cut
   short inside its last cell is searched without a warning. A cut between lines can't be seen at all.
 - Should other spellings of a name match? They don't: "th" doesn't find Þórðarson, katakana doesn't
@@ -24,10 +24,16 @@
    smallest worst case, and every marriage in the list is still there after one of the answers.
 6. The volume and page that are shown are the ones in the register. A register that can't be read
    in full is refused, and never searched in part.
+7. Every former surname in a cell finds its marriage, however short it is, and whether a semicolon,
+   a comma or a line break separates it from the others.
+8. Changing one of those separators to another never changes an answer.
 
 ## Other rules
 - A surname is matched from its very start: "berg" doesn't find van der Berg, nor "jones"
   Smith-Jones. "mu" finds Müller, but "mue" doesn't. Given names aren't searched.
+- Nothing else separates former surnames: not a space, a hyphen or a slash. A line break is LF, CR
+  or both. Spaces around each surname are dropped, empty parts are ignored, and they're listed in
+  the cell's order. Present surnames and given names are never split. `invent` writes semicolons.
 - Korean is matched by whole syllables, so 기 doesn't find 김. Marks that make another letter have
   to match: й isn't и, ゴ isn't コ, and the vowel signs of Hindi or Thai count.
 - A list is in order of year, volume and page, and then as in the file.

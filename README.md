@@ -29,11 +29,17 @@ the last question, and `all` lists the whole of the last search.
 
     $ printf 'mu sch 1950\nn\n' | tmp/marriages desk tmp/register.csv
 
-A register is a CSV file in UTF-8, with these columns in any order. Semicolons separate a partner's
-former surnames.
+A register is a CSV file in UTF-8, with these columns in any order. Semicolons, commas or line
+breaks separate a partner's former surnames, in any mix. As always in CSV, a cell with a comma or a
+line break needs quotes around it.
 
     volume,page,year,given_1,surname_1,former_1,given_2,surname_2,former_2
     12,340,1951,Ada,Müller,Roth;de Vries,Ben,O'Brien,
+    12,341,1951,Eva,Lind,"Roth, Weiß",Carl,Kim,
+
+## Limits
+
+- A former surname can't have a comma in it. "Vries, de" becomes two, Vries and de.
 
 ## How it works
 

@@ -11,7 +11,10 @@ pub data Marriage { volume: Number, page: Number, year: Year, partners: [Partner
 type Surname = Text
   where not unicode.trim(it).is_empty(), "can't be blank (write ? if it's unknown)"
 
-// One line of the file. A partner's former surnames share a cell, with semicolons between them.
+// A partner's former surnames share a cell, with any of these between them.
+const former_separators = ascii_set(";,\r\n")
+
+// One line of the file.
 data Row {
   volume: Number,
   page: Number,
@@ -112,7 +115,7 @@ spec fn is_from(marriage: Marriage, row: Row) -> Bool {
 
 fn partner(given_name: Str, surname: Str, former_cell: Str) -> Partner {
   var former_surnames = List<Text>()
-  for part in former_cell.split(';') {
+  for part in former_cell.split_in(former_separators) {
     former = unicode.trim(part)
     if not former.is_empty() { former_surnames.push(former) }
   }

@@ -62,8 +62,14 @@ fn wrapped(partner: Partner) -> Partner {
   Partner {
     given_name: "G{partner.given_name}g",
     surname: "S{partner.surname}s",
-    former_surnames: partner.former_surnames.map(former => "F{former.replace(";", "")}f"),
+    former_surnames: partner.former_surnames.map(former => "F{without_separators(former)}f"),
   }
+}
+
+fn without_separators(name: Str) -> Text {
+  var kept = Text(name)
+  for separator in Separator.all { kept = kept.replace(separator.text, "") }
+  kept
 }
 
 test "any entries are read as written, with the columns in any order" (
@@ -270,4 +276,10 @@ test "joined lines are numbered as in the file, after blank lines and long notes
 test "names that make two lines look like entries can't be told from stray quotes" {
   entry = "1,1,1950,\"A,,,,,\n7,7,7,A\",B,,C,D,\n"
   expect problem(header + entry).contains("a quote joins lines 2 to 3")
+}
+
+test "nor can former surnames that do, though with semicolons the same ones are read" {
+  entry = "1,1,1950,Ada,Lind,\"A,B,C,D,E\nF,G,H,I,J,K,\",\"\",Kim,\"\"\n"
+  expect problem(header + entry).contains("a quote joins lines 2 to 3")
+  expect problem(header + entry.replace("E\nF", "E;F")) == "none"
 }

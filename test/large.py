@@ -31,7 +31,7 @@ def key(surname):
 
 
 def keys(surname, former):
-    return tuple(key(name) for name in [surname, *former.split(";")] if name)
+    return tuple(key(name) for name in [surname, *re.split("[;,\r\n]", former)] if name.strip())
 
 
 def read_register(path):
