@@ -183,3 +183,48 @@ test "nothing else separates surnames, and only former ones are split" with scen
       == CommandResult { stdout: replies }
   })
 }
+
+fn bad_year(typed: Str) -> CommandResult {
+  refusal("\"{typed}\" isn't a year such as 1950, or a range such as 1945-1955")
+}
+
+test "find refuses a short year" with scenarios {
+  with_tool(() => {
+    expect run_on(roth_and_weiss, "find r.csv roth kim 50") == bad_year("50")
+    expect run_on(roth_and_weiss, "find r.csv roth kim 950-1955") == bad_year("950-1955")
+  })
+}
+
+test "so does the desk, and its question stays open" with scenarios {
+  lines = roth_and_weiss + "1,2,1951,Eva,Weber,,Carl,Kim,\n"
+  replies = """
+    2 marriages between kim… and we… from 1948 to 1952. That's too many to list.
+    Ask: which letter comes after "we"? That leaves at most 1.
+      web 1  wei 1
+
+    1 marriage between kim… and wei… from 1948 to 1952:
+    Volume  Page  Year  Partners
+         1     1  1950  Ada Lind (formerly Roth, Weiß) and Ben Kim
+
+
+    """
+
+  with_tool(() => {
+    expect run_on(lines, "desk r.csv --limit 1", input: "we kim 1950\nroth kim 48-52\ni\n")
+      == CommandResult { ..bad_year("48-52"), stdout: replies }
+  })
+}
+
+test "an early year is searched for with zeros in front" with scenarios {
+  lines = "1,1,50,Ada,Roth,,Ben,Kim,\n9,1,1950,Eva,Roth,,Carl,Kim,\n"
+  listed = """
+    1 marriage between kim… and roth… from 48 to 52:
+    Volume  Page  Year  Partners
+         1     1    50  Ada Roth and Ben Kim
+
+    """
+
+  with_tool(() => {
+    expect run_on(lines, "find r.csv roth kim 0050") == CommandResult { stdout: listed }
+  })
+}
