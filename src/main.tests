@@ -1,5 +1,6 @@
 // These tests run the real main on a simulated machine.
 import server/scenarios { CommandResult, becomes_true, run_command, start_command, write_file }
+import ./register { Year }
 
 const sample = """
   volume,page,year,given_1,surname_1,former_1,given_2,surname_2,former_2
@@ -226,5 +227,27 @@ test "an early year is searched for with zeros in front" with scenarios {
 
   with_tool(() => {
     expect run_on(lines, "find r.csv roth kim 0050") == CommandResult { stdout: listed }
+  })
+}
+
+// The visitor gives the year's last few digits, or all four, or those with a zero in front.
+test "a marriage's year finds it if it's typed in full, and is otherwise refused" (year: Year)
+    with scenarios {
+  with_tool(() => {
+    line = "1,1,{year},Ada,Roth,,Ben,Kim,\n"
+    for digit_count in 1..=5 {
+      digits = Text(year.zero_pad(5).last_bytes(digit_count))
+      for typed in [digits, "{digits}-9999", "0001-{digits}", "{digits}-{digits}"] {
+        found = run_on(line, "find r.csv roth kim {typed}")
+        replied = run_on(line, "desk r.csv", input: "roth kim {typed}\n")
+        for outcome in [found, replied] {
+          if digit_count < 4 {
+            expect outcome == bad_year(typed)
+          } else {
+            expect outcome.exit_code == 0 and outcome.stdout.contains("Ada Roth and Ben Kim")
+          }
+        }
+      }
+    }
   })
 }

@@ -41,6 +41,10 @@ BadYears is Shown {
 
 // A single year is taken as rough, and a range as exact.
 pub fn parse_years(typed: Str) -> Years {
+  // Nothing is searched for unless the century was typed, at both ends of a range.
+  claim if succeeds { has_century(typed.cut('-').0) }
+  claim if succeeds and typed.cut('-').1 is some(second) { has_century(second) }
+
   (start, end) = typed.cut('-')
   first = parse_year(start) else fail BadYears { typed }
   last_typed = end else return around(first)
@@ -48,6 +52,8 @@ pub fn parse_years(typed: Str) -> Years {
   if first > last { fail BadYears { typed } }
   Years { first, last }
 }
+
+spec fn has_century(typed: Str) -> Bool { typed.size >= 4 and typed.parse_digits(10) is not none }
 
 fn parse_year(digits: Str) -> Year? { Year.of(try digits.parse_digits(10)) }
 
