@@ -12,7 +12,6 @@
   short inside its last cell is searched without a warning. A cut between lines can't be seen at all.
 - Should other spellings of a name match? They don't: "th" doesn't find Þórðarson, katakana doesn't
   find hiragana, and רוזן, with its final letter, doesn't find רוזנברג.
-- Should a year such as 50 be refused, or taken as 1950? It's taken as the years 48 to 52.
 
 ## Rules that must always hold
 1. If one partner's surname starts with one beginning, the other's starts with the other, and the
@@ -27,6 +26,7 @@
 7. Every former surname in a cell finds its marriage, however short it is, and whether a semicolon,
    a comma or a line break separates it from the others.
 8. Changing one of those separators to another never changes an answer.
+9. A year typed with fewer than four digits is never searched for.
 
 ## Other rules
 - A surname is matched from its very start: "berg" doesn't find van der Berg, nor "jones"
@@ -43,6 +43,8 @@
   whole row's commas, and three cells that are numbers or just quotes.
 - A volume or a page is a number from 1, and a year is from 1 to 9999. Other columns are ignored,
   but no two may have the same name.
+- A typed year that's too short is refused like any bad year, with exit code 2. The century is never
+  guessed. A year in the register may be short, and years are shown without zeros in front.
 - A number is shown plainly, so 007 and 7.0 are both 7. One such as 7.5 or 1,200 is refused.
 - A blank surname is refused. One with no letters, such as ?, is found by `-` or by `$` alone.
 - Digits in a name are searched for like letters. If that finds nothing, the clerk is told where a
@@ -51,4 +53,5 @@
 - The counts beside a question can add up to more than the list, since a marriage with several
   fitting surnames can remain after more than one answer.
 - At the desk, spaces separate the names, so van der Berg is typed as vanderberg. After a line that
-  it can't understand, the desk says so and carries on, and exits with 2 at the end.
+  it can't understand, such as one with a short year, the desk says so and keeps its last search and
+  open question. It carries on, and exits with 2 at the end.

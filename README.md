@@ -21,6 +21,7 @@ Build it with `stet build -o tmp/marriages`. Then make up a register, and search
 - Case, accents, spaces and punctuation are ignored, and former surnames match too.
 - Give `-` for a name that's forgotten. End a name with `$` if it's whole: `Li$` isn't Lind.
 - The year is optional. `1950` means 1948 to 1952, and a range such as `1945-1955` is exact.
+  A year with fewer than four digits is refused, so the year 50 is `0050`.
 - Up to 20 marriages are listed. `--limit N` changes that, and `--all` lists them all.
 - It exits with 1 if `find` finds nothing, and with 2 for a mistake in the input.
 
@@ -75,6 +76,8 @@ fit, in terms of names that are already folded. The longer proofs are in src/pro
 - **The volume and page shown are the marriage's own,** in the cells that are handed to the library
   that lays out the table. When `find` lists marriages, it prints their heading and that table.
 - **A rough year** is widened by two years either way.
+- **A short year is refused** by the function that reads typed years, alone or at either end of a
+  range. That `find` and the desk use it, and that it accepts the other years, is only tested.
 
 The proofs are about calls that return, and rely on the claims of Stet's own libraries.
 

@@ -55,7 +55,11 @@ pub fn parse_years(typed: Str) -> Years {
 
 spec fn has_century(typed: Str) -> Bool { typed.size >= 4 and typed.parse_digits(10) is not none }
 
-fn parse_year(digits: Str) -> Year? { Year.of(try digits.parse_digits(10)) }
+// Whoever types 50 probably means 1950, but the century isn't guessed. The year 50 is 0050.
+fn parse_year(digits: Str) -> Year? {
+  if digits.size < 4 { return none }
+  Year.of(try digits.parse_digits(10))
+}
 
 fn around(year: Year) -> Years {
   claim every other: Year {

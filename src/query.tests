@@ -2,7 +2,7 @@ test parse_years {
   "1950"      => Years { first: 1948, last: 1952 }
   "1945-1955" => Years { first: 1945, last: 1955 }
   "1950-1950" => Years { first: 1950, last: 1950 }
-  "1"         => Years { first: 1, last: 3 }
+  "0001"      => Years { first: 1, last: 3 }
   "9999"      => Years { first: 9997, last: 9999 }
 }
 
@@ -10,6 +10,10 @@ test "what isn't a year or a range is refused" {
   typed =
     each("", "0", "10000", "-1950", "1950-", "1950-55", "1-2-3", "+1950", "berg", "9".repeat(30))
   expect parse_years(typed) fails BadYears { .. }
+}
+
+test "so is the year 0, or a range that runs backward, with all four digits" {
+  expect parse_years(each("0000", "0000-1950", "1950-0055")) fails BadYears { .. }
 }
 
 test "the beginnings are folded, and then put in order" {

@@ -81,7 +81,8 @@ def main():
         subprocess.run([PROGRAM, "invent", "1000000"], stdout=file, check=True)
 
     typed = "".join(
-        f"{a or '-'} {b or '-'} {first}-{last}\nall\n{b or '-'} {a or '-'} {first}-{last}\n"
+        f"{a or '-'} {b or '-'} {first:04}-{last:04}\nall\n"
+        f"{b or '-'} {a or '-'} {first:04}-{last:04}\n"
         for a, b, first, last in SEARCHES
     )
     command = [PROGRAM, "desk", "register.csv"]
