@@ -185,6 +185,20 @@ test "nothing else separates surnames, and only former ones are split" with scen
   })
 }
 
+test "a former surname of one letter is found" with scenarios {
+  listed = """
+    1 marriage between kim… and 李… in any year:
+    Volume  Page  Year  Partners
+         3     7  1960  Mei Wang (formerly 李) and Ben Kim
+
+    """
+
+  with_tool(() => {
+    expect run_on("3,7,1960,Mei,Wang,李,Ben,Kim,\n", "find r.csv 李 kim")
+      == CommandResult { stdout: listed }
+  })
+}
+
 fn bad_year(typed: Str) -> CommandResult {
   refusal("\"{typed}\" isn't a year such as 1950, or a range such as 1945-1955")
 }

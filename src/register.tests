@@ -173,6 +173,17 @@ test "every former surname finds its marriage, however they're separated" (enter
   expect marriages == [Marriage { volume: 1, page: 1, year: 1950, partners }]
 }
 
+test "any one character is a former surname, unless it's a separator or a space" {
+  set_time_limit(120s)
+  for code in 0..0x4_0000 {
+    c = Char.of(u32(code)) else continue
+    if c is ';' | ',' | '\n' | '\r' { continue }
+    alone = partner("", "", "{c}").former_surnames
+    expect if c.is_space() { alone.is_empty() } else { alone == ["{c}"] }
+    expect partner("", "", "A{c}B").former_surnames == ["A{c}B"]
+  }
+}
+
 fn volume_in(cell: Str) -> Int? {
   marriages = parse("{header}\"{cell}\",1,1950,A,B,,C,D,\n") catch _ { return none }
   marriages[0].volume
