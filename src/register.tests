@@ -72,22 +72,28 @@ fn without_separators(name: Str) -> Text {
   kept
 }
 
-test "any entries are read as written, with the columns in any order" (
-  drawn: List<Marriage>,
-  seed: Int,
-) {
-  marriages = drawn.map(each => Marriage {
-    ..each,
-    partners: [wrapped(each.partners[0]), wrapped(each.partners[1])],
+// The rule about stray quotes, from the words of NOTES.md, for a row of ten cells.
+fn joins_two_entries(row: Str) -> Bool {
+  entries = row.lines().count(line => {
+    numbers_or_quotes = line.split(',').filter(cell => {
+      unquoted = cell.split('"').list().join("")
+      unquoted.trim().to_float() is not none or unquoted != cell and unquoted.is_blank()
+    })
+
+    line.count(",") >= 9 and numbers_or_quotes.size >= 3
   })
 
+  entries >= 2
+}
+
+// The file is refused if that rule says so, and otherwise has to be read exactly.
+fn expect_read_as_written(marriages: [Marriage], seed: Int) {
   var order = List.filled_by(10, i => i), rng = random.new(seed)
   rng.shuffle(edit order)
 
-  var text = quoted_line("{header.trim()},note".split(',').map(name => Text(name)), order)
-  for each in marriages {
+  rows = marriages.map(each => {
     [a, b] = each.partners
-    text += quoted_line(
+    quoted_line(
       [
         "{each.volume}",
         "{each.page}",
@@ -102,15 +108,43 @@ test "any entries are read as written, with the columns in any order" (
       ],
       order,
     )
-  }
+  })
 
-  // Names with a whole row's commas and a line break can look like entries that quotes have joined.
-  read = parse(text) catch JoinedLines(_) {
-    expect text.count(",") >= 9 * (marriages.size + 1) + 9
-    return
+  columns = "{header.trim()},note".split(',').map(name => Text(name))
+  text = quoted_line(columns, order) + rows.join("")
+  if rows.any(row => joins_two_entries(row)) {
+    expect parse(text) fails JoinedLines { .. }
+  } else {
+    expect parse(text) == marriages
   }
+}
 
-  expect read == marriages
+test "any entries are read as written, with the columns in any order" (
+  drawn: List<Marriage>,
+  seed: Int,
+) {
+  marriages = drawn.map(each => Marriage {
+    ..each,
+    partners: [wrapped(each.partners[0]), wrapped(each.partners[1])],
+  })
+
+  expect_read_as_written(marriages, seed)
+}
+
+// Drawn names seldom come near the rule, so these have two lines that are on either side of it.
+test "so are names with many commas, unless two of their lines look like entries" (seed: Int) {
+  set_time_limit(120s)
+  cell = each("7", " 1.5 ", "\"", "")
+  for commas in 0..=10 {
+    for numbers in 0..=min(commas, 3) {
+      line = "{",{cell}".repeat(numbers)}{",x".repeat(commas - numbers)}"
+      for name in ["A{line}\nB{line},x", "A\nB{line},x\r\nC{line},x\nD"] {
+        var marriage = sample()
+        marriage.partners[0].given_name = name
+        expect_read_as_written([sample(), marriage], seed)
+      }
+    }
+  }
 }
 
 table Separator | text: Str {
