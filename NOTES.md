@@ -4,14 +4,6 @@
 - Should the check for stray quotes let former surnames off? It doesn't, so it comes before rule 8.
   A cell with a line break and many commas, beside numbers or empty quoted cells, can make two lines
   look like entries. That register is refused, though with semicolons it would be read.
-- How rough is "roughly the year"? It's taken as two years either way. A range of years is exact.
-- How many results are "too many"? It's taken as more than 20, which the clerk can change.
-- Is "the name ends there" an answer to "what's the next letter"? It's taken as one, and counts
-  toward the worst case. Otherwise a Li could never be told from all the Lins and Lindqvists.
-- Should a register have to end with a line break? It needn't, as CSV allows. So a file that's cut
-  short inside its last cell is searched without a warning. A cut between lines can't be seen at all.
-- Should other spellings of a name match? They don't: "th" doesn't find Þórðarson, katakana doesn't
-  find hiragana, and רוזן, with its final letter, doesn't find רוזנברג.
 
 ## Rules that must always hold
 1. If one partner's surname starts with one beginning, the other's starts with the other, and the
@@ -29,15 +21,24 @@
 9. A year typed with fewer than four digits is never searched for.
 
 ## Other rules
+- "Roughly the year" is two years either way. A range of years is exact.
+- "Too many" is more than 20, which the clerk can change.
+- "The name ends there" is an answer to "what's the next letter", and counts toward the worst case.
+  Otherwise a Li could never be told from all the Lins and Lindqvists.
 - A surname is matched from its very start: "berg" doesn't find van der Berg, nor "jones"
   Smith-Jones. "mu" finds Müller, but "mue" doesn't. Given names aren't searched.
-- Nothing else separates former surnames: not a space, a hyphen or a slash. A line break is LF, CR
-  or both. Spaces around each surname are dropped, empty parts are ignored, and they're listed in
-  the cell's order. Present surnames and given names are never split. `invent` writes semicolons.
+- Other spellings of a name don't match: "th" doesn't find Þórðarson, katakana doesn't find
+  hiragana, and רוזן, with its final letter, doesn't find רוזנברג.
+- Only the separators of rule 7 split former surnames: not a space, a hyphen or a slash. A line
+  break is LF, CR or both. Spaces around each surname are dropped, empty parts are ignored, and
+  they're listed in the cell's order. Present surnames and given names are never split. `invent`
+  writes semicolons.
 - Korean is matched by whole syllables, so 기 doesn't find 김. Marks that make another letter have
   to match: й isn't и, ゴ isn't コ, and the vowel signs of Hindi or Thai count.
 - A list is in order of year, volume and page, and then as in the file.
 - Every line of the register is a marriage of its own, even if two lines are the same.
+- A register needn't end with a line break, since spreadsheets write such files. So rule 6 can't
+  cover a file that's cut between lines, or inside its last cell.
 - A quoted cell may have several lines. But the register is refused if quotes, such as two ditto
   marks, join a line that looks like an entry to another one or to the header. Such a line has a
   whole row's commas, and three cells that are numbers or just quotes.

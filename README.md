@@ -41,6 +41,10 @@ line break needs quotes around it.
 ## Limits
 
 - A former surname can't have a comma in it. "Vries, de" becomes two, Vries and de.
+- Other spellings of a name don't match. "th" doesn't find Þórðarson, nor "mue" Müller, and katakana
+  doesn't find hiragana.
+- A register needn't end with a line break. A file that's cut between lines, or inside its last
+  cell, can't be noticed, and what's left of it is searched.
 
 ## How it works
 
