@@ -1,24 +1,27 @@
 # Notes
 
 ## Open questions
-- Should the check for stray quotes let former surnames off? It doesn't, so it comes before rule 8.
-  A cell with a line break and many commas, beside numbers or empty quoted cells, can make two lines
-  look like entries. That register is refused, though with semicolons it would be read.
+None.
 
 ## Rules that must always hold
 1. If one partner's surname starts with one beginning, the other's starts with the other, and the
-   year fits, the marriage is found. A recorded former surname is as good as the present one.
+   year and any given beginnings fit, the marriage is found. A recorded former surname is as good as
+   the present one.
 2. No other marriage is found. One partner can't stand for both beginnings.
-3. Swapping the two names never changes the answer.
+3. Swapping the two names never changes the answer, with or without given names.
 4. A marriage is listed once and counted once, however many of its names fit.
-5. When there are too many results, the clerk is asked about the name whose next letter leaves the
-   smallest worst case, and every marriage in the list is still there after one of the answers.
+5. When there are too many results, the clerk is asked about the surname whose next letter leaves
+   the smallest worst case, and every marriage in the list is still there after one of the answers.
 6. The volume and page that are shown are the ones in the register. A register that can't be read
    in full is refused, and never searched in part.
 7. Every former surname in a cell finds its marriage, however short it is, and whether a semicolon,
    a comma or a line break separates it from the others.
-8. Changing one of those separators to another never changes an answer.
+8. Changing one of those separators to another never changes an answer, unless the check for stray
+   quotes then refuses the register. That check comes first.
 9. A year typed with fewer than four digits is never searched for.
+10. A given name counts only for the partner whose surname it's typed with, and adding one never
+    adds a marriage.
+11. Every marriage in a list is still there after one of the given-name question's answers.
 
 ## Other rules
 - "Roughly the year" is two years either way. A range of years is exact.
@@ -26,12 +29,25 @@
 - "The name ends there" is an answer to "what's the next letter", and counts toward the worst case.
   Otherwise a Li could never be told from all the Lins and Lindqvists.
 - A surname is matched from its very start: "berg" doesn't find van der Berg, nor "jones"
-  Smith-Jones. "mu" finds Müller, but "mue" doesn't. Given names aren't searched.
+  Smith-Jones. "mu" finds Müller, but "mue" doesn't.
+- A given beginning follows a `+`, and is read like a surname's. It fits if it begins any word of the
+  recorded given name, or all the words run together. A trailing `+` is ignored, but a second one is
+  refused wherever it is, as in `mu+ada+`.
+- White space, hyphens and commas separate a given name's words. Any dash counts as a hyphen, and the
+  Arabic and East Asian commas count too. A full stop or a slash doesn't separate.
+- A given name with no letters fits every beginning, and `+$` finds only those. It offers no letter
+  to the given-name question, but is counted in each answer.
+- The given-name question follows "Both names are whole" or "One more letter may not shorten the
+  list", and nothing else. It's about the partner whose next letter leaves the smaller worst case,
+  of those who have a letter or `$` to offer.
+- At the desk, one word that begins with `+` replaces the given beginning that was asked about, so a
+  lone `+` clears it. It's refused unless the last reply had a given-name question.
+- `find` takes `-+ada` for an option, and refuses it. `+ada` means the same, and the desk takes both.
 - Other spellings of a name don't match: "th" doesn't find Þórðarson, katakana doesn't find
   hiragana, and רוזן, with its final letter, doesn't find רוזנברג.
 - Only the separators of rule 7 split former surnames: not a space, a hyphen or a slash. A line
   break is LF, CR or both. Spaces around each surname are dropped, empty parts are ignored, and
-  they're listed in the cell's order. Present surnames and given names are never split. `invent`
+  they're listed in the cell's order. Present surnames are never split. `invent`
   writes semicolons.
 - Korean is matched by whole syllables, so 기 doesn't find 김. Marks that make another letter have
   to match: й isn't и, ゴ isn't コ, and the vowel signs of Hindi or Thai count.
@@ -48,11 +64,12 @@
   guessed. A year in the register may be short, and years are shown without zeros in front.
 - A number is shown plainly, so 007 and 7.0 are both 7. One such as 7.5 or 1,200 is refused.
 - A blank surname is refused. One with no letters, such as ?, is found by `-` or by `$` alone.
-- Digits in a name are searched for like letters. If that finds nothing, the clerk is told where a
-  year goes.
-- If both names have the same worst case, the question is about the one that's first in the alphabet.
+- Digits in a surname or a given name count as letters. If a search with digits finds nothing, the
+  clerk is told where a year goes.
+- A heading has the partners in order of surname beginning, and then of given beginning, none first.
+  If both have the same worst case, either question is about the first.
 - The counts beside a question can add up to more than the list, since a marriage with several
-  fitting surnames can remain after more than one answer.
+  fitting names can remain after more than one answer.
 - At the desk, spaces separate the names, so van der Berg is typed as vanderberg. After a line that
   it can't understand, such as one with a short year, the desk says so and keeps its last search and
-  open question. It carries on, and exits with 2 at the end.
+  open questions. It carries on, and exits with 2 at the end.
