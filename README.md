@@ -45,6 +45,9 @@ line break needs quotes around it.
   doesn't find hiragana.
 - A register needn't end with a line break. A file that's cut between lines, or inside its last
   cell, can't be noticed, and what's left of it is searched.
+- The check for stray quotes comes before the separators of former surnames. A cell with a line
+  break and many commas, beside numbers or empty quoted cells, can look like two joined entries.
+  That register is refused with its line numbers, and loads if the cell has semicolons instead.
 
 ## How it works
 
