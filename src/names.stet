@@ -1,4 +1,4 @@
-// How a surname is compared with what a visitor remembers of it.
+// How a name is compared with what a visitor remembers of it.
 //
 // A surname fits a beginning if its key starts with that beginning. Every key ends with a mark, so
 // "li" fits both Li and Lind, and "li$" fits only Li.
@@ -11,6 +11,21 @@ pub fn key(surname: Str) -> Text {
   claim is_whole(result)
 
   letters(surname) + end_mark
+}
+
+// A given name has a key for each word that has letters, and one for all its words run together.
+// So it has none if it's unknown.
+pub fn given_keys(given_name: Str) -> List<Text> {
+  claim every each in result { is_whole(each) }
+
+  var spellings = unicode.split_where(given_name, separates_words)
+  if spellings.size > 1 { spellings.push(given_name) }
+  spellings.map(spelling => key(spelling)).into_filtered(each => each != end_mark)
+}
+
+// The other commas are Arabic, ideographic and full-width.
+fn separates_words(c: Char) -> Bool {
+  c.is_space() or unicode.category(c) is :dash_punctuation or c is ',' | '،' | '、' | '，'
 }
 
 // No letter can follow a beginning that's a whole name.

@@ -26,6 +26,29 @@ test beginning {
   ""     => ""
 }
 
+test given_keys {
+  "Adèle"         => ["adele$"]
+  "Anna Maria"    => ["anna$", "maria$", "annamaria$"]
+  "Hans-Peter"    => ["hans$", "peter$", "hanspeter$"]
+  "Ida,Jr."       => ["ida$", "jr$", "idajr$"]
+  "Ada ? -, Eva"  => ["ada$", "eva$", "adaeva$"]
+  "D'Arcy/J.R.;M" => ["darcyjrm$"]
+  ""              => []
+  "?"             => []
+  "? - ?"         => []
+}
+
+test "any white space, hyphen or comma separates a given name's words" {
+  separator = each("\t", "\r\n", "\u{a0}", "\u{3000}", "\u{2010}", "\u{2011}", "–", "،", "、", "，")
+  expect given_keys("Anna{separator}Maria") == given_keys("Anna Maria")
+}
+
+test "a given name that's typed in full is a key, unless it has no letters" (given_name: Text) {
+  keys = given_keys(given_name)
+  typed = beginning(given_name + "$")
+  expect if typed == "$" { keys.is_empty() } else { keys.has(typed) }
+}
+
 test "a surname fits itself, with or without the end mark" (surname: Text) {
   expect key(surname).starts_with(beginning(surname))
   expect key(surname) == beginning(surname + "$")
