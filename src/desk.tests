@@ -57,7 +57,7 @@ fn expect_found_by_answering(
   var desk = Desk.new(limit), reply = desk.reply(index, "- - {typed_year}")
   var left = model.plain_search(marriages, "", "", years), answers = 0
   while desk.open_question is some(question) {
-    Question { beginning, other, choices } = copy question
+    (beginning, other, choices) = (question.asked.surname, question.other.surname, question.choices)
     offered = reply.lines().filter(line => line.starts_with("  ")).join(" ").words().list()
     expect offered.join(" ")
       == choices.map(each => "{beginning}{each.letter} {each.count}").join(" ")

@@ -118,6 +118,12 @@ pub fn Dictionary.id(self, key: Str) -> Id {
   Id(id)
 }
 
+pub fn Dictionary.key(self, id: Id) -> Str {
+  claim @entry(id) == result.bytes
+
+  @entries[id]
+}
+
 pub fn Dictionary.starting_with(self, beginning: Str) -> Span {
   claim @is_span_of(result, beginning)
 

@@ -1,28 +1,53 @@
-// What it means for a marriage to fit a search, as rules 1 and 2 of NOTES.md put it. The claims
-// hold the index to this. The program never runs it, and it shares only `names.key` with the code.
+// What it means for a marriage to fit a search, as rules 1, 2 and 10 of NOTES.md put it. The claims
+// hold the index to this. The program never runs it, and it shares only `names.key` and
+// `names.given_keys` with the code.
 import ./names
-import ./query { Years }
+import ./query { Sought, Years }
 import ./register { Marriage, Partner }
 
-// The beginnings are already folded.
-pub spec fn fits(marriage: Marriage, one: [u8], other: [u8], years: Years?) -> Bool {
+pub spec fn fits(marriage: Marriage, one: Sought, other: Sought, years: Years?) -> Bool {
   [a, b] = marriage.partners
   is_during(marriage.year, years)
-    and (has_name(a, one) and has_name(b, other) or has_name(b, one) and has_name(a, other))
+    and (is_sought(a, one) and is_sought(b, other) or is_sought(b, one) and is_sought(a, other))
+}
+
+pub spec fn is_sought(partner: Partner, sought: Sought) -> Bool {
+  has_surname(partner, sought.surname) and may_have_given_name(partner, sought.given)
+}
+
+// The register can't rule out any beginning of a given name that it doesn't know.
+pub spec fn may_have_given_name(partner: Partner, beginning: [u8]) -> Bool {
+  names.given_keys(partner.given_name).is_empty() or has_given_name(partner, beginning)
+}
+
+pub spec fn has_given_name(partner: Partner, beginning: [u8]) -> Bool {
+  any key in names.given_keys(partner.given_name) { key.bytes.starts_with(beginning) }
+}
+
+pub spec fn count_fitting(marriages: [Marriage], one: Sought, other: Sought, years: Years?) -> Int {
+  marriages.count(marriage => fits(marriage, one, other, years))
+}
+
+// This leaves out the given names, as the grids do. The beginnings are already folded.
+pub spec fn surnames_fit(marriage: Marriage, one: [u8], other: [u8], years: Years?) -> Bool {
+  [a, b] = marriage.partners
+  is_during(marriage.year, years)
+    and (has_surname(a, one) and has_surname(b, other)
+      or has_surname(b, one) and has_surname(a, other))
 }
 
 pub spec fn is_during(year: Int, years: Years?) -> Bool {
   years is none or years is some(range) and range.first <= year and year <= range.last
 }
 
-pub spec fn has_name(partner: Partner, beginning: [u8]) -> Bool {
+pub spec fn has_surname(partner: Partner, beginning: [u8]) -> Bool {
   any surname in surnames(partner) { names.key(surname).bytes.starts_with(beginning) }
 }
 
 pub spec fn surnames(partner: Partner) -> [Text] { [partner.surname] + partner.former_surnames }
 
-pub spec fn count_fitting(marriages: [Marriage], one: [u8], other: [u8], years: Years?) -> Int {
-  marriages.count(marriage => fits(marriage, one, other, years))
+pub spec fn count_by_surnames(marriages: [Marriage], one: [u8], other: [u8], years: Years?) -> Int {
+  marriages.count(marriage => surnames_fit(marriage, one, other, years))
 }
 
 pub spec fn is_whole(beginning: [u8]) -> Bool { beginning.last() == '$' }
@@ -35,7 +60,7 @@ pub spec fn fits_after(
   other: Str,
   years: Years?,
 ) -> Bool {
-  fits(marriage, "{asked}{letter}", other, years)
+  surnames_fit(marriage, "{asked}{letter}", other, years)
 }
 
 pub spec fn count_after(
@@ -45,7 +70,7 @@ pub spec fn count_after(
   other: Str,
   years: Years?,
 ) -> Int {
-  count_fitting(marriages, "{asked}{letter}", other, years)
+  count_by_surnames(marriages, "{asked}{letter}", other, years)
 }
 
 pub proof fn swapping_changes_nothing(
@@ -55,8 +80,9 @@ pub proof fn swapping_changes_nothing(
   years: Years?,
 ) {
   claim every marriage in marriages {
-    fits(marriage, one, other, years) == fits(marriage, other, one, years)
+    surnames_fit(marriage, one, other, years) == surnames_fit(marriage, other, one, years)
   }
 
-  claim count_fitting(marriages, one, other, years) == count_fitting(marriages, other, one, years)
+  claim count_by_surnames(marriages, one, other, years)
+    == count_by_surnames(marriages, other, one, years)
 }

@@ -1,21 +1,24 @@
-// A register that's ready to be searched. Each year has its own pair of grids.
+// A register that's ready to be searched. Each year has its own pair of grids, which only know
+// surnames. What they list is then sifted by given name.
 import parallel
 import ./dictionary { Branch, Dictionary, Id, begins, longer_begins, one_next_letter }
 import ./fit
 import ./grid { Grid, Point, count_inside, has_label_inside }
 import ./names
 import ./points { Points, has_any }
-import ./query { Query, Years, is_in }
+import ./query { Query, Sought, Years, is_in }
 import ./register { Marriage, Partner, Year }
 import ./span { Span }
 
-part proofs/index
+part sifting, proofs/index
 
 pub type Index {
   // By year, volume and page. A point's label is a place here.
   pub readonly marriages: List<Marriage>,
   dictionary: Dictionary,
   years: List<YearGrids>,
+  couples: List<[Folded; 2]>,    // The partners of each marriage.
+  given_keys: List<List<Text>>,  // The keys of each given name that's in the register.
   spellings: ProofOnly<Spellings>,
 }
   // Every surname has its key's id, and the years' grids stand for all the marriages in turn.
@@ -66,7 +69,15 @@ pub fn Index.new(take marriages: List<Marriage>) -> Index {
   }
 
   prove every n in 0..=spans.size { are_spelled(marriages[..end_of(spans[..n])], spellings) }
-  Index { marriages, dictionary, years, spellings: proof_only(spellings) }
+
+  given_names = distinct_given_names(marriages)
+  given_keys = parallel.map(given_names.keys(), given_name => names.given_keys(given_name))
+  couples = parallel.map(marriages, marriage => [
+    Folded.new(marriage.partners[0], spellings, given_names),
+    Folded.new(marriage.partners[1], spellings, given_names),
+  ])
+
+  Index { marriages, dictionary, years, couples, given_keys, spellings: proof_only(spellings) }
 }
 
 fn distinct_surnames(marriages: [Marriage]) -> List<Text> {
@@ -149,14 +160,16 @@ fn ids(partner: Partner, spellings: Spellings) -> List<Id> {
   found
 }
 
-// Counts the marriages that fit, without visiting them.
+// Counts the marriages that fit, without visiting them. That can only be done by surnames.
 pub fn Index.count(self, query: Query) -> Size {
+  require not query.has_given_name()
+
   // Each marriage that fits is counted once, and no other is.
   claim result == fit.count_fitting(@marriages, query.first, query.second, query.years)
 
-  xs = @dictionary.starting_with(query.first)
-  ys = @dictionary.starting_with(query.second)
-  proof found_means_fits(self, xs, ys, query.first, query.second, query.years)
+  xs = @dictionary.starting_with(query.first.surname)
+  ys = @dictionary.starting_with(query.second.surname)
+  proof found_means_fits(self, xs, ys, query.first.surname, query.second.surname, query.years)
   @count_bands(xs, [ys.start, ys.end], query.years)[0]
 }
 
@@ -208,30 +221,42 @@ pub fn Index.list(self, query: Query) -> List<u32> {
     result.has(u32(place)) == fit.fits(marriage, query.first, query.second, query.years)
   }
 
-  // No marriage is listed twice, so the list is as long as `count` says.
+  // No marriage is listed twice, so the list is as long as the number that fit.
   claim every i in 0..result.size, j in 0..i { result[j] < result[i] }
   claim result.size == fit.count_fitting(@marriages, query.first, query.second, query.years)
 
-  xs = @dictionary.starting_with(query.first)
-  ys = @dictionary.starting_with(query.second)
+  var places = @list_by_surnames(query.first.surname, query.second.surname, query.years)
+  if query.has_given_name() {
+    places.retain(place => @is_couple(place, query.first, query.second))
+  }
+
+  proof size_is_count(places, @marriages, query.first, query.second, query.years)
+  places
+}
+
+fn Index.list_by_surnames(self, one: Str, other: Str, years: Years?) -> List<u32> {
+  claim every place in result { place < @marriages.size }
+  claim every place, marriage in @marriages {
+    result.has(u32(place)) == fit.surnames_fit(marriage, one, other, years)
+  }
+
+  claim every i in 0..result.size, j in 0..i { result[j] < result[i] }
+
+  xs = @dictionary.starting_with(one)
+  ys = @dictionary.starting_with(other)
   var places = List<u32>()
   for i, grids in @years {
     invariant every place: u32 {
-      places.has(place)
-        == (place < @start_of(i) and @is_found(@marriages[place], xs, ys, query.years))
+      places.has(place) == (place < @start_of(i) and @is_found(@marriages[place], xs, ys, years))
     }
 
-    proof one_more_year(self, i, xs, ys, query.years)
-    if is_in(grids.year, query.years) { grids.plus.list(xs, ys, edit places) }
+    proof one_more_year(self, i, xs, ys, years)
+    if is_in(grids.year, years) { grids.plus.list(xs, ys, edit places) }
   }
 
   places.sort()
   places.dedup()
-  proof {
-    found_means_fits(self, xs, ys, query.first, query.second, query.years)
-    size_is_count(places, @marriages, query.first, query.second, query.years)
-  }
-
+  proof found_means_fits(self, xs, ys, one, other, years)
   places
 }
 
@@ -266,7 +291,7 @@ pub spec fn lose_nobody(
   years: Years?,
 ) -> Bool {
   every marriage in marriages {
-    if fit.fits(marriage, asked, other, years) {
+    if fit.surnames_fit(marriage, asked, other, years) {
       any choice in choices { fit.fits_after(marriage, asked, choice.letter, other, years) }
     }
   }

@@ -49,3 +49,49 @@ test "the index agrees with a plain search" (entries: model.Entries) {
     }
   }
 }
+
+fn query_of(one: Str, other: Str, years: Years? = none) -> Query {
+  Query.of_folded(model.sought(one), model.sought(other), years)
+}
+
+fn pages_by_given_name(lines: Str, one: Str, other: Str) -> List<Int> {
+  index = Index.new(register.parse(register.header_line() + lines))
+  index.list(query_of(one, other)).map(place => Int(index.marriages[place].page))
+}
+
+test "a given name goes with its own partner's surnames, present and former" {
+  lines = "1,1,1950,Ada,Roth,,Ben,Kim,\n1,2,1950,Ben,Roth,,Ada,Kim,\n1,3,1950,Ed,Kim,,Ada,Li,Roth\n"
+  expect pages_by_given_name(lines, "roth+ada", "kim") == [1, 3]
+  expect pages_by_given_name(lines, "roth", "kim+ada") == [2]
+  expect pages_by_given_name(lines, "+ada", "kim") == [1, 3]
+  expect pages_by_given_name(lines, "+ada", "+ada") == []
+}
+
+test "a given beginning fits any word or all the words, and a name that's unknown" {
+  lines = "1,1,1950,Anna Maria,Roth,,Ben,Kim,\n1,2,1950,?,Roth,,Ben,Kim,\n1,3,1950,,Roth,,B,Kim,\n"
+  fitting = each("maria", "anna$", "annam", "annamaria$")
+  expect pages_by_given_name(lines, "roth+{fitting}", "kim") == [1, 2, 3]
+  expect pages_by_given_name(lines, "roth+{each("ria", "ann$", "mariaa", "$")}", "kim") == [2, 3]
+}
+
+test "with given names too, the index agrees with a plain search" (
+  entries: model.NamedEntries,
+  which: model.YearsIndex,
+) {
+  set_time_limit(120s)
+  alphabet = each(model.Alphabet.all)
+  marriages = model.named_marriages_of(entries, alphabet)
+  index = Index.new(marriages)
+  years = model.year_choices()[which]
+  for a in alphabet.names_with_given() {
+    for b in alphabet.names_with_given() {
+      places = index.list(query_of(a, b, years))
+      expect places.map(place => index.marriages[place])
+        == model.plain_search(marriages, a, b, years)
+
+      // Adding a given name never adds a marriage.
+      without = index.list(query_of(a.cut('+').0, b, years))
+      expect places.all(place => without.has(place))
+    }
+  }
+}

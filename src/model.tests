@@ -1,30 +1,43 @@
 // A plain version of the search, written from the spec's words, and small registers to try it on.
 // It calls nothing of the program's, and only knows how to fold the letters that are listed here.
-import ./query { Years }
+import ./query { Sought, Years }
 import ./register { Marriage, Partner }
 
 table folded_letter(c: Char) -> Text {
-  'A' or 'Á'                     => "a"
-  'B'                            => "b"
-  'C'                            => "c"
-  'Ś'                            => "s"
-  'ß'                            => "ss"
-  'Б'                            => "б"
-  'В'                            => "в"
-  'ς'                            => "σ"
-  '\u{301}' or '-' or '’' or ' ' => ""
-  else                           => "{c}"
+  'A' or 'Á'                            => "a"
+  'B'                                   => "b"
+  'C'                                   => "c"
+  'Ś'                                   => "s"
+  'ß'                                   => "ss"
+  'Б'                                   => "б"
+  'В'                                   => "в"
+  'ς'                                   => "σ"
+  '\u{301}' or '-' or '’' or ' ' or ',' => ""
+  else                                  => "{c}"
 }
 
 pub fn folded(name: Str) -> Text { name.char_list().map(c => folded_letter(c)).join("") }
 
-fn starts(surname: Str, typed: Str) -> Bool {
-  if typed.strip_suffix("$") is some(whole) { return folded(surname) == folded(whole) }
-  folded(surname).starts_with(folded(typed))
+fn starts(name: Str, typed: Str) -> Bool {
+  if typed.strip_suffix("$") is some(whole) { return folded(name) == folded(whole) }
+  folded(name).starts_with(folded(typed))
+}
+
+// Each word that has letters, and all the words run together if that has any.
+fn given_spellings(partner: Partner) -> List<Text> {
+  words = partner.given_name.split_in(ascii_set(" -,")).map(word => Text(word))
+  (words + [words.join("")]).filter(word => not folded(word).is_empty())
 }
 
 fn fits(partner: Partner, typed: Str) -> Bool {
-  starts(partner.surname, typed) or partner.former_surnames.any(former => starts(former, typed))
+  (surname, given) = typed.cut('+')
+  (starts(partner.surname, surname) or partner.former_surnames.any(each => starts(each, surname)))
+    and (if given is some(beginning) { may_be_called(partner, beginning) } else { true })
+}
+
+fn may_be_called(partner: Partner, typed: Str) -> Bool {
+  spellings = given_spellings(partner)
+  spellings.is_empty() or spellings.any(spelling => starts(spelling, typed))
 }
 
 pub fn plain_search(marriages: [Marriage], a: Str, b: Str, years: Years?) -> List<Marriage> {
@@ -80,10 +93,51 @@ fn partner(given_name: Str, surnames: Surnames, alphabet: Alphabet) -> Partner {
   Partner { given_name, surname: spelled[0], former_surnames: spelled[1..] }
 }
 
+// A given name has up to three words, and may be blank.
+pub type Word = List<Letter> where it.size <= 2
+pub type GivenName = List<Word> where it.size <= 3
+pub data NamedEntry { entry: Entry, given_names: [GivenName; 2], separator: Separator }
+pub type NamedEntries = List<NamedEntry> where it.size <= 12
+
+pub table Separator | text: Str {
+  space             | " "
+  hyphen            | "-"
+  comma             | ","
+}
+
+// These have the given names that were drawn. Each gets its own page, so that no two are equal.
+pub fn named_marriages_of(entries: [NamedEntry], alphabet: Alphabet) -> List<Marriage> {
+  var marriages = marriages_of(entries.map(each => each.entry), alphabet)
+  for i, each in entries {
+    marriages[i].page = i + 1
+    for side, words in each.given_names {
+      spelled = words.map(word => word.map(letter => letter.name).join(""))
+      marriages[i].partners[side].given_name = alphabet.written(spelled.join(each.separator.text))
+    }
+  }
+
+  marriages
+}
+
+// These are as a visitor would type them, and not yet folded.
+pub fn Alphabet.names_with_given(self) -> List<Text> {
+  ["", "+a", "+b$", "+ab", "+$", "a", "a+a", "a+b", "a$", "a$+c", "b$+a$"].map(
+    text => @written(text)
+  )
+}
+
+// Folds what a visitor typed for one partner.
+pub fn sought(typed: Str) -> Sought {
+  (surname, given) = typed.cut('+')
+  Sought { surname: folded(surname), given: folded(given else "") }
+}
+
 // These are as a visitor would type them, and not yet folded.
 pub fn Alphabet.beginnings(self) -> List<Text> {
   ["", "a", "b", "c", "a$", "aa", "ab", "ab$", "ba", "abc", "d"].map(text => @written(text))
 }
+
+pub type YearsIndex = Int where 0 <= it < 3
 
 pub fn year_choices() -> List<Years?> {
   [none, Years { first: 1951, last: 1952 }, Years { first: 1950, last: 1950 }]

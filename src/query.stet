@@ -1,4 +1,4 @@
-// What a visitor remembers: how two surnames began, and perhaps roughly the year.
+// What a visitor remembers: how two partners' names began, and perhaps roughly the year.
 import ./names
 import ./register { Year }
 
@@ -6,22 +6,39 @@ const years_either_way = 2
 
 pub data Years { first: Year, last: Year } where first <= last
 
-// The beginnings are kept in alphabetical order, so nothing that's worked out from a Query can
+// One partner's beginnings, which are folded. An empty one fits any name.
+pub data Sought { surname: Text, given: Text = "" }
+
+// The partners are kept in alphabetical order, so nothing that's worked out from a Query can
 // depend on the order in which they were typed.
-pub type Query { pub readonly first: Text, pub readonly second: Text, pub readonly years: Years? }
+pub type Query {
+  pub readonly first: Sought,
+  pub readonly second: Sought,
+  pub readonly years: Years?,
+}
 
 pub fn Query.new(one: Str, other: Str, years: Years?) -> Query {
-  // Neither beginning is lost or changed.
-  claim (result.first, result.second) == (names.beginning(one), names.beginning(other))
-    or (result.first, result.second) == (names.beginning(other), names.beginning(one))
+  // Neither partner is lost or changed.
+  claim (result.first, result.second) == (parse_name(one), parse_name(other))
+    or (result.first, result.second) == (parse_name(other), parse_name(one))
   claim result.years == years
 
-  Query.of_folded(names.beginning(one), names.beginning(other), years)
+  Query.of_folded(parse_name(one), parse_name(other), years)
 }
 
-pub fn Query.of_folded(a: Str, b: Str, years: Years?) -> Query {
-  if a <= b { Query { first: a, second: b, years } } else { Query { first: b, second: a, years } }
+pub fn Query.of_folded(a: Sought, b: Sought, years: Years?) -> Query {
+  if a.surname < b.surname or a.surname == b.surname and a.given <= b.given {
+    Query { first: a, second: b, years }
+  } else {
+    Query { first: b, second: a, years }
+  }
 }
+
+pub fn Query.has_given_name(self) -> Bool {
+  not @first.given.is_empty() or not @second.given.is_empty()
+}
+
+fn parse_name(typed: Str) -> Sought { Sought { surname: names.beginning(typed) } }
 
 pub proof fn swapping_gives_the_same_query(one: Str, other: Str, years: Years?) {
   claim Query.new(one, other, years) == Query.new(other, one, years)

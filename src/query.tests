@@ -18,7 +18,7 @@ test "so is the year 0, or a range that runs backward, with all four digits" {
 
 test "the beginnings are folded, and then put in order" {
   query = Query.new("Sch", "mü", none)
-  expect query.first == "mu" and query.second == "sch"
+  expect query.first == Sought { surname: "mu" } and query.second == Sought { surname: "sch" }
 }
 
 test "a range covers both of its ends, and no years means any year" {

@@ -30,7 +30,7 @@ pub fn text(index: Index, query: Query, answer: Answer) -> Text {
 // A name with digits is probably a misplaced year. It isn't refused, since a surname may have some.
 fn nothing_found(query: Query) -> Text {
   line = "No marriages {subject(query)}.\n"
-  if not (query.first + query.second).chars.any(unicode.is_digit) { return line }
+  if not (query.first.surname + query.second.surname).chars.any(unicode.is_digit) { return line }
   "{line}The digits were taken as a name. Give the year after two names, with - for one that's forgotten.\n"
 }
 
@@ -45,7 +45,7 @@ fn subject(query: Query) -> Text {
     some(years) => "from {years.first} to {years.last}"
   }
 
-  "between {shown_beginning(query.first)} and {shown_beginning(query.second)} {period}"
+  "between {shown_beginning(query.first.surname)} and {shown_beginning(query.second.surname)} {period}"
 }
 
 fn shown_beginning(beginning: Str) -> Text {
@@ -99,16 +99,16 @@ fn advice(query: Query, count: Size, question: Question?) -> Text {
 }
 
 fn asking(question: Question) -> Text {
-  wording = if not question.beginning.is_empty() {
-    "which letter comes after \"{question.beginning}\"?"
-  } else if question.other.is_empty() {
+  wording = if not question.asked.surname.is_empty() {
+    "which letter comes after \"{question.asked.surname}\"?"
+  } else if question.other.surname.is_empty() {
     "which letter does either surname start with?"
   } else {
     "which letter does the other surname start with?"
   }
 
   cells = question.choices.map(choice => {
-    "{question.beginning}{choice.letter} {choice.count.with_commas()}"
+    "{question.asked.surname}{choice.letter} {choice.count.with_commas()}"
   })
 
   var lines = "Ask: {wording} That leaves at most {question.worst_case().with_commas()}.\n"

@@ -1,11 +1,11 @@
 // Answers a query with a list of marriages, or with the best question for narrowing a long one.
 import ./fit
 import ./index { Choice, Index, are_all_answers, lose_nobody }
-import ./query { Query, Years }
+import ./query { Query, Sought, Years }
 import ./register { Marriage }
 
-// Asks for the letter that follows `beginning`. `other` is the query's other beginning.
-pub data Question { beginning: Text, other: Text, choices: List<Choice> }
+// Asks for the letter that follows the beginning of `asked`. `other` is the query's other partner.
+pub data Question { asked: Sought, other: Sought, choices: List<Choice> }
 
 pub type Answer =
   | listed(places: List<u32>)
@@ -21,36 +21,39 @@ pub fn answer(index: Index, query: Query, limit: Size?) -> Answer {
   // The list has every marriage that fits and no other, once each and in the index's order.
   claim if result is :listed(places) { is_the_list(places, marriages, query) }
 
-  // A long list gets a question unless both names are whole.
+  // A long list gets a question unless both surnames are whole.
   claim if result is :too_many(_, question) {
-    (question is none) == (fit.is_whole(query.first) and fit.is_whole(query.second))
+    (question is none) == (fit.is_whole(query.first.surname) and fit.is_whole(query.second.surname))
   }
 
   // Its counts are what the answers really leave, and each marriage is left by some answer.
-  claim if result is :too_many(_, some(asked)) {
-    (asked.beginning, asked.other) == (query.first, query.second)
-      or (asked.beginning, asked.other) == (query.second, query.first)
+  claim if result is :too_many(_, some(question)) {
+    (question.asked, question.other) == (query.first, query.second)
+      or (question.asked, question.other) == (query.second, query.first)
   }
 
-  claim if result is :too_many(_, some(asked)) {
-    not asked.choices.is_empty()
-      and are_all_answers(asked.choices, marriages, asked.beginning, asked.other, query.years)
-      and lose_nobody(asked.choices, marriages, asked.beginning, asked.other, query.years)
+  claim if result is :too_many(_, some(Question { asked, other, choices })) {
+    not choices.is_empty()
+      and are_all_answers(choices, marriages, asked.surname, other.surname, query.years)
+      and lose_nobody(choices, marriages, asked.surname, other.surname, query.years)
   }
 
   // If the other name could be asked about, some answer to that would leave at least as many.
-  claim if result is :too_many(_, some(asked)) and not fit.is_whole(asked.other) {
+  claim if result is :too_many(_, some(Question { asked, other, choices }))
+      and not fit.is_whole(other.surname) {
     any letter: Char {
-      every choice in asked.choices {
+      every choice in choices {
         choice.count
-          <= fit.count_after(marriages, asked.other, letter, asked.beginning, query.years)
+          <= fit.count_after(marriages, other.surname, letter, asked.surname, query.years)
       }
     }
   }
 
   count = index.count(query)
   if limit is some(most) and count > most {
-    proof fit.swapping_changes_nothing(marriages, query.first, query.second, query.years)
+    proof fit.swapping_changes_nothing(
+      marriages, query.first.surname, query.second.surname, query.years,
+    )
     return :too_many(count, best_question([
       question_about(index, query.first, query.second, query),
       question_about(index, query.second, query.first, query),
@@ -70,19 +73,19 @@ pub spec fn is_the_list(places: [u32], marriages: [Marriage], query: Query) -> B
     and places.size == fit.count_fitting(marriages, query.first, query.second, query.years)
 }
 
-fn question_about(index: Index, beginning: Str, other: Str, query: Query) -> Question {
-  Question { beginning, other, choices: index.next_letters(beginning, other, query.years) }
+fn question_about(index: Index, asked: Sought, other: Sought, query: Query) -> Question {
+  Question { asked, other, choices: index.next_letters(asked.surname, other.surname, query.years) }
 }
 
 // Returns the search that's left once the visitor has named the next letter, which is folded.
 pub fn Question.answered(self, letter: Str, years: Years?) -> Query {
   claim result.years == years
   claim every marriage: Marriage {
-    fit.fits(marriage, result.first, result.second, years)
-      == fit.fits(marriage, "{@beginning}{letter}", @other, years)
+    fit.surnames_fit(marriage, result.first.surname, result.second.surname, years)
+      == fit.surnames_fit(marriage, "{@asked.surname}{letter}", @other.surname, years)
   }
 
-  Query.of_folded(@beginning + letter, @other, years)
+  Query.of_folded(Sought { ..@asked, surname: @asked.surname + letter }, @other, years)
 }
 
 // The most marriages that can be left once the question is answered.

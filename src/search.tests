@@ -25,11 +25,12 @@ test "the smallest worst case wins, and not the most answers" {
   // After "a" there are three answers, which leave 4, 1 and 1. After "z" they leave 3 and 3.
   index = index_of(["Ab Za", "Ab Za", "Ab Za", "Ab Zb", "Ac Zb", "Ad Zb"])
   choices = [Choice { letter: 'a', count: 3 }, Choice { letter: 'b', count: 3 }]
-  expect asked(index, "a", "z") == Question { beginning: "z", other: "a", choices }
+  expect asked(index, "a", "z")
+    == Question { asked: Sought { surname: "z" }, other: Sought { surname: "a" }, choices }
 }
 
 test "a tie goes to the beginning that's first in the alphabet" {
-  expect asked(index_of(["Za Aa", "Zb Ab"]), "z", "a")?.beginning == "a"
+  expect asked(index_of(["Za Aa", "Zb Ab"]), "z", "a")?.asked.surname == "a"
 }
 
 test "that the name ends there is an answer" {
@@ -39,15 +40,13 @@ test "that the name ends there is an answer" {
 
 test "nothing is asked about a whole name" {
   index = index_of(["Li Kim", "Li Kim"])
-  expect asked(index, "kim$", "l")?.beginning == "l"
+  expect asked(index, "kim$", "l")?.asked.surname == "l"
   expect asked(index, "kim$", "li$") is none
 }
 
 fn worst(choices: [(Char, Int)]) -> Int? { choices.map(choice => choice.1).max() }
 
-type YearsIndex = Int where 0 <= it < 3
-
-test "the question agrees with a plain search" (entries: model.Entries, which: YearsIndex) {
+test "the question agrees with a plain search" (entries: model.Entries, which: model.YearsIndex) {
   set_time_limit(120s)
   alphabet = each(model.Alphabet.all)
   marriages = model.marriages_of(entries, alphabet)
@@ -73,7 +72,7 @@ fn expect_best(best: Question?, marriages: [register.Marriage], a: Str, b: Str, 
     return
   }
 
-  Question { beginning, other, choices } = question
+  (beginning, other, choices) = (question.asked.surname, question.other.surname, question.choices)
   expect beginning == a and other == b or beginning == b and other == a
 
   plain = model.plain_choices(marriages, beginning, other, years)

@@ -148,13 +148,13 @@ proof fn one_more_year(index: Index, i: Int, xs: Span, ys: Span, years: Years?) 
 
 proof fn id_tells_name(index: Index, partner: Partner, span: Span, beginning: [u8]) {
   require is_spelled(partner, index.spellings), index.dictionary.is_span_of(span, beginning)
-  claim has_id_in(partner, span, index.spellings) == fit.has_name(partner, beginning)
+  claim has_id_in(partner, span, index.spellings) == fit.has_surname(partner, beginning)
 }
 
 proof fn found_means_fits(index: Index, xs: Span, ys: Span, one: [u8], other: [u8], years: Years?) {
   require index.dictionary.is_span_of(xs, one), index.dictionary.is_span_of(ys, other)
   claim every marriage in index.marriages {
-    index.is_found(marriage, xs, ys, years) == fit.fits(marriage, one, other, years)
+    index.is_found(marriage, xs, ys, years) == fit.surnames_fit(marriage, one, other, years)
   } by {
     id_tells_name(index, marriage.partners[0], xs, one)
     id_tells_name(index, marriage.partners[1], xs, one)
@@ -163,7 +163,7 @@ proof fn found_means_fits(index: Index, xs: Span, ys: Span, one: [u8], other: [u
   }
 
   claim index.count_found(index.marriages.size, xs, ys, years)
-    == fit.count_fitting(index.marriages, one, other, years)
+    == fit.count_by_surnames(index.marriages, one, other, years)
 }
 
 spec fn band_at(edges: [Size], i: Int) -> Span {
@@ -175,8 +175,8 @@ spec fn band_at(edges: [Size], i: Int) -> Span {
 proof fn size_is_count(
   places: [u32],
   marriages: [Marriage],
-  one: [u8],
-  other: [u8],
+  one: Sought,
+  other: Sought,
   years: Years?,
 ) {
   require marriages.size <= 1 << 32, every place in places { place < marriages.size }
@@ -190,6 +190,7 @@ proof fn size_is_count(
 
   if marriages.last() is some(last) {
     earlier = if fit.fits(last, one, other, years) { places[..places.size - 1] } else { places }
+
     size_is_count(earlier, marriages[..marriages.size - 1], one, other, years)
   }
 }
@@ -219,12 +220,12 @@ proof fn key_has_a_branch(index: Index, branches: [Branch], beginning: Str, surn
 proof fn name_has_a_branch(index: Index, branches: [Branch], beginning: Str, partner: Partner) {
   require index.has_all_branches(branches, beginning), not fit.is_whole(beginning)
   require is_spelled(partner, index.spellings)
-  claim if fit.has_name(partner, beginning) {
-    any branch in branches { fit.has_name(partner, "{beginning}{branch.letter}") }
+  claim if fit.has_surname(partner, beginning) {
+    any branch in branches { fit.has_surname(partner, "{beginning}{branch.letter}") }
   }
 
   claim every letter: Char {
-    if fit.has_name(partner, "{beginning}{letter}") {
+    if fit.has_surname(partner, "{beginning}{letter}") {
       any branch in branches { branch.letter == letter }
     }
   } by {
@@ -287,7 +288,7 @@ proof fn branches_are_enough(
   }
 
   prove every marriage in marriages {
-    (if fit.fits(marriage, beginning, other, years) {
+    (if fit.surnames_fit(marriage, beginning, other, years) {
       any branch in branches {
         fit.fits_after(marriage, beginning, branch.letter, other, years)
       }
