@@ -199,7 +199,7 @@ pub fn Dictionary.branches(self, beginning: Str) -> List<Branch> {
   branches
 }
 
-fn next_letter(entry: Str, beginning: Str) -> Char? {
+pub fn next_letter(entry: Str, beginning: Str) -> Char? {
   proved require begins(entry, beginning)
   claim if result is some(letter) {
     begins(entry, "{beginning}{letter}")

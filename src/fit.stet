@@ -52,25 +52,32 @@ pub spec fn count_by_surnames(marriages: [Marriage], one: [u8], other: [u8], yea
 
 pub spec fn is_whole(beginning: [u8]) -> Bool { beginning.last() == '$' }
 
-// The marriage still fits once the visitor says that `letter` follows `asked`.
+// The marriage still fits once the visitor says that `letter` comes next for `asked`.
 pub spec fn fits_after(
   marriage: Marriage,
-  asked: Str,
+  asked: Sought,
   letter: Char,
-  other: Str,
+  other: Sought,
   years: Years?,
 ) -> Bool {
-  surnames_fit(marriage, "{asked}{letter}", other, years)
+  [a, b] = marriage.partners
+  is_during(marriage.year, years)
+    and (is_sought_after(a, asked, letter) and is_sought(b, other)
+      or is_sought_after(b, asked, letter) and is_sought(a, other))
+}
+
+pub spec fn is_sought_after(partner: Partner, asked: Sought, letter: Char) -> Bool {
+  has_surname(partner, "{asked.surname}{letter}") and may_have_given_name(partner, asked.given)
 }
 
 pub spec fn count_after(
   marriages: [Marriage],
-  asked: Str,
+  asked: Sought,
   letter: Char,
-  other: Str,
+  other: Sought,
   years: Years?,
 ) -> Int {
-  count_by_surnames(marriages, "{asked}{letter}", other, years)
+  marriages.count(marriage => fits_after(marriage, asked, letter, other, years))
 }
 
 pub proof fn swapping_changes_nothing(

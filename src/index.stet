@@ -1,7 +1,7 @@
 // A register that's ready to be searched. Each year has its own pair of grids, which only know
 // surnames. What they list is then sifted by given name.
 import parallel
-import ./dictionary { Branch, Dictionary, Id, begins, longer_begins, one_next_letter }
+import ./dictionary { Branch, Dictionary, Id, begins, longer_begins, next_letter, one_next_letter }
 import ./fit
 import ./grid { Grid, Point, count_inside, has_label_inside }
 import ./names
@@ -9,6 +9,7 @@ import ./points { Points, has_any }
 import ./query { Query, Sought, Years, is_in }
 import ./register { Marriage, Partner, Year }
 import ./span { Span }
+import ./tally { Tally }
 
 part sifting, proofs/index
 
@@ -267,8 +268,8 @@ pub data Choice { letter: Char, count: Size }
 pub spec fn are_all_answers(
   choices: [Choice],
   marriages: [Marriage],
-  asked: Str,
-  other: Str,
+  asked: Sought,
+  other: Sought,
   years: Years?,
 ) -> Bool {
   (every choice in choices {
@@ -286,32 +287,33 @@ pub spec fn are_all_answers(
 pub spec fn lose_nobody(
   choices: [Choice],
   marriages: [Marriage],
-  asked: Str,
-  other: Str,
+  asked: Sought,
+  other: Sought,
   years: Years?,
 ) -> Bool {
   every marriage in marriages {
-    if fit.surnames_fit(marriage, asked, other, years) {
+    if fit.fits(marriage, asked, other, years) {
       any choice in choices { fit.fits_after(marriage, asked, choice.letter, other, years) }
     }
   }
 }
 
-// Returns the letters that can follow `beginning` in a marriage that fits it and `other`.
-pub fn Index.next_letters(self, beginning: Str, other: Str, years: Years?) -> List<Choice> {
-  claim if fit.is_whole(beginning) {
+// Returns the letters that can come next in the surname of `asked`, without visiting any marriages.
+pub fn Index.next_letters(self, asked: Sought, other: Sought, years: Years?) -> List<Choice> {
+  require asked.given.is_empty(), other.given.is_empty()
+  claim if fit.is_whole(asked.surname) {
     result.is_empty()
   } else {
-    are_all_answers(result, @marriages, beginning, other, years)
-      and lose_nobody(result, @marriages, beginning, other, years)
+    are_all_answers(result, @marriages, asked, other, years)
+      and lose_nobody(result, @marriages, asked, other, years)
   }
 
-  if names.is_whole(beginning) { return [] }
-  branches = @dictionary.branches(beginning)
-  counts = @count_branches(branches, beginning, other, years)
+  if names.is_whole(asked.surname) { return [] }
+  branches = @dictionary.branches(asked.surname)
+  counts = @count_branches(branches, asked.surname, other.surname, years)
   all = List.filled_by(branches.size, i => Choice { letter: branches[i].letter, count: counts[i] })
   choices = all.filter(choice => choice.count > 0)
-  proof branches_are_enough(self, branches, choices, beginning, other, years)
+  proof branches_are_enough(self, branches, choices, asked, other, years)
   choices
 }
 
@@ -330,7 +332,7 @@ fn Index.count_branches(
   proved require every i in 1..branches.size { branches[i - 1].ids.end == branches[i].ids.start }
   claim result.size == branches.size
   claim every i, count in result {
-    count == fit.count_after(@marriages, _beginning, branches[i].letter, other, years)
+    count == fit.count_by_surnames(@marriages, "{_beginning}{branches[i].letter}", other, years)
   }
 
   last = branches.last() else return []
@@ -341,7 +343,7 @@ fn Index.count_branches(
   xs = @dictionary.starting_with(other)
   prove every branch in branches {
     @count_found(@marriages.size, xs, branch.ids, years)
-      == fit.count_after(@marriages, _beginning, branch.letter, other, years)
+      == fit.count_by_surnames(@marriages, "{_beginning}{branch.letter}", other, years)
   } by {
     found_means_fits(self, xs, branch.ids, other, "{_beginning}{branch.letter}", years)
     fit.swapping_changes_nothing(@marriages, other, "{_beginning}{branch.letter}", years)

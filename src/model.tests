@@ -143,15 +143,24 @@ pub fn year_choices() -> List<Years?> {
   [none, Years { first: 1951, last: 1952 }, Years { first: 1950, last: 1950 }]
 }
 
-// Returns each answer to "what follows `asked`?" that leaves any marriages, and how many it leaves.
-pub fn plain_choices(
-  marriages: [Marriage],
-  asked: Str,
-  other: Str,
-  years: Years?,
-) -> List<(Char, Int)> {
-  if asked.ends_with("$") { return [] }
-  "$abcdefghijklmnopqrstuvwxyzσбв길김𠮷".char_list()
-    .map(letter => (letter, plain_search(marriages, "{asked}{letter}", other, years).size))
+const all_letters = "$abcdefghijklmnopqrstuvwxyzσбв길김𠮷"
+
+// Returns each answer to "what comes next in the surname of `asked`?" that leaves any marriages,
+// and how many it leaves.
+pub fn plain_choices(listed: [Marriage], asked: Sought, other: Sought) -> List<(Char, Int)> {
+  if asked.surname.ends_with("$") { return [] }
+  all_letters.char_list()
+    .map(letter => (letter, left_after(listed, asked, letter, other).size))
     .filter(((_, count)) => count > 0)
 }
+
+pub fn left_after(
+  listed: [Marriage],
+  asked: Sought,
+  letter: Char,
+  other: Sought,
+) -> List<Marriage> {
+  plain_search(listed, "{asked.surname}{letter}+{asked.given}", typed_as(other), none)
+}
+
+pub fn typed_as(partner: Sought) -> Text { "{partner.surname}+{partner.given}" }

@@ -34,8 +34,8 @@ pub fn answer(index: Index, query: Query, limit: Size?) -> Answer {
 
   claim if result is :too_many(_, some(Question { asked, other, choices })) {
     not choices.is_empty()
-      and are_all_answers(choices, marriages, asked.surname, other.surname, query.years)
-      and lose_nobody(choices, marriages, asked.surname, other.surname, query.years)
+      and are_all_answers(choices, marriages, asked, other, query.years)
+      and lose_nobody(choices, marriages, asked, other, query.years)
   }
 
   // If the other name could be asked about, some answer to that would leave at least as many.
@@ -43,17 +43,15 @@ pub fn answer(index: Index, query: Query, limit: Size?) -> Answer {
       and not fit.is_whole(other.surname) {
     any letter: Char {
       every choice in choices {
-        choice.count
-          <= fit.count_after(marriages, other.surname, letter, asked.surname, query.years)
+        choice.count <= fit.count_after(marriages, other, letter, asked, query.years)
       }
     }
   }
 
+  if query.has_given_name() { return answer_from_list(index, query, limit) }
+
   count = index.count(query)
   if limit is some(most) and count > most {
-    proof fit.swapping_changes_nothing(
-      marriages, query.first.surname, query.second.surname, query.years,
-    )
     return :too_many(count, best_question([
       question_about(index, query.first, query.second, query),
       question_about(index, query.second, query.first, query),
@@ -61,6 +59,19 @@ pub fn answer(index: Index, query: Query, limit: Size?) -> Answer {
   }
 
   :listed(index.list(query))
+}
+
+// The grids can't count by given names, so all the counts come from the list.
+fn answer_from_list(index: Index, query: Query, limit: Size?) -> Answer {
+  places = index.list(query)
+  if limit is some(most) and places.size > most {
+    return :too_many(places.size, best_question([
+      tallied_question(index, places, query.first, query.second),
+      tallied_question(index, places, query.second, query.first),
+    ]))
+  }
+
+  :listed(places)
 }
 
 pub spec fn is_the_list(places: [u32], marriages: [Marriage], query: Query) -> Bool {
@@ -74,7 +85,11 @@ pub spec fn is_the_list(places: [u32], marriages: [Marriage], query: Query) -> B
 }
 
 fn question_about(index: Index, asked: Sought, other: Sought, query: Query) -> Question {
-  Question { asked, other, choices: index.next_letters(asked.surname, other.surname, query.years) }
+  Question { asked, other, choices: index.next_letters(asked, other, query.years) }
+}
+
+fn tallied_question(index: Index, places: [u32], asked: Sought, other: Sought) -> Question {
+  Question { asked, other, choices: index.tally_letters(places, asked, other) }
 }
 
 // Returns the search that's left once the visitor has named the next letter, which is folded.

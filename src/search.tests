@@ -8,7 +8,7 @@ fn index_of(couples: [Str]) -> Index {
   Index.new(register.parse(register.header_line() + lines.join("")))
 }
 
-fn asked(index: Index, one: Str, other: Str) -> Question? {
+fn question_for(index: Index, one: Str, other: Str) -> Question? {
   :too_many(_, question) = answer(index, Query.new(one, other, none), 1) else panic("it's short")
   question
 }
@@ -25,23 +25,23 @@ test "the smallest worst case wins, and not the most answers" {
   // After "a" there are three answers, which leave 4, 1 and 1. After "z" they leave 3 and 3.
   index = index_of(["Ab Za", "Ab Za", "Ab Za", "Ab Zb", "Ac Zb", "Ad Zb"])
   choices = [Choice { letter: 'a', count: 3 }, Choice { letter: 'b', count: 3 }]
-  expect asked(index, "a", "z")
+  expect question_for(index, "a", "z")
     == Question { asked: Sought { surname: "z" }, other: Sought { surname: "a" }, choices }
 }
 
 test "a tie goes to the beginning that's first in the alphabet" {
-  expect asked(index_of(["Za Aa", "Zb Ab"]), "z", "a")?.asked.surname == "a"
+  expect question_for(index_of(["Za Aa", "Zb Ab"]), "z", "a")?.asked.surname == "a"
 }
 
 test "that the name ends there is an answer" {
   choices = [Choice { letter: '$', count: 1 }, Choice { letter: 'n', count: 1 }]
-  expect asked(index_of(["Li Kim", "Lin Kim"]), "li", "ki")?.choices == choices
+  expect question_for(index_of(["Li Kim", "Lin Kim"]), "li", "ki")?.choices == choices
 }
 
 test "nothing is asked about a whole name" {
   index = index_of(["Li Kim", "Li Kim"])
-  expect asked(index, "kim$", "l")?.asked.surname == "l"
-  expect asked(index, "kim$", "li$") is none
+  expect question_for(index, "kim$", "l")?.asked.surname == "l"
+  expect question_for(index, "kim$", "li$") is none
 }
 
 fn worst(choices: [(Char, Int)]) -> Int? { choices.map(choice => choice.1).max() }
@@ -50,42 +50,54 @@ test "the question agrees with a plain search" (entries: model.Entries, which: m
   set_time_limit(120s)
   alphabet = each(model.Alphabet.all)
   marriages = model.marriages_of(entries, alphabet)
+  expect_plain_answers(marriages, alphabet.beginnings(), model.year_choices()[which])
+}
+
+test "so does it with given names" (entries: model.NamedEntries, which: model.YearsIndex) {
+  set_time_limit(120s)
+  alphabet = each(model.Alphabet.all)
+  marriages = model.named_marriages_of(entries, alphabet)
+  expect_plain_answers(marriages, alphabet.names_with_given(), model.year_choices()[which])
+}
+
+fn expect_plain_answers(marriages: [Marriage], typed_names: [Text], years: Years?) {
   index = Index.new(marriages)
-  years = model.year_choices()[which]
-  for a in alphabet.beginnings() {
-    for b in alphabet.beginnings() {
-      found = answer(index, Query.new(a, b, years), 0)
-      expect found == answer(index, Query.new(b, a, years), 0)
-      if model.plain_search(marriages, a, b, years).is_empty() {
+  for a in typed_names {
+    for b in typed_names {
+      query = Query.of_folded(model.sought(a), model.sought(b), years)
+      found = answer(index, query, 0)
+      expect found == answer(index, Query.of_folded(model.sought(b), model.sought(a), years), 0)
+      listed = model.plain_search(marriages, a, b, years)
+      if listed.is_empty() {
         expect found == :listed([])
       } else {
-        :too_many(_, question) = found else panic("more than 0 marriages were listed")
-        expect_best(question, marriages, model.folded(a), model.folded(b), years)
+        :too_many(count, question) = found else panic("more than 0 marriages were listed")
+        expect count == listed.size
+        expect_best(question, listed, model.sought(a), model.sought(b))
       }
     }
   }
 }
 
-fn expect_best(best: Question?, marriages: [register.Marriage], a: Str, b: Str, years: Years?) {
+fn expect_best(best: Question?, listed: [Marriage], a: Sought, b: Sought) {
   question = best else {
-    expect a.ends_with("$") and b.ends_with("$")
+    expect a.surname.ends_with("$") and b.surname.ends_with("$")
     return
   }
 
-  (beginning, other, choices) = (question.asked.surname, question.other.surname, question.choices)
-  expect beginning == a and other == b or beginning == b and other == a
+  Question { asked, other, choices } = question
+  expect asked == a and other == b or asked == b and other == a
 
-  plain = model.plain_choices(marriages, beginning, other, years)
+  plain = model.plain_choices(listed, asked, other)
   expect choices.map(choice => (choice.letter, Int(choice.count))) == plain
   expect question.worst_case() == worst(plain)
-  if worst(model.plain_choices(marriages, other, beginning, years)) is some(other_worst) {
-    expect question.worst_case() <= other_worst
+  if worst(model.plain_choices(listed, other, asked)) is some(other_worst) {
+    // A tie goes to the heading's first partner.
+    expect (question.worst_case(), asked.surname, asked.given)
+      <= (other_worst, other.surname, other.given)
   }
 
   // Narrowing loses nobody: each marriage is still there after one of the answers.
-  kept = choices.flat_map(choice => {
-    model.plain_search(marriages, "{beginning}{choice.letter}", other, years)
-  })
-
-  expect model.plain_search(marriages, a, b, years).all(marriage => kept.has(marriage))
+  kept = choices.flat_map(choice => model.left_after(listed, asked, choice.letter, other))
+  expect listed.all(marriage => kept.has(marriage))
 }

@@ -254,9 +254,9 @@ proof fn name_has_a_branch(index: Index, branches: [Branch], beginning: Str, par
 proof fn one_is_counted(
   marriages: [Marriage],
   marriage: Marriage,
-  asked: Str,
+  asked: Sought,
   letter: Char,
-  other: Str,
+  other: Sought,
   years: Years?,
 ) {
   require marriages.has(marriage), fit.fits_after(marriage, asked, letter, other, years)
@@ -267,50 +267,48 @@ proof fn branches_are_enough(
   index: Index,
   branches: [Branch],
   choices: [Choice],
-  beginning: Str,
-  other: Str,
+  asked: Sought,
+  other: Sought,
   years: Years?,
 ) {
   spec marriages = index.marriages
 
-  require index.has_all_branches(branches, beginning), not fit.is_whole(beginning)
+  require index.has_all_branches(branches, asked.surname), not fit.is_whole(asked.surname)
   require every branch in branches {
-    if fit.count_after(marriages, beginning, branch.letter, other, years) > 0 {
+    if fit.count_after(marriages, asked, branch.letter, other, years) > 0 {
       any choice in choices { choice.letter == branch.letter }
     }
   }
 
-  claim lose_nobody(choices, marriages, beginning, other, years)
+  claim lose_nobody(choices, marriages, asked, other, years)
   claim every letter: Char {
-    if fit.count_after(marriages, beginning, letter, other, years) > 0 {
+    if fit.count_after(marriages, asked, letter, other, years) > 0 {
       any choice in choices { choice.letter == letter }
     }
   }
 
   prove every marriage in marriages {
-    (if fit.surnames_fit(marriage, beginning, other, years) {
-      any branch in branches {
-        fit.fits_after(marriage, beginning, branch.letter, other, years)
-      }
+    (if fit.fits(marriage, asked, other, years) {
+      any branch in branches { fit.fits_after(marriage, asked, branch.letter, other, years) }
     })
       and every letter: Char {
-        if fit.fits_after(marriage, beginning, letter, other, years) {
+        if fit.fits_after(marriage, asked, letter, other, years) {
           any branch in branches { branch.letter == letter }
         }
       }
   } by {
-    name_has_a_branch(index, branches, beginning, marriage.partners[0])
-    name_has_a_branch(index, branches, beginning, marriage.partners[1])
+    name_has_a_branch(index, branches, asked.surname, marriage.partners[0])
+    name_has_a_branch(index, branches, asked.surname, marriage.partners[1])
   }
 
   // A branch that leaves a marriage has a count above 0, so it's among the choices.
   prove every marriage in marriages {
     every branch in branches {
-      if fit.fits_after(marriage, beginning, branch.letter, other, years) {
+      if fit.fits_after(marriage, asked, branch.letter, other, years) {
         any choice in choices { choice.letter == branch.letter }
       }
     }
   } by {
-    one_is_counted(marriages, marriage, beginning, branch.letter, other, years)
+    one_is_counted(marriages, marriage, asked, branch.letter, other, years)
   }
 }
