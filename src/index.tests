@@ -50,13 +50,9 @@ test "the index agrees with a plain search" (entries: model.Entries) {
   }
 }
 
-fn query_of(one: Str, other: Str, years: Years? = none) -> Query {
-  Query.of_folded(model.sought(one), model.sought(other), years)
-}
-
 fn pages_by_given_name(lines: Str, one: Str, other: Str) -> List<Int> {
   index = Index.new(register.parse(register.header_line() + lines))
-  index.list(query_of(one, other)).map(place => Int(index.marriages[place].page))
+  index.list(Query.new(one, other, none)).map(place => Int(index.marriages[place].page))
 }
 
 test "a given name goes with its own partner's surnames, present and former" {
@@ -85,12 +81,12 @@ test "with given names too, the index agrees with a plain search" (
   years = model.year_choices()[which]
   for a in alphabet.names_with_given() {
     for b in alphabet.names_with_given() {
-      places = index.list(query_of(a, b, years))
+      places = index.list(Query.new(a, b, years))
       expect places.map(place => index.marriages[place])
         == model.plain_search(marriages, a, b, years)
 
       // Adding a given name never adds a marriage.
-      without = index.list(query_of(a.cut('+').0, b, years))
+      without = index.list(Query.new(a.cut('+').0, b, years))
       expect places.all(place => without.has(place))
     }
   }

@@ -265,3 +265,85 @@ test "a marriage's year finds it if it's typed in full, and is otherwise refused
     }
   })
 }
+
+const two_adas = """
+  1,1,1950,Ada,Müller,,Ben,Schmidt,
+  1,2,1950,Ben,Müller,,Ada,Schmidt,
+  1,3,1951,Carl,Schmidt,,Adèle,Schmidt,Müller
+  1,4,1960,Ada,Müller,,Dan,Schmidt,
+
+  """
+
+test "a given name narrows a search, by present or former surname" with scenarios {
+  reply = """
+    2 marriages between mu… (given ad…) and sch… from 1948 to 1952:
+    Volume  Page  Year  Partners
+         1     1  1950  Ada Müller and Ben Schmidt
+         1     3  1951  Carl Schmidt and Adèle Schmidt (formerly Müller)
+
+    """
+
+  with_tool(() => {
+    expect run_on(two_adas, "find r.csv sch Mü+AD 1950") == CommandResult { stdout: reply }
+  })
+}
+
+test "one partner's given name doesn't count for the other" with scenarios {
+  reply = """
+    No marriages between mu… (given ad…) and sch… (given ad…) in any year.
+
+    """
+
+  with_tool(() => {
+    expect run_on(two_adas, "find r.csv mu+ad sch+ad")
+      == CommandResult { exit_code: 1, stdout: reply }
+  })
+}
+
+test "a given beginning fits any word, all the words or an unknown name" with scenarios {
+  lines = """
+    2,1,1950,Anna Maria,Roth,,Hans-Peter,Kim,
+    2,2,1950,Marianne,Roth,,Peter,Kim,
+    2,3,1950,Annamaria,Roth,,Hans,Kim,
+    2,4,1950,?,Roth,,Otto,Kim,
+
+    """
+  replies = """
+    3 marriages between kim… and roth… (given maria…) in any year:
+    Volume  Page  Year  Partners
+         2     1  1950  Anna Maria Roth and Hans-Peter Kim
+         2     2  1950  Marianne Roth and Peter Kim
+         2     4  1950  ? Roth and Otto Kim
+
+    1 marriage between kim… (given peter…) and roth… (given maria$) in any year:
+    Volume  Page  Year  Partners
+         2     1  1950  Anna Maria Roth and Hans-Peter Kim
+
+    3 marriages between kim… and roth… (given annam…) in any year:
+    Volume  Page  Year  Partners
+         2     1  1950  Anna Maria Roth and Hans-Peter Kim
+         2     3  1950  Annamaria Roth and Hans Kim
+         2     4  1950  ? Roth and Otto Kim
+
+    No marriages between anyone (given ria…) and kim… (given h…) in any year.
+
+
+    """
+
+  with_tool(() => {
+    expect run_on(
+      lines,
+      "desk r.csv",
+      input: "roth+maria kim\nroth+maria$ kim+peter\nroth+annam kim+\n+ria kim+h\n",
+    ) == CommandResult { stdout: replies }
+  })
+}
+
+test "a name with a second + is refused" with scenarios {
+  refused =
+    refusal("\"mu+anna+maria\" has a second +, but a name takes one given name, as in mu+ada")
+  with_tool(() => {
+    expect run_on(two_adas, "find r.csv mu+anna+maria sch") == refused
+    expect run_on(two_adas, "desk r.csv", input: "sch mu+anna+maria 1950\n") == refused
+  })
+}

@@ -18,10 +18,14 @@ pub type Query {
 }
 
 pub fn Query.new(one: Str, other: Str, years: Years?) -> Query {
-  // Neither partner is lost or changed.
-  claim (result.first, result.second) == (parse_name(one), parse_name(other))
-    or (result.first, result.second) == (parse_name(other), parse_name(one))
-  claim result.years == years
+  // Only a second + is refused, and neither partner is lost or changed.
+  claim fails == (has_second_plus(one) or has_second_plus(other))
+  claim if succeeds {
+    (result.first, result.second) == (parse_name(one), parse_name(other))
+      or (result.first, result.second) == (parse_name(other), parse_name(one))
+  }
+
+  claim if succeeds { result.years == years }
 
   Query.of_folded(parse_name(one), parse_name(other), years)
 }
@@ -38,9 +42,30 @@ pub fn Query.has_given_name(self) -> Bool {
   not @first.given.is_empty() or not @second.given.is_empty()
 }
 
-fn parse_name(typed: Str) -> Sought { Sought { surname: names.beginning(typed) } }
+pub data SecondPlus { typed: Text }
+
+SecondPlus is Shown {
+  fn text(self) -> Text {
+    "\"{@typed}\" has a second +, but a name takes one given name, as in mu+ada"
+  }
+}
+
+// Reads a surname's beginning, which may be followed by + and a given name's.
+pub fn parse_name(typed: Str) -> Sought {
+  claim fails == has_second_plus(typed)
+
+  (surname, after_plus) = typed.cut('+')
+  given = after_plus else ""
+  if given.has('+') { fail SecondPlus { typed } }
+  Sought { surname: names.beginning(surname), given: names.beginning(given) }
+}
+
+spec fn has_second_plus(typed: [u8]) -> Bool {
+  any j in 0..typed.size, i in 0..j { typed[i] == '+' and typed[j] == '+' }
+}
 
 pub proof fn swapping_gives_the_same_query(one: Str, other: Str, years: Years?) {
+  require not has_second_plus(one), not has_second_plus(other)
   claim Query.new(one, other, years) == Query.new(other, one, years)
 }
 

@@ -21,6 +21,28 @@ test "the beginnings are folded, and then put in order" {
   expect query.first == Sought { surname: "mu" } and query.second == Sought { surname: "sch" }
 }
 
+test parse_name {
+  "Mü+ADÈ"   => Sought { surname: "mu", given: "ade" }
+  "li$+ada$" => Sought { surname: "li$", given: "ada$" }
+  "li+ada$"  => Sought { surname: "li", given: "ada$" }
+  "+ada"     => Sought { surname: "", given: "ada" }
+  "-+ada"    => Sought { surname: "", given: "ada" }
+  "li$+"     => Sought { surname: "li$", given: "" }
+  "li+-"     => Sought { surname: "li", given: "" }
+  "+"        => Sought { surname: "", given: "" }
+}
+
+test "a second + is refused, wherever it is" {
+  typed = each("mu+anna+maria", "mu+ada+", "mu++", "++ada", "++")
+  expect parse_name(typed) fails SecondPlus { .. }
+}
+
+test "partners with the same surname beginning are in order of given beginning, none first" {
+  (first, second) = each(("li", "li+a"), ("li+a", "li+b"), ("li+z", "lin+a"), ("+z", "a"))
+  query = Query.new(second, first, none)
+  expect query.first == parse_name(first) and query.second == parse_name(second)
+}
+
 test "a range covers both of its ends, and no years means any year" {
   years = parse_years("1945-1955")
   expect [1944, 1945, 1955, 1956].filter(year => is_in(year, years)) == [1945, 1955]

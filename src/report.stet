@@ -2,7 +2,7 @@
 import unicode
 import ./index { Index }
 import ./names { end_mark }
-import ./query { Query }
+import ./query { Query, Sought }
 import ./register { Marriage, Partner }
 import ./search { Answer, Question }
 
@@ -30,7 +30,8 @@ pub fn text(index: Index, query: Query, answer: Answer) -> Text {
 // A name with digits is probably a misplaced year. It isn't refused, since a surname may have some.
 fn nothing_found(query: Query) -> Text {
   line = "No marriages {subject(query)}.\n"
-  if not (query.first.surname + query.second.surname).chars.any(unicode.is_digit) { return line }
+  typed = query.first.surname + query.first.given + query.second.surname + query.second.given
+  if not typed.chars.any(unicode.is_digit) { return line }
   "{line}The digits were taken as a name. Give the year after two names, with - for one that's forgotten.\n"
 }
 
@@ -45,7 +46,20 @@ fn subject(query: Query) -> Text {
     some(years) => "from {years.first} to {years.last}"
   }
 
-  "between {shown_beginning(query.first.surname)} and {shown_beginning(query.second.surname)} {period}"
+  "between {shown_partner(query.first)} and {shown_partner(query.second)} {period}"
+}
+
+fn shown_partner(partner: Sought) -> Text {
+  surname = shown_beginning(partner.surname)
+  if partner.given.is_empty() {
+    surname
+  } else {
+    "{surname} (given {shown_beginning(partner.given)})"
+  }
+}
+
+fn shown_in_question(partner: Sought) -> Text {
+  if partner == Sought { surname: "" } { "the other partner" } else { shown_partner(partner) }
 }
 
 fn shown_beginning(beginning: Str) -> Text {
@@ -94,24 +108,29 @@ fn full_name(partner: Partner) -> Text {
 
 fn advice(query: Query, count: Size, question: Question?) -> Text {
   asked = question else return "Both names are whole. {other_ways(query)}\n"
-  if asked.worst_case() < count { return asking(asked) }
-  "{asking(asked)}One more letter may not shorten the list. {other_ways(query)}\n"
+  lines = asking(surname_wording(query, asked), asked)
+  if asked.worst_case() < count { return lines }
+  "{lines}One more letter may not shorten the list. {other_ways(query)}\n"
 }
 
-fn asking(question: Question) -> Text {
-  wording = if not question.asked.surname.is_empty() {
-    "which letter comes after \"{question.asked.surname}\"?"
+fn surname_wording(query: Query, question: Question) -> Text {
+  if query.has_given_name() {
+    "Ask: which letter comes next in the surname of {shown_in_question(question.asked)}?"
+  } else if not question.asked.surname.is_empty() {
+    "Ask: which letter comes after \"{question.asked.surname}\"?"
   } else if question.other.surname.is_empty() {
-    "which letter does either surname start with?"
+    "Ask: which letter does either surname start with?"
   } else {
-    "which letter does the other surname start with?"
+    "Ask: which letter does the other surname start with?"
   }
+}
 
+fn asking(wording: Str, question: Question) -> Text {
   cells = question.choices.map(choice => {
     "{question.asked.surname}{choice.letter} {choice.count.with_commas()}"
   })
 
-  var lines = "Ask: {wording} That leaves at most {question.worst_case().with_commas()}.\n"
+  var lines = "{wording} That leaves at most {question.worst_case().with_commas()}.\n"
   rows = cells.chunks(choices_per_line).map(row => copy row)
   for line in unicode.format_table(rows, []).lines() { lines.add("  {line}\n") }
   if question.choices.any(choice => "{choice.letter}" == end_mark) {

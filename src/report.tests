@@ -106,3 +106,17 @@ test "however a year is written, and whichever name it displaces, there's a warn
   expect reported(name, typed, years, 3).lines().last() == year_warning
   expect reported(typed, name, years, 3).lines().last() == year_warning
 }
+
+test "so there is for a year that's typed as a given name" {
+  expect reported(each("li+1950", "+1950"), each("kim", "zorn"), none, 3).lines().last()
+    == year_warning
+}
+
+test "with a given name, the surname question says whose surname it means" {
+  expect reported("li+s", "kim$", none, 0).lines()[1]
+    == "Ask: which letter comes next in the surname of li… (given s…)? That leaves at most 1."
+  expect reported("-", "kim$+ben$", none, 0).lines()[..2] == [
+    "2 marriages between anyone and kim$ (given ben$) in any year. That's too many to list.",
+    "Ask: which letter comes next in the surname of the other partner? That leaves at most 2.",
+  ]
+}

@@ -64,9 +64,9 @@ fn expect_plain_answers(marriages: [Marriage], typed_names: [Text], years: Years
   index = Index.new(marriages)
   for a in typed_names {
     for b in typed_names {
-      query = Query.of_folded(model.sought(a), model.sought(b), years)
+      query = Query.new(a, b, years)
       found = answer(index, query, 0)
-      expect found == answer(index, Query.of_folded(model.sought(b), model.sought(a), years), 0)
+      expect found == answer(index, Query.new(b, a, years), 0)
       listed = model.plain_search(marriages, a, b, years)
       if listed.is_empty() {
         expect found == :listed([])
