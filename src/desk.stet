@@ -4,14 +4,14 @@ import ./index { Index }
 import ./names
 import ./query { Query, parse_years }
 import ./report
-import ./search { Question }
+import ./search { Questions }
 
 pub const instructions = """
   Type two beginnings and perhaps a year, as in: mu sch 1950
   Then type a letter to answer a question, or "all" for the whole list. Ctrl-D leaves.
   """
 
-pub type Desk { limit: Size, last_query: Query? = none, open_question: Question? = none }
+pub type Desk { limit: Size, last_query: Query? = none, open_questions: Questions = Questions {} }
 
 pub table Mistake | message: Str {
   not_utf8        | "the line isn't UTF-8"
@@ -40,7 +40,7 @@ pub fn Desk.reply(edit self, index: Index, line: [u8]) -> Text {
   claim if line.utf8() is some(text)
       and unicode.words(unicode.nfc(text)) is [word]
       and is_one_letter(word)
-      and (old @open_question) is some(asked)
+      and (old @open_questions).surname is some(asked)
       and (old @last_query) is some(earlier)
       and not word.equals_no_case_ascii("all") {
     succeeds and @last_query == asked.answered(names.beginning(word), earlier.years)
@@ -64,7 +64,7 @@ fn is_one_letter(word: Str) -> Bool {
 }
 
 fn Desk.narrowed(self, letter: Str) -> Query {
-  question = @open_question else fail Mistake.no_question
+  question = @open_questions.surname else fail Mistake.no_question
   question.answered(names.beginning(letter), @last_query?.years)
 }
 
@@ -73,7 +73,7 @@ fn Desk.search(edit self, index: Index, query: Query, limit: Size?) -> Text {
 
   answer = search.answer(index, query, limit)
   @last_query = query
-  @open_question = if answer is :too_many(_, question) { question } else { none }
+  @open_questions = if answer is :too_many(_, questions) { questions } else { Questions {} }
   report.text(index, query, answer) + "\n"
 }
 
@@ -81,5 +81,5 @@ spec fn Desk.has_answered(self, index: Index, limit: Size?, reply: Str) -> Bool 
   query = @last_query else return false
   answer = search.answer(index, query, limit)
   reply == "{report.text(index, query, answer)}\n"
-    and @open_question == if answer is :too_many(_, question) { question } else { none }
+    and @open_questions == if answer is :too_many(_, questions) { questions } else { Questions {} }
 }

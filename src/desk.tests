@@ -56,11 +56,15 @@ fn expect_found_by_answering(
   years = if typed_year.is_empty() { none } else { parse_years(typed_year) }
   var desk = Desk.new(limit), reply = desk.reply(index, "- - {typed_year}")
   var left = model.plain_search(marriages, "", "", years), answers = 0
-  while desk.open_question is some(question) {
+  while desk.open_questions.surname is some(question) {
     (beginning, other, choices) = (question.asked.surname, question.other.surname, question.choices)
     offered = reply.lines().filter(line => line.starts_with("  ")).join(" ").words().list()
-    expect offered.join(" ")
-      == choices.map(each => "{beginning}{each.letter} {each.count}").join(" ")
+    var cells = choices.map(each => "{beginning}{each.letter} {each.count}")
+    if desk.open_questions.given_name is some(also) {
+      cells += also.choices.map(each => "+{each.letter} {each.count}")
+    }
+
+    expect offered.join(" ") == cells.join(" ")
 
     truthful = choices.filter(choice => {
       model.plain_search(left, "{beginning}{choice.letter}", other, years).has(wanted)
@@ -105,7 +109,7 @@ fn expect_can_be_spelled_out(surname: Str) {
   partners = [Partner { given_name: "", surname }, Partner { given_name: "", surname: "?" }]
   index = Index.new([Marriage { volume: 1, page: 1, year: 1950, partners }])
   var desk = Desk.new(0), reply = desk.reply(index, "- $")
-  while desk.open_question is some(question) {
+  while desk.open_questions.surname is some(question) {
     reply = desk.reply(index, "{question.choices[0].letter}")
     expect reply.starts_with("1 marriage")
   }

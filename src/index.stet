@@ -6,7 +6,7 @@ import ./fit
 import ./grid { Grid, Point, count_inside, has_label_inside }
 import ./names
 import ./points { Points, has_any }
-import ./query { Query, Sought, Years, is_in }
+import ./query { Part, Query, Sought, Years, is_in }
 import ./register { Marriage, Partner, Year }
 import ./span { Span }
 import ./tally { Tally }

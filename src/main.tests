@@ -347,3 +347,50 @@ test "a name with a second + is refused" with scenarios {
     expect run_on(two_adas, "desk r.csv", input: "sch mu+anna+maria 1950\n") == refused
   })
 }
+
+test "with both surnames whole, the clerk can ask about a given name" with scenarios {
+  lines = """
+    3,1,1950,Ada,Müller,,Ben,Schmidt,
+    3,2,1950,Adam,Müller,,Bea,Schmidt,
+    3,3,1951,Eva,Müller,,Bob,Schmidt,
+    3,4,1951,,Müller,,Bruno,Schmidt,
+    3,5,1960,Ada,Müller,,Carl,Schmidt,
+
+    """
+  reply = """
+    4 marriages between muller$ and schmidt$ from 1948 to 1952. That's too many to list.
+    Both names are whole. Ask for the exact year, or list them with --all (at the desk, type all).
+    Or ask: which letter comes next in the given name of muller$? That leaves at most 3.
+      +a 3  +e 2
+
+    """
+
+  with_tool(() => {
+    expect run_on(lines, "find r.csv muller$ schmidt$ 1950 --limit 2")
+      == CommandResult { stdout: reply }
+  })
+}
+
+const lis_and_linds = """
+  4,1,1950,Ada,Li,,Ben,Li,
+  4,2,1950,Carl,Lind,,Ada,Li,
+  4,3,1950,Ada,Lind,,Adam,Lisk,
+  4,4,1950,Eva,Li,,Ben,Lind,
+
+  """
+
+test "a partner with nothing typed is the other partner in both questions" with scenarios {
+  reply = """
+    3 marriages between anyone and anyone (given ada…) in any year. That's too many to list.
+    Ask: which letter comes next in the surname of the other partner? That leaves at most 3.
+      l 3
+    One more letter may not shorten the list. Ask roughly which year it was, or list them with --all (at the desk, type all).
+    Or ask: which letter comes next in the given name of the other partner? That leaves at most 1.
+      +a 1  +b 1  +c 1
+
+    """
+
+  with_tool(() => {
+    expect run_on(lis_and_linds, "find r.csv +ada - --limit 2") == CommandResult { stdout: reply }
+  })
+}

@@ -1,12 +1,14 @@
 // A plain version of the search, written from the spec's words, and small registers to try it on.
 // It calls nothing of the program's, and only knows how to fold the letters that are listed here.
-import ./query { Sought, Years }
+import ./query { Part, Sought, Years }
 import ./register { Marriage, Partner }
 
 table folded_letter(c: Char) -> Text {
   'A' or 'Á'                            => "a"
   'B'                                   => "b"
   'C'                                   => "c"
+  'P'                                   => "p"
+  'Q'                                   => "q"
   'Ś'                                   => "s"
   'ß'                                   => "ss"
   'Б'                                   => "б"
@@ -145,22 +147,43 @@ pub fn year_choices() -> List<Years?> {
 
 const all_letters = "$abcdefghijklmnopqrstuvwxyzσбв길김𠮷"
 
-// Returns each answer to "what comes next in the surname of `asked`?" that leaves any marriages,
-// and how many it leaves.
-pub fn plain_choices(listed: [Marriage], asked: Sought, other: Sought) -> List<(Char, Int)> {
-  if asked.surname.ends_with("$") { return [] }
+// Returns each letter that a listed marriage has next in a name of `asked`, and how many marriages
+// that letter leaves.
+pub fn plain_choices(
+  listed: [Marriage],
+  part: Part,
+  asked: Sought,
+  other: Sought,
+) -> List<(Char, Int)> {
+  if (if part is :surname { asked.surname } else { asked.given }).ends_with("$") { return [] }
   all_letters.char_list()
-    .map(letter => (letter, left_after(listed, asked, letter, other).size))
+    .filter(letter => part is :surname or is_recorded(listed, asked, letter, other))
+    .map(letter => (letter, left_after(listed, part, asked, letter, other).size))
     .filter(((_, count)) => count > 0)
+}
+
+fn is_recorded(listed: [Marriage], asked: Sought, letter: Char, other: Sought) -> Bool {
+  listed.any(marriage => [0, 1].any(side => {
+    partner = marriage.partners[side]
+    given_spellings(partner).any(spelling => starts(spelling, "{asked.given}{letter}"))
+      and fits(partner, asked.surname)
+      and fits(marriage.partners[1 - side], typed_as(other))
+  }))
 }
 
 pub fn left_after(
   listed: [Marriage],
+  part: Part,
   asked: Sought,
   letter: Char,
   other: Sought,
 ) -> List<Marriage> {
-  plain_search(listed, "{asked.surname}{letter}+{asked.given}", typed_as(other), none)
+  typed = match part {
+    :surname => "{asked.surname}{letter}+{asked.given}"
+    :given_name => "{asked.surname}+{asked.given}{letter}"
+  }
+
+  plain_search(listed, typed, typed_as(other), none)
 }
 
 pub fn typed_as(partner: Sought) -> Text { "{partner.surname}+{partner.given}" }

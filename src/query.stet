@@ -9,6 +9,9 @@ pub data Years { first: Year, last: Year } where first <= last
 // One partner's beginnings, which are folded. An empty one fits any name.
 pub data Sought { surname: Text, given: Text = "" }
 
+// Which of a partner's names a question is about.
+pub type Part = surname | given_name
+
 // The partners are kept in alphabetical order, so nothing that's worked out from a Query can
 // depend on the order in which they were typed.
 pub type Query {

@@ -4,7 +4,7 @@ import ./index { Index }
 import ./names { end_mark }
 import ./query { Query, Sought }
 import ./register { Marriage, Partner }
-import ./search { Answer, Question }
+import ./search { Answer, Question, Questions, must_shorten }
 
 const choices_per_line = 6
 const alignments: List<unicode.Align> = [:right, :right, :right, :left]
@@ -21,8 +21,8 @@ pub fn text(index: Index, query: Query, answer: Answer) -> Text {
       if places.is_empty() { return nothing_found(query) }
       "{heading(places.size, query)}:\n{listing(index, places)}"
     }
-    :too_many(count, question) => {
-      "{heading(count, query)}. That's too many to list.\n{advice(query, count, question)}"
+    :too_many(count, questions) => {
+      "{heading(count, query)}. That's too many to list.\n{advice(query, count, questions)}"
     }
   }
 }
@@ -106,10 +106,17 @@ fn full_name(partner: Partner) -> Text {
   name
 }
 
-fn advice(query: Query, count: Size, question: Question?) -> Text {
+fn advice(query: Query, count: Size, questions: Questions) -> Text {
+  lines = surname_advice(query, count, questions.surname)
+  question = questions.given_name else return lines
+  partner = shown_in_question(question.asked)
+  lines + asking("Or ask: which letter comes next in the given name of {partner}?", question)
+}
+
+fn surname_advice(query: Query, count: Size, question: Question?) -> Text {
   asked = question else return "Both names are whole. {other_ways(query)}\n"
   lines = asking(surname_wording(query, asked), asked)
-  if asked.worst_case() < count { return lines }
+  if must_shorten(question, count) { return lines }
   "{lines}One more letter may not shorten the list. {other_ways(query)}\n"
 }
 
@@ -126,10 +133,12 @@ fn surname_wording(query: Query, question: Question) -> Text {
 }
 
 fn asking(wording: Str, question: Question) -> Text {
-  cells = question.choices.map(choice => {
-    "{question.asked.surname}{choice.letter} {choice.count.with_commas()}"
-  })
+  so_far = match question.part {
+    :surname => question.asked.surname
+    :given_name => "+{question.asked.given}"
+  }
 
+  cells = question.choices.map(choice => "{so_far}{choice.letter} {choice.count.with_commas()}")
   var lines = "{wording} That leaves at most {question.worst_case().with_commas()}.\n"
   rows = cells.chunks(choices_per_line).map(row => copy row)
   for line in unicode.format_table(rows, []).lines() { lines.add("  {line}\n") }

@@ -8,8 +8,8 @@ const entries = """
   9,1,1990,Eva\u{1b}[2J,Zorn,,Ida,Zorn,
   """
 
-fn reported(one: Str, other: Str, years: Str?, limit: Size) -> Text {
-  index = Index.new(register.parse(register.header_line() + entries))
+fn reported(one: Str, other: Str, years: Str?, limit: Size, rows: Str = entries) -> Text {
+  index = Index.new(register.parse(register.header_line() + rows))
   query = Query.new(one, other, if years is some(typed) { parse_years(typed) } else { none })
   text(index, query, search.answer(index, query, limit))
 }
@@ -61,21 +61,40 @@ test "when a letter may not help, the clerk is told what else to try" {
     Ask: which letter comes after "k"? That leaves at most 3.
       ki 3
     One more letter may not shorten the list. Ask roughly which year it was, or {listing_all}
+    Or ask: which letter comes next in the given name of l…? That leaves at most 1.
+      +a 1  +m 1  +s 1
 
     """
 }
 
 const listing_all = "list them with --all (at the desk, type all)."
 
-test "with both names whole, only the year is left to ask about" {
+test "with both names whole, only the year and the given names are left to ask about" {
   (years, expected) = each(
     (none, "Ask roughly which year it was, or"),
     (some("1950"), "Ask for the exact year, or"),
     (some("1950-1950"), "You can"),
   )
 
-  expect reported("kim$", "li$", years, 1).lines()[1..]
-    == ["Both names are whole. {expected} {listing_all}"]
+  expect reported("kim$", "li$", years, 1).lines()[1..] == [
+    "Both names are whole. {expected} {listing_all}",
+    "Or ask: which letter comes next in the given name of li$? That leaves at most 1.",
+    "  +m 1  +s 1",
+  ]
+}
+
+test "an unknown given name is counted in each answer, and offers none of its own" {
+  rows = "1,1,1950,Ada,Li,,Ben,Kim,\n1,2,1950,?,Li,,Ben,Kim,\n1,3,1950,Eva,Li,,Ben,Kim,\n"
+  expect reported("li$", "kim$", none, 0, rows).lines()[2..] == [
+    "Or ask: which letter comes next in the given name of li$? That leaves at most 2.",
+    "  +a 2  +e 2",
+  ]
+}
+
+test "a partner with no letter to offer isn't asked about, and if neither has one, nobody is" {
+  rows = "1,1,1950,Ada,Li,,?,Kim,\n"
+  expect reported("li$", "kim$", none, 0, rows).lines()[2].contains("given name of li$?")
+  expect reported("li$+ada$", each("kim$", "kim$+b"), none, 0, rows).lines()[2..] == []
 }
 
 test "whatever the names hold, each marriage is one line that starts with its numbers" (

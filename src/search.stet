@@ -1,15 +1,16 @@
 // Answers a query with a list of marriages, or with the best question for narrowing a long one.
 import ./fit
 import ./index { Choice, Index, are_all_answers, lose_nobody }
-import ./query { Query, Sought, Years }
+import ./query { Part, Query, Sought, Years }
 import ./register { Marriage }
 
-// Asks for the letter that follows the beginning of `asked`. `other` is the query's other partner.
-pub data Question { asked: Sought, other: Sought, choices: List<Choice> }
+// Asks for the next letter in one of the names of `asked`. `other` is the query's other partner.
+pub data Question { part: Part, asked: Sought, other: Sought, choices: List<Choice> }
 
-pub type Answer =
-  | listed(places: List<u32>)
-  | too_many(count: Size, question: Question?)  // There's no question if both names are whole.
+// There's no surname question if both are whole. The one about a given name is a last resort.
+pub data Questions { surname: Question? = none, given_name: Question? = none }
+
+pub type Answer = listed(places: List<u32>) | too_many(count: Size, questions: Questions)
 
 // Lists the marriages unless there are more than `limit`. With no limit, it always lists them.
 pub fn answer(index: Index, query: Query, limit: Size?) -> Answer {
@@ -22,28 +23,31 @@ pub fn answer(index: Index, query: Query, limit: Size?) -> Answer {
   claim if result is :listed(places) { is_the_list(places, marriages, query) }
 
   // A long list gets a question unless both surnames are whole.
-  claim if result is :too_many(_, question) {
-    (question is none) == (fit.is_whole(query.first.surname) and fit.is_whole(query.second.surname))
+  claim if result is :too_many(_, questions) {
+    (questions.surname is none)
+      == (fit.is_whole(query.first.surname) and fit.is_whole(query.second.surname))
   }
 
   // Its counts are what the answers really leave, and each marriage is left by some answer.
-  claim if result is :too_many(_, some(question)) {
+  claim if result is :too_many(_, questions) and questions.surname is some(question) {
     (question.asked, question.other) == (query.first, query.second)
       or (question.asked, question.other) == (query.second, query.first)
   }
 
-  claim if result is :too_many(_, some(Question { asked, other, choices })) {
-    not choices.is_empty()
-      and are_all_answers(choices, marriages, asked, other, query.years)
-      and lose_nobody(choices, marriages, asked, other, query.years)
+  claim if result is :too_many(_, questions) and questions.surname is some(question) {
+    not question.choices.is_empty()
+      and are_all_answers(question.choices, marriages, question.asked, question.other, query.years)
+      and lose_nobody(question.choices, marriages, question.asked, question.other, query.years)
   }
 
   // If the other name could be asked about, some answer to that would leave at least as many.
-  claim if result is :too_many(_, some(Question { asked, other, choices }))
-      and not fit.is_whole(other.surname) {
+  claim if result is :too_many(_, questions)
+      and questions.surname is some(question)
+      and not fit.is_whole(question.other.surname) {
     any letter: Char {
-      every choice in choices {
-        choice.count <= fit.count_after(marriages, other, letter, asked, query.years)
+      every choice in question.choices {
+        choice.count
+          <= fit.count_after(marriages, question.other, letter, question.asked, query.years)
       }
     }
   }
@@ -52,10 +56,14 @@ pub fn answer(index: Index, query: Query, limit: Size?) -> Answer {
 
   count = index.count(query)
   if limit is some(most) and count > most {
-    return :too_many(count, best_question([
+    surname = best_question([
       question_about(index, query.first, query.second, query),
       question_about(index, query.second, query.first, query),
-    ]))
+    ])
+
+    if must_shorten(surname, count) { return :too_many(count, Questions { surname }) }
+    given_name = best_tallied(index, index.list(query), :given_name, query)
+    return :too_many(count, Questions { surname, given_name })
   }
 
   :listed(index.list(query))
@@ -65,13 +73,18 @@ pub fn answer(index: Index, query: Query, limit: Size?) -> Answer {
 fn answer_from_list(index: Index, query: Query, limit: Size?) -> Answer {
   places = index.list(query)
   if limit is some(most) and places.size > most {
-    return :too_many(places.size, best_question([
-      tallied_question(index, places, query.first, query.second),
-      tallied_question(index, places, query.second, query.first),
-    ]))
+    surname = best_tallied(index, places, :surname, query)
+    if must_shorten(surname, places.size) { return :too_many(places.size, Questions { surname }) }
+    given_name = best_tallied(index, places, :given_name, query)
+    return :too_many(places.size, Questions { surname, given_name })
   }
 
   :listed(places)
+}
+
+// There's a question, and every answer to it leaves fewer marriages than there are now.
+pub fn must_shorten(question: Question?, count: Size) -> Bool {
+  question is some(asked) and asked.worst_case() < count
 }
 
 pub spec fn is_the_list(places: [u32], marriages: [Marriage], query: Query) -> Bool {
@@ -85,11 +98,24 @@ pub spec fn is_the_list(places: [u32], marriages: [Marriage], query: Query) -> B
 }
 
 fn question_about(index: Index, asked: Sought, other: Sought, query: Query) -> Question {
-  Question { asked, other, choices: index.next_letters(asked, other, query.years) }
+  Question { part: :surname, asked, other, choices: index.next_letters(asked, other, query.years) }
 }
 
-fn tallied_question(index: Index, places: [u32], asked: Sought, other: Sought) -> Question {
-  Question { asked, other, choices: index.tally_letters(places, asked, other) }
+fn best_tallied(index: Index, places: [u32], part: Part, query: Query) -> Question? {
+  best_question([
+    tallied_question(index, places, part, query.first, query.second),
+    tallied_question(index, places, part, query.second, query.first),
+  ])
+}
+
+fn tallied_question(
+  index: Index,
+  places: [u32],
+  part: Part,
+  asked: Sought,
+  other: Sought,
+) -> Question {
+  Question { part, asked, other, choices: index.tally_letters(places, part, asked, other) }
 }
 
 // Returns the search that's left once the visitor has named the next letter, which is folded.

@@ -9,8 +9,8 @@ fn index_of(couples: [Str]) -> Index {
 }
 
 fn question_for(index: Index, one: Str, other: Str) -> Question? {
-  :too_many(_, question) = answer(index, Query.new(one, other, none), 1) else panic("it's short")
-  question
+  :too_many(_, questions) = answer(index, Query.new(one, other, none), 1) else panic("it's short")
+  questions.surname
 }
 
 test "a list is only too long when it's over the limit" {
@@ -25,8 +25,12 @@ test "the smallest worst case wins, and not the most answers" {
   // After "a" there are three answers, which leave 4, 1 and 1. After "z" they leave 3 and 3.
   index = index_of(["Ab Za", "Ab Za", "Ab Za", "Ab Zb", "Ac Zb", "Ad Zb"])
   choices = [Choice { letter: 'a', count: 3 }, Choice { letter: 'b', count: 3 }]
-  expect question_for(index, "a", "z")
-    == Question { asked: Sought { surname: "z" }, other: Sought { surname: "a" }, choices }
+  expect question_for(index, "a", "z") == Question {
+    part: :surname,
+    asked: Sought { surname: "z" },
+    other: Sought { surname: "a" },
+    choices,
+  }
 }
 
 test "a tie goes to the beginning that's first in the alphabet" {
@@ -71,33 +75,42 @@ fn expect_plain_answers(marriages: [Marriage], typed_names: [Text], years: Years
       if listed.is_empty() {
         expect found == :listed([])
       } else {
-        :too_many(count, question) = found else panic("more than 0 marriages were listed")
+        :too_many(count, questions) = found else panic("more than 0 marriages were listed")
         expect count == listed.size
-        expect_best(question, listed, model.sought(a), model.sought(b))
+        expect (questions.surname is none)
+          == (query.first.surname.ends_with("$") and query.second.surname.ends_with("$"))
+        expect_best(questions.surname, listed, :surname, model.sought(a), model.sought(b))
+        if questions.surname is some(question) and question.worst_case() < count {
+          expect questions.given_name is none
+        } else {
+          expect_best(questions.given_name, listed, :given_name, model.sought(a), model.sought(b))
+        }
       }
     }
   }
 }
 
-fn expect_best(best: Question?, listed: [Marriage], a: Sought, b: Sought) {
+fn expect_best(best: Question?, listed: [Marriage], part: Part, a: Sought, b: Sought) {
   question = best else {
-    expect a.surname.ends_with("$") and b.surname.ends_with("$")
+    expect model.plain_choices(listed, part, a, b) == []
+    expect model.plain_choices(listed, part, b, a) == []
     return
   }
 
-  Question { asked, other, choices } = question
+  Question { part: _, asked, other, choices } = question
+  expect question.part == part
   expect asked == a and other == b or asked == b and other == a
 
-  plain = model.plain_choices(listed, asked, other)
+  plain = model.plain_choices(listed, part, asked, other)
   expect choices.map(choice => (choice.letter, Int(choice.count))) == plain
   expect question.worst_case() == worst(plain)
-  if worst(model.plain_choices(listed, other, asked)) is some(other_worst) {
+  if worst(model.plain_choices(listed, part, other, asked)) is some(other_worst) {
     // A tie goes to the heading's first partner.
     expect (question.worst_case(), asked.surname, asked.given)
       <= (other_worst, other.surname, other.given)
   }
 
   // Narrowing loses nobody: each marriage is still there after one of the answers.
-  kept = choices.flat_map(choice => model.left_after(listed, asked, choice.letter, other))
+  kept = choices.flat_map(choice => model.left_after(listed, part, asked, choice.letter, other))
   expect listed.all(marriage => kept.has(marriage))
 }

@@ -30,24 +30,61 @@ fn Index.is_sought(self, partner: Folded, sought: Sought) -> Bool {
     and partner.surnames.any(id => @dictionary.key(id).starts_with(sought.surname))
 }
 
-// Returns the letters that can come next in the surname of `asked`. `places` is the list of the
-// marriages that fit it and `other`.
-pub fn Index.tally_letters(self, places: [u32], asked: Sought, other: Sought) -> List<Choice> {
+// Returns the letters that can come next in one of the names of `asked`. `places` is the list of
+// the marriages that fit it and `other`.
+pub fn Index.tally_letters(
+  self,
+  places: [u32],
+  part: Part,
+  asked: Sought,
+  other: Sought,
+) -> List<Choice> {
   var tally = Tally.new(), letters = List<Char>()
   for place in places {
-    [a, b] = @couples[place]
     letters.clear()
-    if @is_sought(a, asked) and @is_sought(b, other) { @add_next_letters(a, asked, edit letters) }
-    if @is_sought(b, asked) and @is_sought(a, other) { @add_next_letters(b, asked, edit letters) }
-    tally.add(letters)
+    is_unknown = @couple_letters(place, part, asked, other, edit letters)
+    if is_unknown { tally.add_unknown(letters) } else { tally.add(letters) }
   }
 
   tally.choices()
 }
 
-fn Index.add_next_letters(self, partner: Folded, asked: Sought, edit letters: List<Char>) {
-  for id in partner.surnames {
-    add_next_letter(@dictionary.key(id), asked.surname, edit letters)
+// Adds the next letters of whichever partners could be `asked`, and returns whether the name of
+// one of them is unknown.
+fn Index.couple_letters(
+  self,
+  place: u32,
+  part: Part,
+  asked: Sought,
+  other: Sought,
+  edit letters: List<Char>,
+) -> Bool {
+  [a, b] = @couples[place]
+  may_be_a = @is_sought(a, asked) and @is_sought(b, other)
+  may_be_b = @is_sought(b, asked) and @is_sought(a, other)
+  if may_be_a { @partner_letters(a, part, asked, edit letters) }
+  if may_be_b { @partner_letters(b, part, asked, edit letters) }
+  may_be_a and @is_unknown(a, part) or may_be_b and @is_unknown(b, part)
+}
+
+fn Index.is_unknown(self, partner: Folded, part: Part) -> Bool {
+  part is :given_name and @given_keys[partner.given_name].is_empty()
+}
+
+fn Index.partner_letters(
+  self,
+  partner: Folded,
+  part: Part,
+  asked: Sought,
+  edit letters: List<Char>,
+) {
+  match part {
+    :surname => for id in partner.surnames {
+      add_next_letter(@dictionary.key(id), asked.surname, edit letters)
+    }
+    :given_name => for key in @given_keys[partner.given_name] {
+      add_next_letter(key, asked.given, edit letters)
+    }
   }
 }
 
