@@ -2,7 +2,7 @@
 import unicode
 import ./index { Index }
 import ./names
-import ./query { Query, parse_years }
+import ./query { Query, Sought, parse_name, parse_years }
 import ./report
 import ./search { Questions }
 
@@ -13,11 +13,12 @@ pub const instructions = """
 
 pub type Desk { limit: Size, last_query: Query? = none, open_questions: Questions = Questions {} }
 
-pub table Mistake | message: Str {
-  not_utf8        | "the line isn't UTF-8"
-  no_search_yet   | "there's no search to list yet"
-  no_question     | "there's no question to answer, so type two beginnings"
-  not_understood  | "type two beginnings and perhaps a year, with no spaces inside a name"
+pub table Mistake   | message: Str {
+  not_utf8          | "the line isn't UTF-8"
+  no_search_yet     | "there's no search to list yet"
+  no_question       | "there's no question to answer, so type two beginnings"
+  no_given_question | "there's no question about a given name, so type two names, as in: mu+ada sch"
+  not_understood    | "type two beginnings and perhaps a year, with no spaces inside a name"
 }
 
 Mistake is Shown {
@@ -28,7 +29,7 @@ pub fn Desk.new(limit: Size) -> Desk { Desk { limit } }
 
 // Returns what to print for a line.
 pub fn Desk.reply(edit self, index: Index, line: [u8]) -> Text {
-  // After a mistake, the open question can still be answered.
+  // After a mistake, the open questions can still be answered.
   claim if fails { identical(self, old self) }
 
   // A reply is always the answer to the search that the desk then remembers.
@@ -53,6 +54,7 @@ pub fn Desk.reply(edit self, index: Index, line: [u8]) -> Text {
       @search(index, @last_query else fail Mistake.no_search_yet, none)
     }
     [letter] if is_one_letter(letter) => @search(index, @narrowed(letter), @limit)
+    [word] if word.starts_with("+") => @search(index, @with_given(parse_name(word).given), @limit)
     [one, other] => @search(index, Query.new(one, other, none), @limit)
     [one, other, years] => @search(index, Query.new(one, other, parse_years(years)), @limit)
     else => fail Mistake.not_understood
@@ -66,6 +68,11 @@ fn is_one_letter(word: Str) -> Bool {
 fn Desk.narrowed(self, letter: Str) -> Query {
   question = @open_questions.surname else fail Mistake.no_question
   question.answered(names.beginning(letter), @last_query?.years)
+}
+
+fn Desk.with_given(self, given: Str) -> Query {
+  question = @open_questions.given_name else fail Mistake.no_given_question
+  Query.of_folded(Sought { ..question.asked, given }, question.other, @last_query?.years)
 }
 
 fn Desk.search(edit self, index: Index, query: Query, limit: Size?) -> Text {

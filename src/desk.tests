@@ -1,5 +1,6 @@
 import ./model
 import ./register { Marriage, Partner }
+import ./search { Question }
 
 const entries = """
   1,1,1950,A,Li,,B,Kim,
@@ -8,11 +9,11 @@ const entries = """
   1,4,1990,G,Lind,,H,Kim,
   """
 
-fn sample() -> Index { Index.new(register.parse(register.header_line() + entries)) }
+fn sample(rows: Str = entries) -> Index { Index.new(register.parse(register.header_line() + rows)) }
 
 // Returns the first line of the reply to the last of the lines, which have commas between them.
-fn after(lines: Str) -> Text {
-  index = sample()
+fn after(lines: Str, rows: Str = entries) -> Text {
+  index = sample(rows)
   var desk = Desk.new(1), reply = ""
   for line in lines.split(',') {
     reply = desk.reply(index, line) catch e { "{e}" }
@@ -31,6 +32,34 @@ test after {
   "li k 1950,li k,all" => "4 marriages between k… and li… in any year:"
   "li k, ,oops,$"      => "1 marriage between k… and li$ in any year:"
   " "                  => ""
+}
+
+const namesakes = """
+  1,1,1950,Ada,Li,,Ben,Kim,
+  1,2,1950,Adam,Li,,Ben,Kim,
+  1,3,1950,Eva,Li,,Ben,Kim,
+  1,4,1990,Ada,Li,,Ben,Kim,
+  """
+
+test "+ replaces the given beginning that was asked about, and the rest of the search stays" {
+  (lines, heading) = each(
+    ("li$ kim$+b 1950,+E", "1 marriage between kim$ (given b…) and li$ (given e…) from 1948"),
+    ("li$+ada kim$ 1950,+e", "1 marriage between kim$ and li$ (given e…) from 1948"),
+    ("li$+ada kim$ 1950,+", "3 marriages between kim$ and li$ from 1948"),
+    ("li$ kim$,+ada$", "2 marriages between kim$ and li$ (given ada$) in any year"),
+    ("li$ kim$,n,oops,+a+b,+e", "1 marriage between kim$ and li$ (given e…) in any year"),
+    ("l kim$,+ada,i", "3 marriages between kim$ and li… (given ada…) in any year"),
+    ("l kim$,+e k", "1 marriage between anyone (given e…) and k… in any year"),
+  )
+
+  expect after(lines, namesakes).starts_with(heading)
+}
+
+test "+ is refused unless the last reply asked about a given name" {
+  lines = each("+a", "+", "li$ kim$,all,+a", "li$ kim$,+e,+a", "li$+ada$ kim$+ben$,+a")
+  expect after(lines, namesakes) == Mistake.no_given_question.message
+  expect after("li k,+a") == Mistake.no_given_question.message
+  expect after(each("+a+b", "li$ kim$,+a+b"), namesakes).starts_with("\"+a+b\" has a second +")
 }
 
 test "a line that makes no sense is refused" {
@@ -104,6 +133,40 @@ test "truthful answers lead to any marriage" (drawn: model.Entries, limit: Limit
   }
 }
 
+// This visitor answers about a given name whenever there's the chance, until nothing is asked.
+fn expect_kept_by_answering(marriages: [Marriage], wanted: Marriage, pick: Size) {
+  index = Index.new(marriages)
+  var desk = Desk.new(0), reply = desk.reply(index, "- -"), left = copy marriages, answers = 0
+  while (desk.open_questions.given_name else desk.open_questions.surname) is some(question) {
+    Question { part, asked, other, choices } = copy question
+    truthful = choices.filter(each => {
+      model.left_after(left, part, asked, each.letter, other).has(wanted)
+    })
+
+    expect not truthful.is_empty()
+    choice = truthful[pick % truthful.size]
+    typed = if part is :surname { "{choice.letter}" } else { "+{asked.given}{choice.letter}" }
+    expect reply.contains("{typed} {choice.count}")
+
+    left = model.left_after(left, part, asked, choice.letter, other)
+    reply = desk.reply(index, typed)
+    expect left.size == choice.count and reply.starts_with("{choice.count} marriage")
+
+    // Once they're folded, a surname has at most six letters and a given name twelve.
+    answers += 1
+    expect answers <= 2 * (7 + 13)
+  }
+
+  expect desk.reply(index, "all").trim().lines()[2..].map(line => Text(line.words().list()[1]))
+    == left.map(each => "{each.page}")
+}
+
+test "so do answers about given names" (drawn: model.NamedEntries, pick: u8) {
+  set_time_limit(120s)
+  marriages = model.named_marriages_of(drawn, each(model.Alphabet.all))
+  for wanted in marriages { expect_kept_by_answering(marriages, wanted, pick) }
+}
+
 // With a limit of 0, the desk asks for every letter of both names.
 fn expect_can_be_spelled_out(surname: Str) {
   partners = [Partner { given_name: "", surname }, Partner { given_name: "", surname: "?" }]
@@ -123,4 +186,18 @@ test "any surname can be spelled out at the desk" (surname: Text) {
 
 test "so can one in which dropping an accent lets two letters join" {
   expect_can_be_spelled_out(each("\u{1100}\u{301}\u{1161}", "ক\u{9c7}\u{301}\u{9be}"))
+}
+
+test "any given name can be spelled out too" (given_name: Text, pick: u8) {
+  partners = [Partner { given_name, surname: "Li" }, Partner { given_name: "", surname: "Kim" }]
+  index = Index.new([Marriage { volume: 1, page: 1, year: 1950, partners }])
+  var desk = Desk.new(0), spelled = ""
+  _ = desk.reply(index, "li$ kim$")
+  while desk.open_questions.given_name is some(question) {
+    spelled.push_char(question.choices[Int(pick) % question.choices.size].letter)
+    expect desk.reply(index, "+{spelled}").starts_with("1 marriage")
+  }
+
+  keys = names.given_keys(given_name)
+  expect keys.is_empty() or keys.has(spelled)
 }

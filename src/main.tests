@@ -394,3 +394,69 @@ test "a partner with nothing typed is the other partner in both questions" with 
     expect run_on(lis_and_linds, "find r.csv +ada - --limit 2") == CommandResult { stdout: reply }
   })
 }
+
+test "at the desk, + answers the given-name question and a letter the other" with scenarios {
+  lines = """
+    5,1,1950,Ada,Roth,,Ben,Kim,
+    5,2,1950,Adam,Roth,,Ben,Kim,
+    5,3,1950,Eva,Roth,,Ben,Kim,
+
+    """
+  replies = """
+    3 marriages between ki… and ro… from 1948 to 1952. That's too many to list.
+    Ask: which letter comes after "ki"? That leaves at most 3.
+      kim 3
+    One more letter may not shorten the list. Ask for the exact year, or list them with --all (at the desk, type all).
+    Or ask: which letter comes next in the given name of ro…? That leaves at most 2.
+      +a 2  +e 1
+
+    2 marriages between ki… and ro… (given ada…) from 1948 to 1952. That's too many to list.
+    Ask: which letter comes next in the surname of ki…? That leaves at most 2.
+      kim 2
+    One more letter may not shorten the list. Ask for the exact year, or list them with --all (at the desk, type all).
+    Or ask: which letter comes next in the given name of ro… (given ada…)? That leaves at most 1.
+      +ada$ 1  +adam 1
+    A $ means that the name ends there.
+
+    2 marriages between kim… and ro… (given ada…) from 1948 to 1952. That's too many to list.
+    Ask: which letter comes next in the surname of kim…? That leaves at most 2.
+      kim$ 2
+    A $ means that the name ends there.
+    One more letter may not shorten the list. Ask for the exact year, or list them with --all (at the desk, type all).
+    Or ask: which letter comes next in the given name of ro… (given ada…)? That leaves at most 1.
+      +ada$ 1  +adam 1
+    A $ means that the name ends there.
+
+    1 marriage between kim… and ro… (given ada$) from 1948 to 1952:
+    Volume  Page  Year  Partners
+         5     1  1950  Ada Roth and Ben Kim
+
+
+    """
+
+  with_tool(() => {
+    expect run_on(lines, "desk r.csv --limit 1", input: "ro ki 1950\n+ada\nm\n+ada$\n")
+      == CommandResult { stdout: replies }
+  })
+}
+
+test "with no given-name question, + is refused and the other stays open" with scenarios {
+  replies = """
+    3 marriages between li… and li… (given ada…) in any year. That's too many to list.
+    Ask: which letter comes next in the surname of li…? That leaves at most 2.
+      li$ 1  lin 2  lis 1
+    A $ means that the name ends there.
+
+    2 marriages between li… (given ada…) and lin… in any year:
+    Volume  Page  Year  Partners
+         4     2  1950  Carl Lind and Ada Li
+         4     3  1950  Ada Lind and Adam Lisk
+
+
+    """
+
+  with_tool(() => {
+    expect run_on(lis_and_linds, "desk r.csv --limit 2", input: "li li+ada\n+b\nn\n")
+      == CommandResult { ..refusal(desk.Mistake.no_given_question.message), stdout: replies }
+  })
+}

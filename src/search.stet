@@ -118,7 +118,7 @@ fn tallied_question(
   Question { part, asked, other, choices: index.tally_letters(places, part, asked, other) }
 }
 
-// Returns the search that's left once the visitor has named the next letter, which is folded.
+// Returns the search that's left once the visitor has named a surname's next letter, folded.
 pub fn Question.answered(self, letter: Str, years: Years?) -> Query {
   claim result.years == years
   claim every marriage: Marriage {
