@@ -1,5 +1,5 @@
 // A register that's ready to be searched. Each year has its own pair of grids, which only know
-// surnames. What they list is then sifted by given name.
+// surnames. Given names are left to sifting.stet.
 import parallel
 import ./dictionary { Branch, Dictionary, Id, begins, longer_begins, next_letter, one_next_letter }
 import ./fit
@@ -31,7 +31,7 @@ pub type Index {
   claim @marriages.size == if @years.last() is some(last) { last.span.end } else { 0 }
   claim @marriages.size <= 1 << 32 and every grids in @years { grids.span.end <= @marriages.size }
 
-type YearGrids { year: Year, plus: Grid, minus: Grid, span: ProofOnly<Span> }
+type YearGrids { year: Year, plus: Grid, minus: Grid, span: Span }
 
 // The dictionary's id for each surname, as the register spells it.
 type Spellings = Map<Text, Id>
@@ -61,16 +61,6 @@ pub fn Index.new(take marriages: List<Marriage>) -> Index {
     spellings[surname] = dictionary.id(keys[i])
   }
 
-  spans = year_spans(marriages)
-  years = parallel.map(spans, span => YearGrids.new(marriages, span, dictionary, spellings))
-  prove every i, grids in years {
-    grids.span == spans[i]
-      and grids.is_right(marriages, dictionary, spellings)
-      and are_spelled(marriages[spans[i].start..spans[i].end], spellings)
-  }
-
-  prove every n in 0..=spans.size { are_spelled(marriages[..end_of(spans[..n])], spellings) }
-
   given_names = distinct_given_names(marriages)
   given_keys = parallel.map(given_names.keys(), given_name => names.given_keys(given_name))
   couples = parallel.map(marriages, marriage => [
@@ -78,6 +68,16 @@ pub fn Index.new(take marriages: List<Marriage>) -> Index {
     Folded.new(marriage.partners[1], spellings, given_names),
   ])
 
+  spans = year_spans(marriages)
+  years =
+    parallel.map(spans, span => YearGrids.new(marriages, couples, span, dictionary, spellings))
+  prove every i, grids in years {
+    grids.span == spans[i]
+      and grids.is_right(marriages, dictionary, spellings)
+      and are_spelled(marriages[spans[i].start..spans[i].end], spellings)
+  }
+
+  prove every n in 0..=spans.size { are_spelled(marriages[..end_of(spans[..n])], spellings) }
   Index { marriages, dictionary, years, couples, given_keys, spellings: proof_only(spellings) }
 }
 
@@ -111,6 +111,7 @@ fn year_spans(sorted: [Marriage]) -> List<Span> {
 
 fn YearGrids.new(
   marriages: [Marriage],
+  couples: [[Folded; 2]],
   span: Span,
   dictionary: Dictionary,
   spellings: Spellings,
@@ -131,8 +132,8 @@ fn YearGrids.new(
     )
     invariant place == span.start or place <= 1 << 32
 
-    [first, second] = marriages[place].partners
-    points.add_marriage(dictionary, ids(first, spellings), ids(second, spellings), u32(place))
+    [first, second] = couples[place]
+    points.add_marriage(dictionary, first.surnames, second.surnames, u32(place))
   }
 
   spec added = points
@@ -143,7 +144,7 @@ fn YearGrids.new(
     order_is_ignored(minus.points(), added.minus)
   }
 
-  YearGrids { year: marriages[span.start].year, plus, minus, span: proof_only(span) }
+  YearGrids { year: marriages[span.start].year, plus, minus, span }
 }
 
 fn ids(partner: Partner, spellings: Spellings) -> List<Id> {
@@ -214,50 +215,40 @@ fn Index.count_bands(self, xs: Span, edges: [Size], years: Years?) -> List<Size>
   counts
 }
 
-// Returns the places in `marriages` of those that fit.
+// Returns the places in `marriages` of those that fit, without visiting any others.
 pub fn Index.list(self, query: Query) -> List<u32> {
+  require not query.has_given_name()
+
   // A marriage is listed if it fits, and only then.
   claim every place in result { place < @marriages.size }
   claim every place, marriage in @marriages {
     result.has(u32(place)) == fit.fits(marriage, query.first, query.second, query.years)
   }
 
-  // No marriage is listed twice, so the list is as long as the number that fit.
+  // No marriage is listed twice, so the list is as long as `count` says.
   claim every i in 0..result.size, j in 0..i { result[j] < result[i] }
   claim result.size == fit.count_fitting(@marriages, query.first, query.second, query.years)
 
-  var places = @list_by_surnames(query.first.surname, query.second.surname, query.years)
-  if query.has_given_name() {
-    places.retain(place => @is_couple(place, query.first, query.second))
-  }
-
-  proof size_is_count(places, @marriages, query.first, query.second, query.years)
-  places
-}
-
-fn Index.list_by_surnames(self, one: Str, other: Str, years: Years?) -> List<u32> {
-  claim every place in result { place < @marriages.size }
-  claim every place, marriage in @marriages {
-    result.has(u32(place)) == fit.surnames_fit(marriage, one, other, years)
-  }
-
-  claim every i in 0..result.size, j in 0..i { result[j] < result[i] }
-
-  xs = @dictionary.starting_with(one)
-  ys = @dictionary.starting_with(other)
+  xs = @dictionary.starting_with(query.first.surname)
+  ys = @dictionary.starting_with(query.second.surname)
   var places = List<u32>()
   for i, grids in @years {
     invariant every place: u32 {
-      places.has(place) == (place < @start_of(i) and @is_found(@marriages[place], xs, ys, years))
+      places.has(place)
+        == (place < @start_of(i) and @is_found(@marriages[place], xs, ys, query.years))
     }
 
-    proof one_more_year(self, i, xs, ys, years)
-    if is_in(grids.year, years) { grids.plus.list(xs, ys, edit places) }
+    proof one_more_year(self, i, xs, ys, query.years)
+    if is_in(grids.year, query.years) { grids.plus.list(xs, ys, edit places) }
   }
 
   places.sort()
   places.dedup()
-  proof found_means_fits(self, xs, ys, one, other, years)
+  proof {
+    found_means_fits(self, xs, ys, query.first.surname, query.second.surname, query.years)
+    size_is_count(places, @marriages, query.first, query.second, query.years)
+  }
+
   places
 }
 

@@ -45,6 +45,7 @@ test "the index agrees with a plain search" (entries: model.Entries) {
         query = Query.new(a, b, years)
         expect index.count(query) == expected.size
         expect index.list(query).map(place => index.marriages[place]) == expected
+        expect index.sift(query) == index.list(query)
       }
     }
   }
@@ -52,7 +53,7 @@ test "the index agrees with a plain search" (entries: model.Entries) {
 
 fn pages_by_given_name(lines: Str, one: Str, other: Str) -> List<Int> {
   index = Index.new(register.parse(register.header_line() + lines))
-  index.list(Query.new(one, other, none)).map(place => Int(index.marriages[place].page))
+  index.sift(Query.new(one, other, none)).map(place => Int(index.marriages[place].page))
 }
 
 test "a given name goes with its own partner's surnames, present and former" {
@@ -81,12 +82,12 @@ test "with given names too, the index agrees with a plain search" (
   years = model.year_choices()[which]
   for a in alphabet.names_with_given() {
     for b in alphabet.names_with_given() {
-      places = index.list(Query.new(a, b, years))
+      places = index.sift(Query.new(a, b, years))
       expect places.map(place => index.marriages[place])
         == model.plain_search(marriages, a, b, years)
 
       // Adding a given name never adds a marriage.
-      without = index.list(Query.new(a.cut('+').0, b, years))
+      without = index.sift(Query.new(a.cut('+').0, b, years))
       expect places.all(place => without.has(place))
     }
   }

@@ -1,4 +1,5 @@
 // Answers a query with a list of marriages, or with the best question for narrowing a long one.
+import parallel
 import ./fit
 import ./index { Choice, Index, are_all_answers, lose_nobody }
 import ./query { Part, Query, Sought, Years }
@@ -62,7 +63,7 @@ pub fn answer(index: Index, query: Query, limit: Size?) -> Answer {
     ])
 
     if must_shorten(surname, count) { return :too_many(count, Questions { surname }) }
-    given_name = best_tallied(index, index.list(query), :given_name, query)
+    given_name = best_tallied(index, index.sift(query), :given_name, query)
     return :too_many(count, Questions { surname, given_name })
   }
 
@@ -71,7 +72,7 @@ pub fn answer(index: Index, query: Query, limit: Size?) -> Answer {
 
 // The grids can't count by given names, so all the counts come from the list.
 fn answer_from_list(index: Index, query: Query, limit: Size?) -> Answer {
-  places = index.list(query)
+  places = index.sift(query)
   if limit is some(most) and places.size > most {
     surname = best_tallied(index, places, :surname, query)
     if must_shorten(surname, places.size) { return :too_many(places.size, Questions { surname }) }
@@ -102,10 +103,12 @@ fn question_about(index: Index, asked: Sought, other: Sought, query: Query) -> Q
 }
 
 fn best_tallied(index: Index, places: [u32], part: Part, query: Query) -> Question? {
-  best_question([
-    tallied_question(index, places, part, query.first, query.second),
-    tallied_question(index, places, part, query.second, query.first),
-  ])
+  (first, second) = parallel.both_complete(
+    () => tallied_question(index, places, part, query.first, query.second),
+    () => tallied_question(index, places, part, query.second, query.first),
+  )
+
+  best_question([first, second])
 }
 
 fn tallied_question(

@@ -1,4 +1,4 @@
-// What the grids can't answer, since it depends on given names. This visits each listed marriage.
+// What the grids can't answer, since it depends on given names. This visits marriages in turn.
 part of index
 
 // A partner's names, as ids in the dictionary and a place in the index's `given_keys`. Folding them
@@ -19,15 +19,38 @@ fn distinct_given_names(marriages: [Marriage]) -> Set<Text> {
   given_names
 }
 
-fn Index.is_couple(self, place: u32, one: Sought, other: Sought) -> Bool {
+// A partner that's sought, and the ids that fit the surname's beginning. Comparing ids saves
+// fetching each surname from the dictionary.
+type Pattern { sought: read Sought, surnames: Span }
+
+fn Index.pattern(self, sought: Sought) -> Pattern {
+  Pattern { sought, surnames: @dictionary.starting_with(sought.surname) }
+}
+
+// Returns the places in `marriages` of those that fit, by trying each one from the query's years.
+// Sifting what the grids list would be quicker for a rare surname, but far slower for none.
+pub fn Index.sift(self, query: Query) -> List<u32> {
+  (one, other) = (@pattern(query.first), @pattern(query.second))
+  var places = List<u32>()
+  for grids in @years {
+    if not is_in(grids.year, query.years) { continue }
+    for place in grids.span.start..grids.span.end {
+      if @is_couple(u32(place), one, other) { places.push(u32(place)) }
+    }
+  }
+
+  places
+}
+
+fn Index.is_couple(self, place: u32, one: Pattern, other: Pattern) -> Bool {
   [a, b] = @couples[place]
   @is_sought(a, one) and @is_sought(b, other) or @is_sought(b, one) and @is_sought(a, other)
 }
 
-fn Index.is_sought(self, partner: Folded, sought: Sought) -> Bool {
+fn Index.is_sought(self, partner: Folded, pattern: Pattern) -> Bool {
   given_keys = @given_keys[partner.given_name]
-  (given_keys.is_empty() or given_keys.any(key => key.starts_with(sought.given)))
-    and partner.surnames.any(id => @dictionary.key(id).starts_with(sought.surname))
+  partner.surnames.any(id => pattern.surnames.start <= id < pattern.surnames.end)
+    and (given_keys.is_empty() or given_keys.any(key => key.starts_with(pattern.sought.given)))
 }
 
 // Returns the letters that can come next in one of the names of `asked`. `places` is the list of
@@ -39,10 +62,11 @@ pub fn Index.tally_letters(
   asked: Sought,
   other: Sought,
 ) -> List<Choice> {
+  (asked_pattern, other_pattern) = (@pattern(asked), @pattern(other))
   var tally = Tally.new(), letters = List<Char>()
   for place in places {
     letters.clear()
-    is_unknown = @couple_letters(place, part, asked, other, edit letters)
+    is_unknown = @couple_letters(place, part, asked_pattern, other_pattern, edit letters)
     if is_unknown { tally.add_unknown(letters) } else { tally.add(letters) }
   }
 
@@ -55,15 +79,15 @@ fn Index.couple_letters(
   self,
   place: u32,
   part: Part,
-  asked: Sought,
-  other: Sought,
+  asked: Pattern,
+  other: Pattern,
   edit letters: List<Char>,
 ) -> Bool {
   [a, b] = @couples[place]
   may_be_a = @is_sought(a, asked) and @is_sought(b, other)
   may_be_b = @is_sought(b, asked) and @is_sought(a, other)
-  if may_be_a { @partner_letters(a, part, asked, edit letters) }
-  if may_be_b { @partner_letters(b, part, asked, edit letters) }
+  if may_be_a { @partner_letters(a, part, asked.sought, edit letters) }
+  if may_be_b { @partner_letters(b, part, asked.sought, edit letters) }
   may_be_a and @is_unknown(a, part) or may_be_b and @is_unknown(b, part)
 }
 
