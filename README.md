@@ -20,15 +20,33 @@ Build it with `stet build -o tmp/marriages`. Then make up a register, and search
 
 - Case, accents, spaces and punctuation are ignored, and former surnames match too.
 - Give `-` for a name that's forgotten. End a name with `$` if it's whole: `Li$` isn't Lind.
+- Add `+` and the beginning of that partner's given name, as in `mu+ada sch`, `li$+ada$ kim+b`, or
+  `+ada sch` if her surname is forgotten. It may begin any word of the given name, or all of them
+  run together: `maria`, `anna$` and `annam` fit Anna Maria. A given name that's blank or `?` in the
+  register fits every beginning.
 - The year is optional. `1950` means 1948 to 1952, and a range such as `1945-1955` is exact.
   A year with fewer than four digits is refused, so the year 50 is `0050`.
 - Up to 20 marriages are listed. `--limit N` changes that, and `--all` lists them all.
 - It exits with 1 if `find` finds nothing, and with 2 for a mistake in the input.
 
 `desk` loads the register once, and takes a search on each line. A line with just a letter answers
-the last question, and `all` lists the whole of the last search.
+the question about a surname, and `all` lists the whole of the last search.
 
     $ printf 'mu sch 1950\nn\n' | tmp/marriages desk tmp/register.csv
+
+If the surnames may not shorten a long list, there's a question about a given name too:
+
+    $ tmp/marriages find tmp/register.csv 'Müller$' 'Schmidt$'
+    202 marriages between muller$ and schmidt$ in any year. That's too many to list.
+    Both names are whole. Ask roughly which year it was, or list them with --all (at the desk, type all).
+    Or ask: which letter comes next in the given name of schmidt$? That leaves at most 17.
+      +a 14  +b 2   +c 16  +d 7  +e 13  +f 7
+      +g 3   +h 14  +i 10  +j 9  +k 2   +l 17
+      +m 12  +n 17  +o 17  +p 9  +r 7   +s 11
+      +t 8   +v 3   +z 4
+
+At the desk, one word that begins with `+` answers it. That's the whole given beginning so far, such
+as `+a` and then `+ad`, or `+ada$` at once.
 
 A register is a CSV file in UTF-8, with these columns in any order. Semicolons, commas or line
 breaks separate a partner's former surnames, in any mix. As always in CSV, a cell with a comma or a

@@ -8,7 +8,9 @@ import ./search { Questions }
 
 pub const instructions = """
   Type two beginnings and perhaps a year, as in: mu sch 1950
-  Then type a letter to answer a question, or "all" for the whole list. Ctrl-D leaves.
+  Add + and the beginning of a given name to either, as in: mu+ada sch 1950
+  Then type a letter to answer a question, or + and a beginning if it's about a given name: +ad
+  Type "all" for the whole list. Ctrl-D leaves.
   """
 
 pub type Desk { limit: Size, last_query: Query? = none, open_questions: Questions = Questions {} }

@@ -14,6 +14,7 @@ const default_limit = 20
 
 // Finds marriages in a register from the beginnings of both partners' surnames.
 // A NAME is a surname's first letters. Give - if it's unknown, or end it with $ if it's whole.
+// Add + and the first letters of that partner's given name, as in mu+ada, li$+ada$ or +ada.
 // YEARS is a rough year, such as 1950 for 1948 to 1952, or an exact range, such as 1945-1955.
 type Command =
   | find(register: cli.File, name: Name, other_name: Name, years: Text?, FindOptions)  // search

@@ -96,6 +96,7 @@ test "at a terminal, the desk explains itself and answers without waiting for mo
   with_tool(() => {
     process = start_command("desk r", has_terminal: true)
     expect becomes_true(1s, () => process.terminal_output().contains("Type two beginnings"))
+    expect becomes_true(1s, () => process.terminal_output().contains("mu+ada"))
     process.type_text("mu sch\n")
     expect becomes_true(1s, () => process.terminal_output().contains("Ada Müller"))
   })

@@ -19,6 +19,8 @@ expect() {
 test "$(wc -l < register.csv)" = 1001
 
 expect 0 usage --help
+expect 0 mu+ada --help
+expect 0 'anyone (given ada…)' find register.csv +ada -
 expect 0 '1,000 marriages' find register.csv - -
 expect 1 'No marriages' find register.csv xx yy
 expect 2 'no such file or folder' find missing.csv mu sch
