@@ -9,8 +9,9 @@ import subprocess
 import unicodedata
 
 PROGRAM = os.environ["PROGRAM"]
+SURNAME, GIVEN = 0, 1
 
-# The two beginnings, and the first and last year. These are already folded.
+# The two names, and the first and last year. These are already folded.
 SEARCHES = [
     ("", "", 1, 9999),
     ("m", "s", 1, 9999),
@@ -21,6 +22,13 @@ SEARCHES = [
     ("weiss", "yil", 2000, 2024),
     ("vander", "obr", 1, 9999),
     ("x", "s", 1, 9999),
+    ("muller$", "schmidt$", 1, 9999),
+    ("+a", "", 1, 9999),
+    ("mu+ada", "sch", 1948, 1952),
+    ("li+a", "li", 1, 9999),
+    ("li$+a", "li$+an", 1, 9999),
+    ("muller$+jo", "smith$+zoe$", 1, 9999),
+    ("sc+ma", "muller$", 1900, 1950),
 ]
 
 
@@ -30,34 +38,62 @@ def key(surname):
     return re.sub("[^a-z]", "", unicodedata.normalize("NFD", plain)) + "$"
 
 
-def keys(surname, former):
-    return tuple(key(name) for name in [surname, *re.split("[;,\r\n]", former)] if name.strip())
+def keys(*names):
+    """Puts a space before each name's key, so that `" mu" in keys` tries all their beginnings."""
+    return "".join(" " + key(name) for name in names if name.strip())
+
+
+def partner(given, surname, former):
+    """An invented given name is a single word, and is never unknown."""
+    return keys(surname, *re.split("[;,\r\n]", former)), keys(given)
 
 
 def read_register(path):
     with open(path, encoding="utf-8", newline="") as file:
         rows = csv.reader(file)
         next(rows)
-        return [(" ".join(r[:3]), int(r[2]), keys(*r[4:6]), keys(*r[7:9])) for r in rows]
+        return [(" ".join(r[:3]), int(r[2]), partner(*r[3:6]), partner(*r[6:9])) for r in rows]
 
 
-def fits(names, beginning):
-    return any(name.startswith(beginning) for name in names)
+def sought(typed):
+    surname, _, given = typed.partition("+")
+    return " " + surname, " " + given
 
 
-def next_letters(marriage, asked, other):
-    """Returns what can follow `asked` in one partner, while the other partner fits `other`."""
+def fits(person, beginnings):
+    return beginnings[SURNAME] in person[SURNAME] and beginnings[GIVEN] in person[GIVEN]
+
+
+def next_letters(marriage, part, asked, other):
+    """Returns what can come next in a name of `asked`, while the other partner fits `other`."""
     _, _, a, b = marriage
+    so_far = asked[part].strip()
     return {
-        name[: len(asked) + 1]
-        for names, spouse in ((a, b), (b, a))
-        for name in names
-        if name.startswith(asked) and fits(spouse, other)
+        ("+" if part == GIVEN else "") + name[: len(so_far) + 1]
+        for person, spouse in ((a, b), (b, a))
+        if fits(person, asked) and fits(spouse, other)
+        for name in person[part].split()
+        if name.startswith(so_far)
     }
 
 
-def check(marriages, one, other, first, last, replies):
-    found = [m for m in marriages if first <= m[1] <= last and next_letters(m, one, other)]
+def best_choices(found, part, one, other):
+    questions = [
+        collections.Counter(choice for m in found for choice in next_letters(m, part, asked, rest))
+        for asked, rest in sorted([(one, other), (other, one)])
+        if not asked[part].endswith("$")
+    ]
+    return min(questions, key=lambda choices: max(choices.values()), default={})
+
+
+def check(marriages, typed_one, typed_other, first, last, replies):
+    one, other = sought(typed_one), sought(typed_other)
+    found = [
+        (place, year, a, b)
+        for place, year, a, b in marriages
+        if first <= year <= last
+        and (fits(a, one) and fits(b, other) or fits(b, one) and fits(a, other))
+    ]
     asking, listing, swapped = replies
     assert asking == swapped, (asking, swapped)
     assert [" ".join(line.split()[:3]) for line in listing[2:]] == [m[0] for m in found]
@@ -66,12 +102,10 @@ def check(marriages, one, other, first, last, replies):
         return
 
     assert asking[0].startswith(f"{len(found):,} marriages"), asking
-    questions = [
-        collections.Counter(choice for m in found for choice in next_letters(m, asked, rest))
-        for asked, rest in sorted([(one, other), (other, one)])
-        if not asked.endswith("$")
-    ]
-    best = min(questions, key=lambda choices: max(choices.values()))
+    best = best_choices(found, SURNAME, one, other)
+    if not best or max(best.values()) == len(found):
+        best = {**best, **best_choices(found, GIVEN, one, other)}
+
     cells = " ".join(line for line in asking if line.startswith("  ")).split()
     assert dict(zip(cells[::2], cells[1::2])) == {c: f"{n:,}" for c, n in best.items()}, asking
 
