@@ -17,8 +17,10 @@ pub spec fn is_sought(partner: Partner, sought: Sought) -> Bool {
 
 // The register can't rule out any beginning of a given name that it doesn't know.
 pub spec fn may_have_given_name(partner: Partner, beginning: [u8]) -> Bool {
-  names.given_keys(partner.given_name).is_empty() or has_given_name(partner, beginning)
+  beginning.is_empty() or is_unknown(partner) or has_given_name(partner, beginning)
 }
+
+pub spec fn is_unknown(partner: Partner) -> Bool { names.given_keys(partner.given_name).is_empty() }
 
 pub spec fn has_given_name(partner: Partner, beginning: [u8]) -> Bool {
   any key in names.given_keys(partner.given_name) { key.bytes.starts_with(beginning) }
@@ -92,4 +94,41 @@ pub proof fn swapping_changes_nothing(
 
   claim count_by_surnames(marriages, one, other, years)
     == count_by_surnames(marriages, other, one, years)
+}
+
+// A search with no given names is one that the grids can answer.
+pub proof fn surnames_are_enough(marriages: [Marriage], one: Sought, other: Sought, years: Years?) {
+  require one.given.is_empty(), other.given.is_empty()
+  claim every marriage in marriages {
+    fits(marriage, one, other, years) == surnames_fit(marriage, one.surname, other.surname, years)
+  }
+
+  claim count_fitting(marriages, one, other, years)
+    == count_by_surnames(marriages, one.surname, other.surname, years)
+}
+
+pub proof fn a_given_name_never_adds_a_marriage(
+  marriage: Marriage,
+  one: Sought,
+  other: Sought,
+  years: Years?,
+) {
+  claim if fits(marriage, one, other, years) {
+    fits(marriage, Sought { ..one, given: "" }, other, years)
+      and fits(marriage, one, Sought { ..other, given: "" }, years)
+  }
+}
+
+// If nobody with that surname could have that given name, it's no help that their spouse has it.
+pub proof fn a_given_name_stays_with_its_surname(
+  marriage: Marriage,
+  one: Sought,
+  other: Sought,
+  years: Years?,
+) {
+  require every partner in marriage.partners {
+    not has_surname(partner, one.surname) or not may_have_given_name(partner, one.given)
+  }
+
+  claim not fits(marriage, one, other, years) and not fits(marriage, other, one, years)
 }

@@ -11,7 +11,7 @@ import ./register { Marriage, Partner, Year }
 import ./span { Span }
 import ./tally { Tally }
 
-part sifting, proofs/index
+part sifting, proofs/index, proofs/sifting
 
 pub type Index {
   // By year, volume and page. A point's label is a place here.
@@ -24,6 +24,8 @@ pub type Index {
 }
   // Every surname has its key's id, and the years' grids stand for all the marriages in turn.
   claim are_right(@spellings, @dictionary) and are_spelled(@marriages, @spellings)
+  claim have_ids(@couples, @marriages, @spellings)
+  claim have_given_keys(@couples, @marriages, @given_keys)
   claim every grids in @years { grids.is_right(@marriages, @dictionary, @spellings) }
   claim every i, grids in @years {
     grids.span.start == if i == 0 { 0 } else { @years[i - 1].span.end }
@@ -61,23 +63,14 @@ pub fn Index.new(take marriages: List<Marriage>) -> Index {
     spellings[surname] = dictionary.id(keys[i])
   }
 
-  given_names = distinct_given_names(marriages)
-  given_keys = parallel.map(given_names.keys(), given_name => names.given_keys(given_name))
-  couples = parallel.map(marriages, marriage => [
-    Folded.new(marriage.partners[0], spellings, given_names),
-    Folded.new(marriage.partners[1], spellings, given_names),
-  ])
-
+  (couples, given_keys) = folded_couples(marriages, spellings)
   spans = year_spans(marriages)
   years =
     parallel.map(spans, span => YearGrids.new(marriages, couples, span, dictionary, spellings))
   prove every i, grids in years {
-    grids.span == spans[i]
-      and grids.is_right(marriages, dictionary, spellings)
-      and are_spelled(marriages[spans[i].start..spans[i].end], spellings)
+    grids.span == spans[i] and grids.is_right(marriages, dictionary, spellings)
   }
 
-  prove every n in 0..=spans.size { are_spelled(marriages[..end_of(spans[..n])], spellings) }
   Index { marriages, dictionary, years, couples, given_keys, spellings: proof_only(spellings) }
 }
 
@@ -117,8 +110,8 @@ fn YearGrids.new(
   spellings: Spellings,
 ) -> YearGrids {
   require span.start < span.end <= marriages.size
+  proved require have_ids(couples, marriages, spellings)
   claim result.span == span and span.end <= 1 << 32
-  claim are_spelled(marriages[span.start..span.end], spellings)
   claim if every place in span.start..span.end {
     marriages[place].year == marriages[span.start].year
   } {
@@ -133,6 +126,13 @@ fn YearGrids.new(
     invariant place == span.start or place <= 1 << 32
 
     [first, second] = couples[place]
+    prove are_ids_of(first.surnames, marriages[place].partners[0], spellings)
+    prove are_ids_of(second.surnames, marriages[place].partners[1], spellings)
+    proof {
+      ids_tell_spans(first.surnames, marriages[place].partners[0], spellings)
+      ids_tell_spans(second.surnames, marriages[place].partners[1], spellings)
+    }
+
     points.add_marriage(dictionary, first.surnames, second.surnames, u32(place))
   }
 
@@ -149,7 +149,7 @@ fn YearGrids.new(
 
 fn ids(partner: Partner, spellings: Spellings) -> List<Id> {
   claim is_spelled(partner, spellings)
-  claim every span: Span { has_any(span, result) == has_id_in(partner, span, spellings) }
+  claim are_ids_of(result, partner, spellings)
 
   var found: List<Id> = [spellings[partner.surname]]
   for i, former in partner.former_surnames {
@@ -171,7 +171,11 @@ pub fn Index.count(self, query: Query) -> Size {
 
   xs = @dictionary.starting_with(query.first.surname)
   ys = @dictionary.starting_with(query.second.surname)
-  proof found_means_fits(self, xs, ys, query.first.surname, query.second.surname, query.years)
+  proof {
+    found_means_fits(self, xs, ys, query.first.surname, query.second.surname, query.years)
+    fit.surnames_are_enough(@marriages, query.first, query.second, query.years)
+  }
+
   @count_bands(xs, [ys.start, ys.end], query.years)[0]
 }
 
@@ -215,6 +219,22 @@ fn Index.count_bands(self, xs: Span, edges: [Size], years: Years?) -> List<Size>
   counts
 }
 
+// The list has every marriage that fits and no other, once each and in order.
+pub spec fn is_the_list(
+  places: [u32],
+  marriages: [Marriage],
+  one: Sought,
+  other: Sought,
+  years: Years?,
+) -> Bool {
+  (every i in 0..places.size, j in 0..i { places[j] < places[i] })
+    and (every place in places { place < marriages.size })
+    and (every place, marriage in marriages {
+      (any listed in places { listed == place }) == fit.fits(marriage, one, other, years)
+    })
+    and places.size == fit.count_fitting(marriages, one, other, years)
+}
+
 // Returns the places in `marriages` of those that fit, without visiting any others.
 pub fn Index.list(self, query: Query) -> List<u32> {
   require not query.has_given_name()
@@ -246,6 +266,7 @@ pub fn Index.list(self, query: Query) -> List<u32> {
   places.dedup()
   proof {
     found_means_fits(self, xs, ys, query.first.surname, query.second.surname, query.years)
+    fit.surnames_are_enough(@marriages, query.first, query.second, query.years)
     size_is_count(places, @marriages, query.first, query.second, query.years)
   }
 

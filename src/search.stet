@@ -1,9 +1,9 @@
 // Answers a query with a list of marriages, or with the best question for narrowing a long one.
 import parallel
 import ./fit
-import ./index { Choice, Index, are_all_answers, lose_nobody }
+import ./index { Choice, Index, are_all_answers, is_the_list, lose_nobody }
 import ./query { Part, Query, Sought, Years }
-import ./register { Marriage }
+import ./register
 
 // Asks for the next letter in one of the names of `asked`. `other` is the query's other partner.
 pub data Question { part: Part, asked: Sought, other: Sought, choices: List<Choice> }
@@ -21,7 +21,9 @@ pub fn answer(index: Index, query: Query, limit: Size?) -> Answer {
   claim if result is :too_many(shown, _) { shown == fitting }
 
   // The list has every marriage that fits and no other, once each and in the index's order.
-  claim if result is :listed(places) { is_the_list(places, marriages, query) }
+  claim if result is :listed(places) {
+    is_the_list(places, marriages, query.first, query.second, query.years)
+  }
 
   // A long list gets a question unless both surnames are whole.
   claim if result is :too_many(_, questions) {
@@ -88,16 +90,6 @@ pub fn must_shorten(question: Question?, count: Size) -> Bool {
   question is some(asked) and asked.worst_case() < count
 }
 
-pub spec fn is_the_list(places: [u32], marriages: [Marriage], query: Query) -> Bool {
-  (every i in 0..places.size, j in 0..i { places[j] < places[i] })
-    and (every place in places { place < marriages.size })
-    and (every place, marriage in marriages {
-      (any listed in places { listed == place })
-        == fit.fits(marriage, query.first, query.second, query.years)
-    })
-    and places.size == fit.count_fitting(marriages, query.first, query.second, query.years)
-}
-
 fn question_about(index: Index, asked: Sought, other: Sought, query: Query) -> Question {
   Question { part: :surname, asked, other, choices: index.next_letters(asked, other, query.years) }
 }
@@ -124,7 +116,7 @@ fn tallied_question(
 // Returns the search that's left once the visitor has named a surname's next letter, folded.
 pub fn Question.answered(self, letter: Str, years: Years?) -> Query {
   claim result.years == years
-  claim every marriage: Marriage {
+  claim every marriage: register.Marriage {
     fit.surnames_fit(marriage, result.first.surname, result.second.surname, years)
       == fit.surnames_fit(marriage, "{@asked.surname}{letter}", @other.surname, years)
   }

@@ -1,6 +1,6 @@
 import ./model
 import ./query { Years }
-import ./register
+import ./register { Marriage }
 
 // Each couple is two surnames with a space between them.
 fn index_of(couples: [Str]) -> Index {

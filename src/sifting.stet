@@ -5,7 +5,28 @@ part of index
 // again for each search would take seconds.
 type Folded { surnames: List<Id>, given_name: Size }
 
+// Returns each marriage's partners, and the keys of each given name.
+fn folded_couples(
+  marriages: [Marriage],
+  spellings: Spellings,
+) -> (List<[Folded; 2]>, List<List<Text>>) {
+  claim are_spelled(marriages, spellings) and have_ids(result.0, marriages, spellings)
+  claim have_given_keys(result.0, marriages, result.1)
+
+  given_names = distinct_given_names(marriages)
+  given_keys = parallel.map(given_names.keys(), given_name => names.given_keys(given_name))
+  couples = parallel.map(marriages, marriage => [
+    Folded.new(marriage.partners[0], spellings, given_names),
+    Folded.new(marriage.partners[1], spellings, given_names),
+  ])
+
+  (couples, given_keys)
+}
+
 fn Folded.new(partner: Partner, spellings: Spellings, given_names: Set<Text>) -> Folded {
+  claim is_spelled(partner, spellings) and are_ids_of(result.surnames, partner, spellings)
+  claim given_names.keys().get(result.given_name) == partner.given_name
+
   given_name = given_names.position(partner.given_name) else panic("a given name was left out")
   Folded { surnames: ids(partner, spellings), given_name }
 }
@@ -24,30 +45,66 @@ fn distinct_given_names(marriages: [Marriage]) -> Set<Text> {
 type Pattern { sought: read Sought, surnames: Span }
 
 fn Index.pattern(self, sought: Sought) -> Pattern {
+  claim result.sought == sought and @is_right(result)
+
   Pattern { sought, surnames: @dictionary.starting_with(sought.surname) }
 }
 
 // Returns the places in `marriages` of those that fit, by trying each one from the query's years.
 // Sifting what the grids list would be quicker for a rare surname, but far slower for none.
 pub fn Index.sift(self, query: Query) -> List<u32> {
+  claim is_the_list(result, @marriages, query.first, query.second, query.years)
+
   (one, other) = (@pattern(query.first), @pattern(query.second))
   var places = List<u32>()
-  for grids in @years {
+  for i, grids in @years {
+    invariant lists_up_to(places, @start_of(i), @marriages, query)
+
+    prove every place in grids.span.start..grids.span.end {
+      @marriages[place].year == grids.year
+    } by {
+      unfold grids.is_right(@marriages, @dictionary, @spellings)
+    }
+
     if not is_in(grids.year, query.years) { continue }
     for place in grids.span.start..grids.span.end {
-      if @is_couple(u32(place), one, other) { places.push(u32(place)) }
+      invariant lists_up_to(places, place, @marriages, query)
+
+      spec before = places
+      fits = @is_couple(u32(place), one, other)
+      prove fits == fit.fits(@marriages[place], query.first, query.second, query.years)
+      if fits { places.push(u32(place)) }
+      proof one_more_place(before, places, u32(place), @marriages, query)
     }
   }
 
+  proof size_is_count(places, @marriages, query.first, query.second, query.years)
   places
 }
 
 fn Index.is_couple(self, place: u32, one: Pattern, other: Pattern) -> Bool {
-  [a, b] = @couples[place]
-  @is_sought(a, one) and @is_sought(b, other) or @is_sought(b, one) and @is_sought(a, other)
+  proved require place < @marriages.size and @is_right(one) and @is_right(other)
+  claim result == fit.fits(@marriages[place], one.sought, other.sought, none)
+
+  @is_sought(place, 0, one) and @is_sought(place, 1, other)
+    or @is_sought(place, 1, one) and @is_sought(place, 0, other)
 }
 
-fn Index.is_sought(self, partner: Folded, pattern: Pattern) -> Bool {
+// Which of a marriage's two partners is meant.
+type Side = Int where 0 <= it <= 1
+
+fn Index.is_sought(self, place: u32, side: Side, pattern: Pattern) -> Bool {
+  proved require place < @marriages.size and @is_right(pattern)
+  claim result == fit.is_sought(@marriages[place].partners[side], pattern.sought)
+
+  partner = @couples[place][side]
+  spec person = @marriages[place].partners[side]
+  prove @stands_for(partner, person) by { cases side }
+  proof {
+    ids_tell_spans(partner.surnames, person, @spellings)
+    id_tells_name(self, person, pattern.surnames, pattern.sought.surname)
+  }
+
   given_keys = @given_keys[partner.given_name]
   partner.surnames.any(id => pattern.surnames.start <= id < pattern.surnames.end)
     and (given_keys.is_empty() or given_keys.any(key => key.starts_with(pattern.sought.given)))
@@ -83,25 +140,26 @@ fn Index.couple_letters(
   other: Pattern,
   edit letters: List<Char>,
 ) -> Bool {
-  [a, b] = @couples[place]
-  may_be_a = @is_sought(a, asked) and @is_sought(b, other)
-  may_be_b = @is_sought(b, asked) and @is_sought(a, other)
-  if may_be_a { @partner_letters(a, part, asked.sought, edit letters) }
-  if may_be_b { @partner_letters(b, part, asked.sought, edit letters) }
-  may_be_a and @is_unknown(a, part) or may_be_b and @is_unknown(b, part)
+  may_be_first = @is_sought(place, 0, asked) and @is_sought(place, 1, other)
+  may_be_second = @is_sought(place, 1, asked) and @is_sought(place, 0, other)
+  if may_be_first { @partner_letters(place, 0, part, asked.sought, edit letters) }
+  if may_be_second { @partner_letters(place, 1, part, asked.sought, edit letters) }
+  may_be_first and @is_unknown(place, 0, part) or may_be_second and @is_unknown(place, 1, part)
 }
 
-fn Index.is_unknown(self, partner: Folded, part: Part) -> Bool {
-  part is :given_name and @given_keys[partner.given_name].is_empty()
+fn Index.is_unknown(self, place: u32, side: Side, part: Part) -> Bool {
+  part is :given_name and @given_keys[@couples[place][side].given_name].is_empty()
 }
 
 fn Index.partner_letters(
   self,
-  partner: Folded,
+  place: u32,
+  side: Side,
   part: Part,
   asked: Sought,
   edit letters: List<Char>,
 ) {
+  partner = @couples[place][side]
   match part {
     :surname => for id in partner.surnames {
       add_next_letter(@dictionary.key(id), asked.surname, edit letters)
