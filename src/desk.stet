@@ -49,6 +49,21 @@ pub fn Desk.reply(edit self, index: Index, line: [u8]) -> Text {
     succeeds and @last_query == asked.answered(names.beginning(word), earlier.years)
   }
 
+  // A + word replaces the given beginning that was asked about, and the rest of the search stays.
+  // With no such question, it's refused.
+  claim if line.utf8() is some(text)
+      and unicode.words(unicode.nfc(text)) is [word]
+      and word.starts_with("+")
+      and not is_one_letter(word)
+      and succeeds {
+    (old @open_questions).given_name is some(question)
+      and @last_query == Query.of_folded(
+        Sought { ..question.asked, given: parse_name(word).given },
+        question.other,
+        (old @last_query)?.years,
+      )
+  }
+
   typed = unicode.nfc(line.utf8() else fail Mistake.not_utf8)
   match unicode.words(typed) {
     [] => ""

@@ -2,7 +2,7 @@
 // hold the index to this. The program never runs it, and it shares only `names.key` and
 // `names.given_keys` with the code.
 import ./names
-import ./query { Sought, Years }
+import ./query { Part, Sought, Years }
 import ./register { Marriage, Partner }
 
 pub spec fn fits(marriage: Marriage, one: Sought, other: Sought, years: Years?) -> Bool {
@@ -20,9 +20,13 @@ pub spec fn may_have_given_name(partner: Partner, beginning: [u8]) -> Bool {
   beginning.is_empty() or is_unknown(partner) or has_given_name(partner, beginning)
 }
 
-pub spec fn is_unknown(partner: Partner) -> Bool { names.given_keys(partner.given_name).is_empty() }
+pub spec fn is_unknown(partner: Partner) -> Bool {
+  opaque
+  names.given_keys(partner.given_name).is_empty()
+}
 
 pub spec fn has_given_name(partner: Partner, beginning: [u8]) -> Bool {
+  opaque
   any key in names.given_keys(partner.given_name) { key.bytes.starts_with(beginning) }
 }
 
@@ -43,6 +47,7 @@ pub spec fn is_during(year: Int, years: Years?) -> Bool {
 }
 
 pub spec fn has_surname(partner: Partner, beginning: [u8]) -> Bool {
+  opaque
   any surname in surnames(partner) { names.key(surname).bytes.starts_with(beginning) }
 }
 
@@ -54,9 +59,15 @@ pub spec fn count_by_surnames(marriages: [Marriage], one: [u8], other: [u8], yea
 
 pub spec fn is_whole(beginning: [u8]) -> Bool { beginning.last() == '$' }
 
-// The marriage still fits once the visitor says that `letter` comes next for `asked`.
+// No letter can come next in that name.
+pub spec fn has_ended(asked: Sought, part: Part) -> Bool {
+  is_whole(if part is :surname { asked.surname } else { asked.given })
+}
+
+// The marriage still fits once the visitor says that `letter` comes next in a name of `asked`.
 pub spec fn fits_after(
   marriage: Marriage,
+  part: Part,
   asked: Sought,
   letter: Char,
   other: Sought,
@@ -64,22 +75,67 @@ pub spec fn fits_after(
 ) -> Bool {
   [a, b] = marriage.partners
   is_during(marriage.year, years)
-    and (is_sought_after(a, asked, letter) and is_sought(b, other)
-      or is_sought_after(b, asked, letter) and is_sought(a, other))
+    and (is_sought_after(a, part, asked, letter) and is_sought(b, other)
+      or is_sought_after(b, part, asked, letter) and is_sought(a, other))
 }
 
-pub spec fn is_sought_after(partner: Partner, asked: Sought, letter: Char) -> Bool {
-  has_surname(partner, "{asked.surname}{letter}") and may_have_given_name(partner, asked.given)
+pub spec fn is_sought_after(partner: Partner, part: Part, asked: Sought, letter: Char) -> Bool {
+  match part {
+    :surname =>
+      has_surname(partner, "{asked.surname}{letter}") and may_have_given_name(partner, asked.given)
+    :given_name =>
+      has_surname(partner, asked.surname) and may_have_given_name(partner, "{asked.given}{letter}")
+  }
 }
 
 pub spec fn count_after(
   marriages: [Marriage],
+  part: Part,
   asked: Sought,
   letter: Char,
   other: Sought,
   years: Years?,
 ) -> Int {
-  marriages.count(marriage => fits_after(marriage, asked, letter, other, years))
+  marriages.count(marriage => fits_after(marriage, part, asked, letter, other, years))
+}
+
+// The marriage fits, and the register has `letter` next in that name, which an unknown one hasn't.
+pub spec fn records(
+  marriage: Marriage,
+  part: Part,
+  asked: Sought,
+  letter: Char,
+  other: Sought,
+  years: Years?,
+) -> Bool {
+  [a, b] = marriage.partners
+  is_during(marriage.year, years)
+    and (is_sought(a, asked) and is_sought(b, other) and has_next(a, part, asked, letter)
+      or is_sought(b, asked) and is_sought(a, other) and has_next(b, part, asked, letter))
+}
+
+pub spec fn has_next(partner: Partner, part: Part, asked: Sought, letter: Char) -> Bool {
+  match part {
+    :surname => has_surname(partner, "{asked.surname}{letter}")
+    :given_name => has_given_name(partner, "{asked.given}{letter}")
+  }
+}
+
+// A question has to offer this letter.
+pub spec fn is_an_answer(
+  marriages: [Marriage],
+  part: Part,
+  asked: Sought,
+  letter: Char,
+  other: Sought,
+  years: Years?,
+) -> Bool {
+  match part {
+    :surname => count_after(marriages, part, asked, letter, other, years) > 0
+    :given_name => any marriage in marriages {
+      records(marriage, part, asked, letter, other, years)
+    }
+  }
 }
 
 pub proof fn swapping_changes_nothing(
@@ -96,6 +152,19 @@ pub proof fn swapping_changes_nothing(
     == count_by_surnames(marriages, other, one, years)
 }
 
+pub proof fn swapping_partners_changes_nothing(
+  marriages: [Marriage],
+  one: Sought,
+  other: Sought,
+  years: Years?,
+) {
+  claim every marriage in marriages {
+    fits(marriage, one, other, years) == fits(marriage, other, one, years)
+  }
+
+  claim count_fitting(marriages, one, other, years) == count_fitting(marriages, other, one, years)
+}
+
 // A search with no given names is one that the grids can answer.
 pub proof fn surnames_are_enough(marriages: [Marriage], one: Sought, other: Sought, years: Years?) {
   require one.given.is_empty(), other.given.is_empty()
@@ -105,6 +174,18 @@ pub proof fn surnames_are_enough(marriages: [Marriage], one: Sought, other: Soug
 
   claim count_fitting(marriages, one, other, years)
     == count_by_surnames(marriages, one.surname, other.surname, years)
+}
+
+pub proof fn surnames_are_enough_after(
+  marriages: [Marriage],
+  asked: Sought,
+  letter: Char,
+  other: Sought,
+  years: Years?,
+) {
+  require asked.given.is_empty(), other.given.is_empty()
+  claim count_after(marriages, :surname, asked, letter, other, years)
+    == count_by_surnames(marriages, "{asked.surname}{letter}", other.surname, years)
 }
 
 pub proof fn a_given_name_never_adds_a_marriage(

@@ -276,20 +276,21 @@ pub fn Index.list(self, query: Query) -> List<u32> {
 // A letter that can come next in a name, and how many marriages would then fit.
 pub data Choice { letter: Char, count: Size }
 
-// The choices are the letters that would leave any marriages, each with how many it would leave.
+// The choices are the letters that have to be offered, each with how many marriages it would leave.
 pub spec fn are_all_answers(
   choices: [Choice],
   marriages: [Marriage],
+  part: Part,
   asked: Sought,
   other: Sought,
   years: Years?,
 ) -> Bool {
   (every choice in choices {
-    choice.count > 0
-      and choice.count == fit.count_after(marriages, asked, choice.letter, other, years)
+    fit.is_an_answer(marriages, part, asked, choice.letter, other, years)
+      and choice.count == fit.count_after(marriages, part, asked, choice.letter, other, years)
   })
     and every letter: Char {
-      if fit.count_after(marriages, asked, letter, other, years) > 0 {
+      if fit.is_an_answer(marriages, part, asked, letter, other, years) {
         any choice in choices { choice.letter == letter }
       }
     }
@@ -299,13 +300,16 @@ pub spec fn are_all_answers(
 pub spec fn lose_nobody(
   choices: [Choice],
   marriages: [Marriage],
+  part: Part,
   asked: Sought,
   other: Sought,
   years: Years?,
 ) -> Bool {
   every marriage in marriages {
     if fit.fits(marriage, asked, other, years) {
-      any choice in choices { fit.fits_after(marriage, asked, choice.letter, other, years) }
+      any choice in choices {
+        fit.fits_after(marriage, part, asked, choice.letter, other, years)
+      }
     }
   }
 }
@@ -316,13 +320,19 @@ pub fn Index.next_letters(self, asked: Sought, other: Sought, years: Years?) -> 
   claim if fit.is_whole(asked.surname) {
     result.is_empty()
   } else {
-    are_all_answers(result, @marriages, asked, other, years)
-      and lose_nobody(result, @marriages, asked, other, years)
+    are_all_answers(result, @marriages, :surname, asked, other, years)
+      and lose_nobody(result, @marriages, :surname, asked, other, years)
   }
 
   if names.is_whole(asked.surname) { return [] }
   branches = @dictionary.branches(asked.surname)
   counts = @count_branches(branches, asked.surname, other.surname, years)
+  prove every i, count in counts {
+    count == fit.count_after(@marriages, :surname, asked, branches[i].letter, other, years)
+  } by {
+    fit.surnames_are_enough_after(@marriages, asked, branches[i].letter, other, years)
+  }
+
   all = List.filled_by(branches.size, i => Choice { letter: branches[i].letter, count: counts[i] })
   choices = all.filter(choice => choice.count > 0)
   proof branches_are_enough(self, branches, choices, asked, other, years)

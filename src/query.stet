@@ -12,6 +12,13 @@ pub data Sought { surname: Text, given: Text = "" }
 // Which of a partner's names a question is about.
 pub type Part = surname | given_name
 
+pub fn Sought.beginning(self, part: Part) -> Str {
+  match part {
+    :surname => @surname
+    :given_name => @given
+  }
+}
+
 // The partners are kept in alphabetical order, so nothing that's worked out from a Query can
 // depend on the order in which they were typed.
 pub type Query {

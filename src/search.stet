@@ -3,7 +3,9 @@ import parallel
 import ./fit
 import ./index { Choice, Index, are_all_answers, is_the_list, lose_nobody }
 import ./query { Part, Query, Sought, Years }
-import ./register
+import ./register { Marriage }
+
+part proofs/search
 
 // Asks for the next letter in one of the names of `asked`. `other` is the query's other partner.
 pub data Question { part: Part, asked: Sought, other: Sought, choices: List<Choice> }
@@ -25,45 +27,21 @@ pub fn answer(index: Index, query: Query, limit: Size?) -> Answer {
     is_the_list(places, marriages, query.first, query.second, query.years)
   }
 
-  // A long list gets a question unless both surnames are whole.
+  // A long list gets the best question about a surname. If that may not shorten it, and only then,
+  // it gets the best about a given name too.
+  claim if result is :too_many(shown, questions) { questions.are_right(shown, marriages, query) }
+
+  // So there's a question unless both surnames are whole.
   claim if result is :too_many(_, questions) {
     (questions.surname is none)
       == (fit.is_whole(query.first.surname) and fit.is_whole(query.second.surname))
-  }
-
-  // Its counts are what the answers really leave, and each marriage is left by some answer.
-  claim if result is :too_many(_, questions) and questions.surname is some(question) {
-    (question.asked, question.other) == (query.first, query.second)
-      or (question.asked, question.other) == (query.second, query.first)
-  }
-
-  claim if result is :too_many(_, questions) and questions.surname is some(question) {
-    not question.choices.is_empty()
-      and are_all_answers(question.choices, marriages, question.asked, question.other, query.years)
-      and lose_nobody(question.choices, marriages, question.asked, question.other, query.years)
-  }
-
-  // If the other name could be asked about, some answer to that would leave at least as many.
-  claim if result is :too_many(_, questions)
-      and questions.surname is some(question)
-      and not fit.is_whole(question.other.surname) {
-    any letter: Char {
-      every choice in question.choices {
-        choice.count
-          <= fit.count_after(marriages, question.other, letter, question.asked, query.years)
-      }
-    }
   }
 
   if query.has_given_name() { return answer_from_list(index, query, limit) }
 
   count = index.count(query)
   if limit is some(most) and count > most {
-    surname = best_question([
-      question_about(index, query.first, query.second, query),
-      question_about(index, query.second, query.first, query),
-    ])
-
+    surname = best_counted(index, query)
     if must_shorten(surname, count) { return :too_many(count, Questions { surname }) }
     given_name = best_tallied(index, index.sift(query), :given_name, query)
     return :too_many(count, Questions { surname, given_name })
@@ -74,6 +52,14 @@ pub fn answer(index: Index, query: Query, limit: Size?) -> Answer {
 
 // The grids can't count by given names, so all the counts come from the list.
 fn answer_from_list(index: Index, query: Query, limit: Size?) -> Answer {
+  spec marriages = index.marriages
+  spec fitting = fit.count_fitting(marriages, query.first, query.second, query.years)
+  claim (result is :too_many(_, _)) == (limit is some(most) and fitting > most)
+  claim match result {
+    :listed(places) => is_the_list(places, marriages, query.first, query.second, query.years)
+    :too_many(shown, questions) => shown == fitting and questions.are_right(shown, marriages, query)
+  }
+
   places = index.sift(query)
   if limit is some(most) and places.size > most {
     surname = best_tallied(index, places, :surname, query)
@@ -90,17 +76,51 @@ pub fn must_shorten(question: Question?, count: Size) -> Bool {
   question is some(asked) and asked.worst_case() < count
 }
 
-fn question_about(index: Index, asked: Sought, other: Sought, query: Query) -> Question {
-  Question { part: :surname, asked, other, choices: index.next_letters(asked, other, query.years) }
+// Asks about a surname, with counts from the grids.
+fn best_counted(index: Index, query: Query) -> Question? {
+  require not query.has_given_name()
+  proved require fit.count_fitting(index.marriages, query.first, query.second, query.years) > 0
+  claim is_best(result, index.marriages, :surname, query)
+
+  proof fit.swapping_partners_changes_nothing(
+    index.marriages, query.first, query.second, query.years,
+  )
+  first = counted_question(index, query.first, query.second, query.years)
+  second = counted_question(index, query.second, query.first, query.years)
+  both = [first, second]
+  best = best_question(both)
+  proof the_better_is_best(best, both[0], both[1], index.marriages, query)
+  best
 }
 
+fn counted_question(index: Index, asked: Sought, other: Sought, years: Years?) -> Question {
+  require asked.given.is_empty(), other.given.is_empty()
+  proved require fit.count_fitting(index.marriages, asked, other, years) > 0
+  claim result.part == :surname and result.asked == asked and result.other == other
+  claim result.is_right(index.marriages, years)
+
+  Question { part: :surname, asked, other, choices: index.next_letters(asked, other, years) }
+}
+
+// Asks about either name, with counts from the list.
 fn best_tallied(index: Index, places: [u32], part: Part, query: Query) -> Question? {
+  proved require places.size > 0
+  proved require is_the_list(places, index.marriages, query.first, query.second, query.years)
+  claim is_best(result, index.marriages, part, query)
+
+  proof fit.swapping_partners_changes_nothing(
+    index.marriages, query.first, query.second, query.years,
+  )
+  prove is_the_list(places, index.marriages, query.second, query.first, query.years)
   (first, second) = parallel.both_complete(
-    () => tallied_question(index, places, part, query.first, query.second),
-    () => tallied_question(index, places, part, query.second, query.first),
+    () => tallied_question(index, places, part, query.first, query.second, query.years),
+    () => tallied_question(index, places, part, query.second, query.first, query.years),
   )
 
-  best_question([first, second])
+  both = [first, second]
+  best = best_question(both)
+  proof the_better_is_best(best, both[0], both[1], index.marriages, query)
+  best
 }
 
 fn tallied_question(
@@ -109,17 +129,29 @@ fn tallied_question(
   part: Part,
   asked: Sought,
   other: Sought,
+  years: Years?,
 ) -> Question {
-  Question { part, asked, other, choices: index.tally_letters(places, part, asked, other) }
+  proved require places.size > 0 and is_the_list(places, index.marriages, asked, other, years)
+  claim result.part == part and result.asked == asked and result.other == other
+  claim result.is_right(index.marriages, years)
+
+  prove fit.fits(index.marriages[places[0]], asked, other, years)
+  Question { part, asked, other, choices: index.tally_letters(places, part, asked, other, years) }
 }
 
 // Returns the search that's left once the visitor has named a surname's next letter, folded.
 pub fn Question.answered(self, letter: Str, years: Years?) -> Query {
   claim result.years == years
-  claim every marriage: register.Marriage {
+  claim every marriage: Marriage {
     fit.surnames_fit(marriage, result.first.surname, result.second.surname, years)
       == fit.surnames_fit(marriage, "{@asked.surname}{letter}", @other.surname, years)
   }
+
+  // The given names stay with their partners.
+  claim (result.first.given, result.second) == (@asked.given, @other)
+      and result.first.surname == "{@asked.surname}{letter}"
+    or (result.second.given, result.first) == (@asked.given, @other)
+      and result.second.surname == "{@asked.surname}{letter}"
 
   Query.of_folded(Sought { ..@asked, surname: @asked.surname + letter }, @other, years)
 }

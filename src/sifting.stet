@@ -45,7 +45,7 @@ fn distinct_given_names(marriages: [Marriage]) -> Set<Text> {
 type Pattern { sought: read Sought, surnames: Span }
 
 fn Index.pattern(self, sought: Sought) -> Pattern {
-  claim result.sought == sought and @is_right(result)
+  claim identical(result.sought, sought) and @is_right(result)
 
   Pattern { sought, surnames: @dictionary.starting_with(sought.surname) }
 }
@@ -99,8 +99,8 @@ fn Index.is_sought(self, place: u32, side: Side, pattern: Pattern) -> Bool {
 
   partner = @couples[place][side]
   spec person = @marriages[place].partners[side]
-  prove @stands_for(partner, person) by { cases side }
   proof {
+    couples_stand_for_partners(self, place, side)
     ids_tell_spans(partner.surnames, person, @spellings)
     id_tells_name(self, person, pattern.surnames, pattern.sought.surname)
   }
@@ -111,23 +111,54 @@ fn Index.is_sought(self, place: u32, side: Side, pattern: Pattern) -> Bool {
 }
 
 // Returns the letters that can come next in one of the names of `asked`. `places` is the list of
-// the marriages that fit it and `other`.
+// the marriages that fit it and `other`. Only the claims read `_years`.
 pub fn Index.tally_letters(
   self,
   places: [u32],
   part: Part,
   asked: Sought,
   other: Sought,
+  _years: Years?,
 ) -> List<Choice> {
-  (asked_pattern, other_pattern) = (@pattern(asked), @pattern(other))
-  var tally = Tally.new(), letters = List<Char>()
-  for place in places {
-    letters.clear()
-    is_unknown = @couple_letters(place, part, asked_pattern, other_pattern, edit letters)
-    if is_unknown { tally.add_unknown(letters) } else { tally.add(letters) }
+  proved require is_the_list(places, @marriages, asked, other, _years)
+  claim if fit.has_ended(asked, part) {
+    result.is_empty()
+  } else {
+    are_all_answers(result, @marriages, part, asked, other, _years)
+      and (part is :given_name and result.is_empty()
+        or lose_nobody(result, @marriages, part, asked, other, _years))
   }
 
-  tally.choices()
+  if names.is_whole(asked.beginning(part)) { return [] }
+  (asked_pattern, other_pattern) = (@pattern(asked), @pattern(other))
+  var tally = Tally.new(), letters = List<Char>()
+  for i, place in places {
+    invariant is_tally_of(tally, places[..i], @marriages, part, asked, other)
+
+    letters.clear()
+    is_unknown = @couple_letters(place, part, asked_pattern, other_pattern, edit letters)
+    spec before = tally
+    if is_unknown { tally.add_unknown(letters) } else { tally.add(letters) }
+    prove every letter: Char {
+      tally.left_by(letter) == before.left_by(letter) + Int(is_unknown or letters.has(letter))
+    }
+
+    prove every letter: Char {
+      tally.left_by(letter)
+        == before.left_by(letter)
+          + Int(fit.fits_after(@marriages[place], part, asked, letter, other, none))
+    }
+
+    proof one_more_tallied(before, tally, places[..i + 1], @marriages, part, asked, other)
+  }
+
+  choices = tally.choices()
+  proof {
+    tally_has_all_answers(self, tally, choices, places, part, asked, other, _years)
+    answers_lose_nobody(self, choices, part, asked, other, _years)
+  }
+
+  choices
 }
 
 // Adds the next letters of whichever partners could be `asked`, and returns whether the name of
@@ -140,14 +171,35 @@ fn Index.couple_letters(
   other: Pattern,
   edit letters: List<Char>,
 ) -> Bool {
+  proved require place < @marriages.size and @is_right(asked) and @is_right(other)
+  proved require letters.is_empty()
+  spec marriage = @marriages[place]
+  claim every letter: Char {
+    letters.has(letter) == fit.records(marriage, part, asked.sought, letter, other.sought, none)
+  }
+
+  claim every letter: Char {
+    (result or letters.has(letter))
+      == fit.fits_after(marriage, part, asked.sought, letter, other.sought, none)
+  }
+
   may_be_first = @is_sought(place, 0, asked) and @is_sought(place, 1, other)
   may_be_second = @is_sought(place, 1, asked) and @is_sought(place, 0, other)
   if may_be_first { @partner_letters(place, 0, part, asked.sought, edit letters) }
   if may_be_second { @partner_letters(place, 1, part, asked.sought, edit letters) }
+  proof {
+    one_letter_more(self, place, 0, part, asked.sought)
+    one_letter_more(self, place, 1, part, asked.sought)
+  }
+
   may_be_first and @is_unknown(place, 0, part) or may_be_second and @is_unknown(place, 1, part)
 }
 
 fn Index.is_unknown(self, place: u32, side: Side, part: Part) -> Bool {
+  proved require place < @marriages.size
+  claim result == (part is :given_name and fit.is_unknown(@marriages[place].partners[side]))
+
+  proof couples_stand_for_partners(self, place, side)
   part is :given_name and @given_keys[@couples[place][side].given_name].is_empty()
 }
 
@@ -159,19 +211,54 @@ fn Index.partner_letters(
   asked: Sought,
   edit letters: List<Char>,
 ) {
+  proved require place < @marriages.size
+  spec person = @marriages[place].partners[side]
+  claim every letter: Char {
+    letters.has(letter) == ((old letters).has(letter) or fit.has_next(person, part, asked, letter))
+  }
+
+  proof couples_stand_for_partners(self, place, side)
   partner = @couples[place][side]
   match part {
-    :surname => for id in partner.surnames {
+    :surname => for i, id in partner.surnames {
+      invariant every letter: Char {
+        letters.has(letter)
+          == ((old letters).has(letter) or any k in 0..i {
+            begins(names.key(fit.surnames(person)[k]), "{asked.surname}{letter}")
+          })
+      }
+
       add_next_letter(@dictionary.key(id), asked.surname, edit letters)
     }
-    :given_name => for key in @given_keys[partner.given_name] {
+    :given_name => for i, key in @given_keys[partner.given_name] {
+      invariant every letter: Char {
+        letters.has(letter)
+          == ((old letters).has(letter) or any k in 0..i {
+            begins(@given_keys[partner.given_name][k], "{asked.given}{letter}")
+          })
+      }
+
       add_next_letter(key, asked.given, edit letters)
     }
   }
 }
 
 fn add_next_letter(key: Str, beginning: Str, edit letters: List<Char>) {
+  claim every letter: Char {
+    letters.has(letter) == ((old letters).has(letter) or begins(key, "{beginning}{letter}"))
+  }
+
+  prove every letter: Char {
+    if begins(key, "{beginning}{letter}") { begins(key, beginning) and key != beginning }
+  } by {
+    longer_begins(key, beginning, letter)
+  }
+
   if key.starts_with(beginning) and next_letter(key, beginning) is some(letter) {
+    prove every each: Char { begins(key, "{beginning}{each}") == (each == letter) } by {
+      one_next_letter(key, beginning, each, letter)
+    }
+
     letters.push(letter)
   }
 }

@@ -259,8 +259,8 @@ proof fn one_is_counted(
   other: Sought,
   years: Years?,
 ) {
-  require marriages.has(marriage), fit.fits_after(marriage, asked, letter, other, years)
-  claim fit.count_after(marriages, asked, letter, other, years) > 0
+  require marriages.has(marriage), fit.fits_after(marriage, :surname, asked, letter, other, years)
+  claim fit.count_after(marriages, :surname, asked, letter, other, years) > 0
 }
 
 proof fn branches_are_enough(
@@ -274,25 +274,28 @@ proof fn branches_are_enough(
   spec marriages = index.marriages
 
   require index.has_all_branches(branches, asked.surname), not fit.is_whole(asked.surname)
+  require asked.given.is_empty(), other.given.is_empty()
   require every branch in branches {
-    if fit.count_after(marriages, asked, branch.letter, other, years) > 0 {
+    if fit.count_after(marriages, :surname, asked, branch.letter, other, years) > 0 {
       any choice in choices { choice.letter == branch.letter }
     }
   }
 
-  claim lose_nobody(choices, marriages, asked, other, years)
+  claim lose_nobody(choices, marriages, :surname, asked, other, years)
   claim every letter: Char {
-    if fit.count_after(marriages, asked, letter, other, years) > 0 {
+    if fit.count_after(marriages, :surname, asked, letter, other, years) > 0 {
       any choice in choices { choice.letter == letter }
     }
   }
 
   prove every marriage in marriages {
     (if fit.fits(marriage, asked, other, years) {
-      any branch in branches { fit.fits_after(marriage, asked, branch.letter, other, years) }
+      any branch in branches {
+        fit.fits_after(marriage, :surname, asked, branch.letter, other, years)
+      }
     })
       and every letter: Char {
-        if fit.fits_after(marriage, asked, letter, other, years) {
+        if fit.fits_after(marriage, :surname, asked, letter, other, years) {
           any branch in branches { branch.letter == letter }
         }
       }
@@ -304,7 +307,7 @@ proof fn branches_are_enough(
   // A branch that leaves a marriage has a count above 0, so it's among the choices.
   prove every marriage in marriages {
     every branch in branches {
-      if fit.fits_after(marriage, asked, branch.letter, other, years) {
+      if fit.fits_after(marriage, :surname, asked, branch.letter, other, years) {
         any choice in choices { choice.letter == branch.letter }
       }
     }

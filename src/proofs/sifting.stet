@@ -32,6 +32,14 @@ spec fn Index.stands_for(self, folded: Folded, partner: Partner) -> Bool {
   are_ids_of(folded.surnames, partner, @spellings) and folded.has_keys_of(partner, @given_keys)
 }
 
+proof fn couples_stand_for_partners(index: Index, place: u32, side: Side) {
+  require place < index.marriages.size
+
+  spec partner = index.marriages[place].partners[side]
+  claim index.stands_for(index.couples[place][side], partner) by { cases side }
+  claim is_spelled(partner, index.spellings)
+}
+
 spec fn Index.is_right(self, pattern: Pattern) -> Bool {
   @dictionary.is_span_of(pattern.surnames, pattern.sought.surname)
 }
@@ -69,4 +77,377 @@ proof fn one_more_place(
     }
 
   claim lists_up_to(after, place + 1, marriages, query)
+}
+
+// Next letters
+
+// A partner is left by a letter just if they fit now, and have that letter or an unknown name.
+proof fn one_letter_more(index: Index, place: u32, side: Side, part: Part, asked: Sought) {
+  require place < index.marriages.size
+
+  spec partner = index.marriages[place].partners[side]
+  claim every letter: Char {
+    fit.is_sought_after(partner, part, asked, letter)
+      == (fit.is_sought(partner, asked)
+        and (fit.has_next(partner, part, asked, letter)
+          or part is :given_name and fit.is_unknown(partner)))
+  } by {
+    prove every surname in fit.surnames(partner) {
+      if begins(names.key(surname), "{asked.surname}{letter}") {
+        begins(names.key(surname), asked.surname)
+      }
+    } by {
+      longer_begins(names.key(surname), asked.surname, letter)
+    }
+
+    prove every key in names.given_keys(partner.given_name) {
+      if begins(key, "{asked.given}{letter}") { begins(key, asked.given) }
+    } by {
+      longer_begins(key, asked.given, letter)
+    }
+  }
+
+  couples_stand_for_partners(index, place, side)
+}
+
+spec fn count_left(
+  places: [u32],
+  marriages: [Marriage],
+  part: Part,
+  asked: Sought,
+  letter: Char,
+  other: Sought,
+) -> Int {
+  places.count(place => {
+    place < marriages.size and fit.fits_after(marriages[place], part, asked, letter, other, none)
+  })
+}
+
+spec fn is_tally_of(
+  tally: Tally,
+  places: [u32],
+  marriages: [Marriage],
+  part: Part,
+  asked: Sought,
+  other: Sought,
+) -> Bool {
+  (every letter: Char {
+    tally.left_by(letter) == count_left(places, marriages, part, asked, letter, other)
+  })
+    and every letter: Char {
+      tally.offers(letter) == any place in places {
+        place < marriages.size and fit.records(marriages[place], part, asked, letter, other, none)
+      }
+    }
+}
+
+proof fn one_more_tallied(
+  before: Tally,
+  after: Tally,
+  places: [u32],
+  marriages: [Marriage],
+  part: Part,
+  asked: Sought,
+  other: Sought,
+) {
+  require places.size > 0, places[places.size - 1] < marriages.size
+  require is_tally_of(before, places[..places.size - 1], marriages, part, asked, other)
+
+  spec marriage = marriages[places[places.size - 1]]
+
+  require every letter: Char {
+    after.left_by(letter)
+      == before.left_by(letter) + Int(fit.fits_after(marriage, part, asked, letter, other, none))
+  }
+
+  require every letter: Char {
+    after.offers(letter)
+      == (before.offers(letter) or fit.records(marriage, part, asked, letter, other, none))
+  }
+
+  claim is_tally_of(after, places, marriages, part, asked, other)
+}
+
+// A letter only leaves marriages that are in the list, so counting there is counting them all.
+proof fn the_list_is_enough(
+  places: [u32],
+  marriages: [Marriage],
+  part: Part,
+  asked: Sought,
+  letter: Char,
+  other: Sought,
+  years: Years?,
+) {
+  require every i in 0..places.size, j in 0..i { places[j] < places[i] }
+  require every place in places {
+    place < marriages.size and fit.is_during(marriages[place].year, years)
+  }
+
+  require every place, marriage in marriages {
+    if fit.fits_after(marriage, part, asked, letter, other, years) {
+      any listed in places { listed == place }
+    }
+  }
+
+  claim count_left(places, marriages, part, asked, letter, other)
+    == fit.count_after(marriages, part, asked, letter, other, years)
+  decreases marriages.size
+
+  if marriages.size > 0 {
+    last = marriages.size - 1
+    earlier = if places.size > 0 and places[places.size - 1] == last {
+      places[..places.size - 1]
+    } else {
+      places
+    }
+
+    the_list_is_enough(earlier, marriages[..last], part, asked, letter, other, years)
+    prove count_left(earlier, marriages[..last], part, asked, letter, other)
+      == count_left(earlier, marriages, part, asked, letter, other)
+  }
+}
+
+// A letter never adds a marriage, and leaves each one that records it. Only an unknown given name
+// lets it leave another.
+proof fn letters_narrow(
+  index: Index,
+  part: Part,
+  asked: Sought,
+  letter: Char,
+  other: Sought,
+  years: Years?,
+) {
+  claim every place, marriage in index.marriages {
+    (if fit.fits_after(marriage, part, asked, letter, other, years) {
+      fit.fits(marriage, asked, other, years)
+        and (part is :given_name or fit.records(marriage, part, asked, letter, other, years))
+    })
+      and if fit.records(marriage, part, asked, letter, other, years) {
+        fit.fits_after(marriage, part, asked, letter, other, years)
+      }
+  } by {
+    one_letter_more(index, u32(place), 0, part, asked)
+    one_letter_more(index, u32(place), 1, part, asked)
+  }
+}
+
+proof fn recorded_is_an_answer(
+  index: Index,
+  place: u32,
+  part: Part,
+  asked: Sought,
+  letter: Char,
+  other: Sought,
+  years: Years?,
+) {
+  spec marriages = index.marriages
+
+  require place < marriages.size, fit.is_during(marriages[place].year, years)
+  require fit.records(marriages[place], part, asked, letter, other, none)
+
+  claim fit.fits_after(marriages[place], part, asked, letter, other, years)
+  claim fit.is_an_answer(marriages, part, asked, letter, other, years)
+
+  prove fit.records(marriages[place], part, asked, letter, other, years)
+  letters_narrow(index, part, asked, letter, other, years)
+  prove fit.fits_after(marriages[place], part, asked, letter, other, years)
+  if part is :surname {
+    one_is_counted(marriages, marriages[place], asked, letter, other, years)
+  }
+}
+
+proof fn tally_tells_letter(
+  index: Index,
+  tally: Tally,
+  places: [u32],
+  part: Part,
+  asked: Sought,
+  letter: Char,
+  other: Sought,
+  years: Years?,
+) {
+  spec marriages = index.marriages
+
+  require is_the_list(places, marriages, asked, other, years)
+  require is_tally_of(tally, places, marriages, part, asked, other)
+
+  claim tally.left_by(letter) == fit.count_after(marriages, part, asked, letter, other, years)
+  claim tally.offers(letter) == fit.is_an_answer(marriages, part, asked, letter, other, years)
+
+  letters_narrow(index, part, asked, letter, other, years)
+  prove every place in places { fit.is_during(marriages[place].year, years) }
+  the_list_is_enough(places, marriages, part, asked, letter, other, years)
+  prove every place in places {
+    if fit.records(marriages[place], part, asked, letter, other, none) {
+      fit.is_an_answer(marriages, part, asked, letter, other, years)
+    }
+  } by {
+    recorded_is_an_answer(index, place, part, asked, letter, other, years)
+  }
+
+  if fit.is_an_answer(marriages, part, asked, letter, other, years) {
+    prove any marriage in marriages {
+      fit.records(marriage, part, asked, letter, other, years)
+    } by {
+      cases part
+    }
+
+    prove every place, marriage in marriages {
+      if fit.records(marriage, part, asked, letter, other, years) { tally.offers(letter) }
+    } by {
+      if fit.records(marriage, part, asked, letter, other, years) {
+        prove fit.fits(marriage, asked, other, years)
+        prove any listed in places { listed == place }
+        prove fit.records(marriage, part, asked, letter, other, none)
+      }
+    }
+  }
+}
+
+proof fn tally_has_all_answers(
+  index: Index,
+  tally: Tally,
+  choices: [Choice],
+  places: [u32],
+  part: Part,
+  asked: Sought,
+  other: Sought,
+  years: Years?,
+) {
+  spec marriages = index.marriages
+
+  require is_the_list(places, marriages, asked, other, years)
+  require is_tally_of(tally, places, marriages, part, asked, other)
+  require every choice in choices {
+    tally.offers(choice.letter) and choice.count == tally.left_by(choice.letter)
+  }
+
+  require every letter: Char {
+    if tally.offers(letter) {
+      any choice in choices { choice.letter == letter }
+    }
+  }
+
+  claim are_all_answers(choices, marriages, part, asked, other, years)
+
+  prove every letter: Char {
+    tally.left_by(letter) == fit.count_after(marriages, part, asked, letter, other, years)
+      and tally.offers(letter) == fit.is_an_answer(marriages, part, asked, letter, other, years)
+  } by {
+    tally_tells_letter(index, tally, places, part, asked, letter, other, years)
+  }
+}
+
+// Every key has an end mark, so one that has a beginning which isn't whole goes on after it.
+proof fn key_goes_on(key: Text, beginning: Text) {
+  require fit.is_whole(key), not fit.is_whole(beginning), begins(key, beginning)
+  claim any letter: Char { begins(key, "{beginning}{letter}") }
+
+  prove next_letter(key, beginning) is some(letter) and begins(key, "{beginning}{letter}")
+}
+
+proof fn name_goes_on(index: Index, place: u32, side: Side, part: Part, asked: Sought) {
+  require place < index.marriages.size, not fit.has_ended(asked, part)
+
+  spec partner = index.marriages[place].partners[side]
+  claim if fit.is_sought(partner, asked) {
+    part is :given_name and fit.is_unknown(partner)
+      or any letter: Char { fit.has_next(partner, part, asked, letter) }
+  }
+
+  couples_stand_for_partners(index, place, side)
+  if part is :surname {
+    prove every surname in fit.surnames(partner) {
+      if begins(names.key(surname), asked.surname) {
+        any letter: Char { begins(names.key(surname), "{asked.surname}{letter}") }
+      }
+    } by {
+      key_goes_on(names.key(surname), asked.surname)
+    }
+  } else if fit.is_sought(partner, asked) and not fit.is_unknown(partner) {
+    keys = names.given_keys(partner.given_name)
+    prove asked.given.is_empty() or any key in keys { begins(key, asked.given) }
+    prove if asked.given.is_empty() { begins(keys[0], asked.given) }
+    prove keys.find_where(key => begins(key, asked.given)) is not none
+    if keys.find_where(key => begins(key, asked.given)) is some(k) {
+      prove fit.is_whole(keys[k])
+      prove next_letter(keys[k], asked.given) is some(letter)
+        and fit.has_next(partner, part, asked, letter)
+    }
+  }
+}
+
+// The partner that's asked about either has a next letter, which is offered, or is left by any.
+proof fn one_choice_leaves(
+  index: Index,
+  choices: [Choice],
+  place: u32,
+  side: Side,
+  part: Part,
+  asked: Sought,
+  other: Sought,
+  years: Years?,
+) {
+  require place < index.marriages.size, not fit.has_ended(asked, part)
+  require are_all_answers(choices, index.marriages, part, asked, other, years)
+  require part is :surname or not choices.is_empty()
+
+  spec marriage = index.marriages[place]
+
+  require fit.is_during(marriage.year, years), fit.is_sought(marriage.partners[side], asked)
+  require fit.is_sought(marriage.partners[1 - side], other)
+
+  claim any choice in choices {
+    fit.fits_after(marriage, part, asked, choice.letter, other, years)
+  }
+
+  partner = marriage.partners[side]
+  name_goes_on(index, place, side, part, asked)
+  one_letter_more(index, place, 0, part, asked)
+  one_letter_more(index, place, 1, part, asked)
+  if part is :given_name and fit.is_unknown(partner) {
+    prove fit.fits_after(marriage, part, asked, choices[0].letter, other, years) by { cases side }
+  } else {
+    prove every letter: Char {
+      if fit.has_next(partner, part, asked, letter) {
+        fit.fits_after(marriage, part, asked, letter, other, years)
+          and any choice in choices { choice.letter == letter }
+      }
+    } by {
+      prove fit.records(marriage, part, asked, letter, other, none) by { cases side }
+      recorded_is_an_answer(index, place, part, asked, letter, other, years)
+    }
+  }
+}
+
+proof fn answers_lose_nobody(
+  index: Index,
+  choices: [Choice],
+  part: Part,
+  asked: Sought,
+  other: Sought,
+  years: Years?,
+) {
+  spec marriages = index.marriages
+
+  require are_all_answers(choices, marriages, part, asked, other, years)
+  require not fit.has_ended(asked, part)
+
+  claim if part is :surname or not choices.is_empty() {
+    lose_nobody(choices, marriages, part, asked, other, years)
+  }
+
+  prove every place, marriage in marriages {
+    if fit.fits(marriage, asked, other, years) and (part is :surname or not choices.is_empty()) {
+      any choice in choices {
+        fit.fits_after(marriage, part, asked, choice.letter, other, years)
+      }
+    }
+  } by {
+    if fit.is_sought(marriage.partners[0], asked) and fit.is_sought(marriage.partners[1], other) {
+      one_choice_leaves(index, choices, u32(place), 0, part, asked, other, years)
+    } else {
+      one_choice_leaves(index, choices, u32(place), 1, part, asked, other, years)
+    }
+  }
 }
