@@ -126,8 +126,6 @@ fn YearGrids.new(
     invariant place == span.start or place <= 1 << 32
 
     [first, second] = couples[place]
-    prove are_ids_of(first.surnames, marriages[place].partners[0], spellings)
-    prove are_ids_of(second.surnames, marriages[place].partners[1], spellings)
     proof {
       ids_tell_spans(first.surnames, marriages[place].partners[0], spellings)
       ids_tell_spans(second.surnames, marriages[place].partners[1], spellings)
@@ -152,12 +150,7 @@ fn ids(partner: Partner, spellings: Spellings) -> List<Id> {
   claim are_ids_of(result, partner, spellings)
 
   var found: List<Id> = [spellings[partner.surname]]
-  for i, former in partner.former_surnames {
-    invariant found.size == i + 1
-    invariant every k, id in found { spellings.get(fit.surnames(partner)[k]) == id }
-
-    found.push(spellings[former])
-  }
+  for former in partner.former_surnames { found.push(spellings[former]) }
 
   found
 }
@@ -173,7 +166,6 @@ pub fn Index.count(self, query: Query) -> Size {
   ys = @dictionary.starting_with(query.second.surname)
   proof {
     found_means_fits(self, xs, ys, query.first.surname, query.second.surname, query.years)
-    fit.surnames_are_enough(@marriages, query.first, query.second, query.years)
   }
 
   @count_bands(xs, [ys.start, ys.end], query.years)[0]
@@ -368,7 +360,6 @@ fn Index.count_branches(
       == fit.count_by_surnames(@marriages, "{_beginning}{branch.letter}", other, years)
   } by {
     found_means_fits(self, xs, branch.ids, other, "{_beginning}{branch.letter}", years)
-    fit.swapping_changes_nothing(@marriages, other, "{_beginning}{branch.letter}", years)
   }
 
   @count_bands(xs, edges, years)

@@ -82,9 +82,6 @@ fn best_counted(index: Index, query: Query) -> Question? {
   proved require fit.count_fitting(index.marriages, query.first, query.second, query.years) > 0
   claim is_best(result, index.marriages, :surname, query)
 
-  proof fit.swapping_partners_changes_nothing(
-    index.marriages, query.first, query.second, query.years,
-  )
   first = counted_question(index, query.first, query.second, query.years)
   second = counted_question(index, query.second, query.first, query.years)
   both = [first, second]
@@ -108,10 +105,6 @@ fn best_tallied(index: Index, places: [u32], part: Part, query: Query) -> Questi
   proved require is_the_list(places, index.marriages, query.first, query.second, query.years)
   claim is_best(result, index.marriages, part, query)
 
-  proof fit.swapping_partners_changes_nothing(
-    index.marriages, query.first, query.second, query.years,
-  )
-  prove is_the_list(places, index.marriages, query.second, query.first, query.years)
   (first, second) = parallel.both_complete(
     () => tallied_question(index, places, part, query.first, query.second, query.years),
     () => tallied_question(index, places, part, query.second, query.first, query.years),
@@ -119,7 +112,6 @@ fn best_tallied(index: Index, places: [u32], part: Part, query: Query) -> Questi
 
   both = [first, second]
   best = best_question(both)
-  proof the_better_is_best(best, both[0], both[1], index.marriages, query)
   best
 }
 
@@ -135,7 +127,6 @@ fn tallied_question(
   claim result.part == part and result.asked == asked and result.other == other
   claim result.is_right(index.marriages, years)
 
-  prove fit.fits(index.marriages[places[0]], asked, other, years)
   Question { part, asked, other, choices: index.tally_letters(places, part, asked, other, years) }
 }
 

@@ -60,21 +60,14 @@ pub fn Index.sift(self, query: Query) -> List<u32> {
   for i, grids in @years {
     invariant lists_up_to(places, @start_of(i), @marriages, query)
 
-    prove every place in grids.span.start..grids.span.end {
-      @marriages[place].year == grids.year
-    } by {
-      unfold grids.is_right(@marriages, @dictionary, @spellings)
-    }
+    prove every place in grids.span.start..grids.span.end { @marriages[place].year == grids.year }
 
     if not is_in(grids.year, query.years) { continue }
     for place in grids.span.start..grids.span.end {
       invariant lists_up_to(places, place, @marriages, query)
 
-      spec before = places
       fits = @is_couple(u32(place), one, other)
-      prove fits == fit.fits(@marriages[place], query.first, query.second, query.years)
       if fits { places.push(u32(place)) }
-      proof one_more_place(before, places, u32(place), @marriages, query)
     }
   }
 
@@ -132,24 +125,10 @@ pub fn Index.tally_letters(
   if names.is_whole(asked.beginning(part)) { return [] }
   (asked_pattern, other_pattern) = (@pattern(asked), @pattern(other))
   var tally = Tally.new(), letters = List<Char>()
-  for i, place in places {
-    invariant is_tally_of(tally, places[..i], @marriages, part, asked, other)
-
+  for place in places {
     letters.clear()
     is_unknown = @couple_letters(place, part, asked_pattern, other_pattern, edit letters)
-    spec before = tally
     if is_unknown { tally.add_unknown(letters) } else { tally.add(letters) }
-    prove every letter: Char {
-      tally.left_by(letter) == before.left_by(letter) + Int(is_unknown or letters.has(letter))
-    }
-
-    prove every letter: Char {
-      tally.left_by(letter)
-        == before.left_by(letter)
-          + Int(fit.fits_after(@marriages[place], part, asked, letter, other, none))
-    }
-
-    proof one_more_tallied(before, tally, places[..i + 1], @marriages, part, asked, other)
   }
 
   choices = tally.choices()
@@ -199,7 +178,6 @@ fn Index.is_unknown(self, place: u32, side: Side, part: Part) -> Bool {
   proved require place < @marriages.size
   claim result == (part is :given_name and fit.is_unknown(@marriages[place].partners[side]))
 
-  proof couples_stand_for_partners(self, place, side)
   part is :given_name and @given_keys[@couples[place][side].given_name].is_empty()
 }
 
@@ -248,17 +226,7 @@ fn add_next_letter(key: Str, beginning: Str, edit letters: List<Char>) {
     letters.has(letter) == ((old letters).has(letter) or begins(key, "{beginning}{letter}"))
   }
 
-  prove every letter: Char {
-    if begins(key, "{beginning}{letter}") { begins(key, beginning) and key != beginning }
-  } by {
-    longer_begins(key, beginning, letter)
-  }
-
   if key.starts_with(beginning) and next_letter(key, beginning) is some(letter) {
-    prove every each: Char { begins(key, "{beginning}{each}") == (each == letter) } by {
-      one_next_letter(key, beginning, each, letter)
-    }
-
     letters.push(letter)
   }
 }

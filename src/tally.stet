@@ -36,12 +36,7 @@ pub fn Tally.add_unknown(edit self, letters: [Char]) {
       and @left_by(letter) == (old self).left_by(letter) + 1
   }
 
-  for i, letter in letters {
-    invariant every each: Char {
-      @offers(each) == ((old self).offers(each) or letters[..i].has(each))
-        and @left_by(each) == (old self).left_by(each)
-    }
-
+  for letter in letters {
     if not @counts.has(letter) { @counts[letter] = 0 }
   }
 

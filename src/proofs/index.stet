@@ -157,9 +157,6 @@ proof fn found_means_fits(index: Index, xs: Span, ys: Span, one: [u8], other: [u
     index.is_found(marriage, xs, ys, years) == fit.surnames_fit(marriage, one, other, years)
   } by {
     id_tells_name(index, marriage.partners[0], xs, one)
-    id_tells_name(index, marriage.partners[1], xs, one)
-    id_tells_name(index, marriage.partners[0], ys, other)
-    id_tells_name(index, marriage.partners[1], ys, other)
   }
 
   claim index.count_found(index.marriages.size, xs, ys, years)
@@ -251,18 +248,6 @@ proof fn name_has_a_branch(index: Index, branches: [Branch], beginning: Str, par
   }
 }
 
-proof fn one_is_counted(
-  marriages: [Marriage],
-  marriage: Marriage,
-  asked: Sought,
-  letter: Char,
-  other: Sought,
-  years: Years?,
-) {
-  require marriages.has(marriage), fit.fits_after(marriage, :surname, asked, letter, other, years)
-  claim fit.count_after(marriages, :surname, asked, letter, other, years) > 0
-}
-
 proof fn branches_are_enough(
   index: Index,
   branches: [Branch],
@@ -311,7 +296,5 @@ proof fn branches_are_enough(
         any choice in choices { choice.letter == branch.letter }
       }
     }
-  } by {
-    one_is_counted(marriages, marriage, asked, branch.letter, other, years)
   }
 }

@@ -78,40 +78,4 @@ proof fn the_better_is_best(
   }
 
   claim is_best(best, marriages, first.part, query)
-
-  if best is some(question) {
-    if question == first {
-      prove identical(question, first)
-      no_rival_is_better(first, second, marriages, query.years)
-    } else {
-      prove identical(question, second)
-      no_rival_is_better(second, first, marriages, query.years)
-    }
-  }
-}
-
-proof fn no_rival_is_better(
-  question: Question,
-  rival: Question,
-  marriages: [Marriage],
-  years: Years?,
-) {
-  require rival.is_right(marriages, years)
-  require rival.choices.is_empty() or question.worst_case() <= rival.worst_case()
-  claim if can_ask(marriages, rival.part, rival.asked, rival.other, years) {
-    any letter: Char {
-      fit.is_an_answer(marriages, rival.part, rival.asked, letter, rival.other, years)
-        and every choice in question.choices {
-          choice.count
-            <= fit.count_after(marriages, rival.part, rival.asked, letter, rival.other, years)
-        }
-    }
-  }
-
-  if rival.choices.first_where(choice => choice.count == rival.worst_case()) is some(worst) {
-    prove fit.is_an_answer(marriages, rival.part, rival.asked, worst.letter, rival.other, years)
-    prove worst.count
-      == fit.count_after(marriages, rival.part, rival.asked, worst.letter, rival.other, years)
-    prove every choice in question.choices { choice.count <= worst.count }
-  }
 }

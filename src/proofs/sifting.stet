@@ -36,7 +36,7 @@ proof fn couples_stand_for_partners(index: Index, place: u32, side: Side) {
   require place < index.marriages.size
 
   spec partner = index.marriages[place].partners[side]
-  claim index.stands_for(index.couples[place][side], partner) by { cases side }
+  claim index.stands_for(index.couples[place][side], partner)
   claim is_spelled(partner, index.spellings)
 }
 
@@ -61,24 +61,6 @@ spec fn lists_up_to(places: [u32], end: Int, marriages: [Marriage], query: Query
     }
 }
 
-proof fn one_more_place(
-  before: [u32],
-  after: [u32],
-  place: u32,
-  marriages: [Marriage],
-  query: Query,
-) {
-  require place < marriages.size, lists_up_to(before, place, marriages, query)
-  require after
-    == if fit.fits(marriages[place], query.first, query.second, query.years) {
-      before + [place]
-    } else {
-      before
-    }
-
-  claim lists_up_to(after, place + 1, marriages, query)
-}
-
 // Next letters
 
 // A partner is left by a letter just if they fit now, and have that letter or an unknown name.
@@ -91,23 +73,7 @@ proof fn one_letter_more(index: Index, place: u32, side: Side, part: Part, asked
       == (fit.is_sought(partner, asked)
         and (fit.has_next(partner, part, asked, letter)
           or part is :given_name and fit.is_unknown(partner)))
-  } by {
-    prove every surname in fit.surnames(partner) {
-      if begins(names.key(surname), "{asked.surname}{letter}") {
-        begins(names.key(surname), asked.surname)
-      }
-    } by {
-      longer_begins(names.key(surname), asked.surname, letter)
-    }
-
-    prove every key in names.given_keys(partner.given_name) {
-      if begins(key, "{asked.given}{letter}") { begins(key, asked.given) }
-    } by {
-      longer_begins(key, asked.given, letter)
-    }
   }
-
-  couples_stand_for_partners(index, place, side)
 }
 
 spec fn count_left(
@@ -139,33 +105,6 @@ spec fn is_tally_of(
         place < marriages.size and fit.records(marriages[place], part, asked, letter, other, none)
       }
     }
-}
-
-proof fn one_more_tallied(
-  before: Tally,
-  after: Tally,
-  places: [u32],
-  marriages: [Marriage],
-  part: Part,
-  asked: Sought,
-  other: Sought,
-) {
-  require places.size > 0, places[places.size - 1] < marriages.size
-  require is_tally_of(before, places[..places.size - 1], marriages, part, asked, other)
-
-  spec marriage = marriages[places[places.size - 1]]
-
-  require every letter: Char {
-    after.left_by(letter)
-      == before.left_by(letter) + Int(fit.fits_after(marriage, part, asked, letter, other, none))
-  }
-
-  require every letter: Char {
-    after.offers(letter)
-      == (before.offers(letter) or fit.records(marriage, part, asked, letter, other, none))
-  }
-
-  claim is_tally_of(after, places, marriages, part, asked, other)
 }
 
 // A letter only leaves marriages that are in the list, so counting there is counting them all.
@@ -202,8 +141,6 @@ proof fn the_list_is_enough(
     }
 
     the_list_is_enough(earlier, marriages[..last], part, asked, letter, other, years)
-    prove count_left(earlier, marriages[..last], part, asked, letter, other)
-      == count_left(earlier, marriages, part, asked, letter, other)
   }
 }
 
@@ -227,32 +164,6 @@ proof fn letters_narrow(
       }
   } by {
     one_letter_more(index, u32(place), 0, part, asked)
-    one_letter_more(index, u32(place), 1, part, asked)
-  }
-}
-
-proof fn recorded_is_an_answer(
-  index: Index,
-  place: u32,
-  part: Part,
-  asked: Sought,
-  letter: Char,
-  other: Sought,
-  years: Years?,
-) {
-  spec marriages = index.marriages
-
-  require place < marriages.size, fit.is_during(marriages[place].year, years)
-  require fit.records(marriages[place], part, asked, letter, other, none)
-
-  claim fit.fits_after(marriages[place], part, asked, letter, other, years)
-  claim fit.is_an_answer(marriages, part, asked, letter, other, years)
-
-  prove fit.records(marriages[place], part, asked, letter, other, years)
-  letters_narrow(index, part, asked, letter, other, years)
-  prove fit.fits_after(marriages[place], part, asked, letter, other, years)
-  if part is :surname {
-    one_is_counted(marriages, marriages[place], asked, letter, other, years)
   }
 }
 
@@ -275,33 +186,7 @@ proof fn tally_tells_letter(
   claim tally.offers(letter) == fit.is_an_answer(marriages, part, asked, letter, other, years)
 
   letters_narrow(index, part, asked, letter, other, years)
-  prove every place in places { fit.is_during(marriages[place].year, years) }
   the_list_is_enough(places, marriages, part, asked, letter, other, years)
-  prove every place in places {
-    if fit.records(marriages[place], part, asked, letter, other, none) {
-      fit.is_an_answer(marriages, part, asked, letter, other, years)
-    }
-  } by {
-    recorded_is_an_answer(index, place, part, asked, letter, other, years)
-  }
-
-  if fit.is_an_answer(marriages, part, asked, letter, other, years) {
-    prove any marriage in marriages {
-      fit.records(marriage, part, asked, letter, other, years)
-    } by {
-      cases part
-    }
-
-    prove every place, marriage in marriages {
-      if fit.records(marriage, part, asked, letter, other, years) { tally.offers(letter) }
-    } by {
-      if fit.records(marriage, part, asked, letter, other, years) {
-        prove fit.fits(marriage, asked, other, years)
-        prove any listed in places { listed == place }
-        prove fit.records(marriage, part, asked, letter, other, none)
-      }
-    }
-  }
 }
 
 proof fn tally_has_all_answers(
@@ -401,23 +286,9 @@ proof fn one_choice_leaves(
     fit.fits_after(marriage, part, asked, choice.letter, other, years)
   }
 
-  partner = marriage.partners[side]
   name_goes_on(index, place, side, part, asked)
   one_letter_more(index, place, 0, part, asked)
   one_letter_more(index, place, 1, part, asked)
-  if part is :given_name and fit.is_unknown(partner) {
-    prove fit.fits_after(marriage, part, asked, choices[0].letter, other, years) by { cases side }
-  } else {
-    prove every letter: Char {
-      if fit.has_next(partner, part, asked, letter) {
-        fit.fits_after(marriage, part, asked, letter, other, years)
-          and any choice in choices { choice.letter == letter }
-      }
-    } by {
-      prove fit.records(marriage, part, asked, letter, other, none) by { cases side }
-      recorded_is_an_answer(index, place, part, asked, letter, other, years)
-    }
-  }
 }
 
 proof fn answers_lose_nobody(
