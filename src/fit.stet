@@ -20,6 +20,7 @@ pub spec fn may_have_given_name(partner: Partner, beginning: [u8]) -> Bool {
   beginning.is_empty() or is_unknown(partner) or has_given_name(partner, beginning)
 }
 
+// This and the other two that fold names are opaque, or the prover can't use them inside an `any`.
 pub spec fn is_unknown(partner: Partner) -> Bool {
   opaque
   names.given_keys(partner.given_name).is_empty()

@@ -164,10 +164,7 @@ pub fn Index.count(self, query: Query) -> Size {
 
   xs = @dictionary.starting_with(query.first.surname)
   ys = @dictionary.starting_with(query.second.surname)
-  proof {
-    found_means_fits(self, xs, ys, query.first.surname, query.second.surname, query.years)
-  }
-
+  proof found_means_fits(self, xs, ys, query.first.surname, query.second.surname, query.years)
   @count_bands(xs, [ys.start, ys.end], query.years)[0]
 }
 

@@ -110,9 +110,7 @@ fn best_tallied(index: Index, places: [u32], part: Part, query: Query) -> Questi
     () => tallied_question(index, places, part, query.second, query.first, query.years),
   )
 
-  both = [first, second]
-  best = best_question(both)
-  best
+  best_question([first, second])
 }
 
 fn tallied_question(

@@ -66,8 +66,7 @@ pub fn Index.sift(self, query: Query) -> List<u32> {
     for place in grids.span.start..grids.span.end {
       invariant lists_up_to(places, place, @marriages, query)
 
-      fits = @is_couple(u32(place), one, other)
-      if fits { places.push(u32(place)) }
+      if @is_couple(u32(place), one, other) { places.push(u32(place)) }
     }
   }
 
@@ -125,7 +124,10 @@ pub fn Index.tally_letters(
   if names.is_whole(asked.beginning(part)) { return [] }
   (asked_pattern, other_pattern) = (@pattern(asked), @pattern(other))
   var tally = Tally.new(), letters = List<Char>()
-  for place in places {
+  for i, place in places {
+    // The tally has the letters and the counts of the marriages so far.
+    invariant is_tally_of(tally, places[..i], @marriages, part, asked, other)
+
     letters.clear()
     is_unknown = @couple_letters(place, part, asked_pattern, other_pattern, edit letters)
     if is_unknown { tally.add_unknown(letters) } else { tally.add(letters) }
