@@ -64,8 +64,15 @@ SecondPlus is Shown {
 pub fn parse_name(typed: Str) -> Sought {
   claim fails == has_second_plus(typed)
 
+  // What's before the + is the surname's, and what's after it is the given name's.
+  claim if succeeds and not typed.has('+') { result == Sought { surname: names.beginning(typed) } }
+  claim if succeeds and typed.find('+') is some(at) {
+    result.surname == names.beginning(typed[..at])
+      and result.given == names.beginning(typed[at + 1..])
+  }
+
   (surname, after_plus) = typed.cut('+')
-  given = after_plus else ""
+  given = after_plus else return Sought { surname: names.beginning(surname) }
   if given.has('+') { fail SecondPlus { typed } }
   Sought { surname: names.beginning(surname), given: names.beginning(given) }
 }
