@@ -1,7 +1,8 @@
 # Marriage Register Search
 
-Finds marriages in a register from just the beginnings of both partners' surnames, and roughly the
-year. The clerk gets volume and page numbers, or the best question for narrowing a long list.
+Finds marriages in a register from just the beginnings of both partners' surnames, and perhaps their
+given names and roughly the year. The clerk gets volume and page numbers, or the best question for
+narrowing a long list.
 
 ## Run it
 
@@ -75,8 +76,13 @@ can fall in one rectangle, so "minus" points cancel the extra ones (src/points.s
 exact without listing anything. Each year keeps its plus and minus points in two wavelet trees
 (src/grid.stet, src/index.stet).
 
-On four cores, a million marriages load in about a second and 370 MB, and ten million in 12 seconds
-and 3.4 GB. With a million loaded, a search takes about 0.1 ms with a rough year, and 2 ms without.
+The grids only know surnames. A search with a given name, or a question about one, tries each
+marriage of its years instead (src/sifting.stet, src/tally.stet).
+
+On four cores, a million marriages load in just over a second and 460 MB, and ten million in 15
+seconds and 4.3 GB. With a million loaded, a search takes about 0.1 ms with a rough year, and 2 ms
+without. With a given name, or a question about one, that's about 2 ms and 50 ms. The slowest
+replies found, with all million in the list and hardly a name repeated, take 0.6 s (slow/speed.py).
 A couple's points grow with the square of how many surnames they've had.
 
 ## What's proved
@@ -85,16 +91,26 @@ These hold for every register and every search. src/fit.stet says what it means 
 fit, in terms of names that are already folded. The longer proofs are in src/proofs/.
 
 - **The right marriages are found.** A list has every marriage that fits, by present or former
-  surnames, and no other. The proof runs through the bit rows, the wavelet tree, the dictionary and
-  the minus points.
+  surnames and any given beginnings, and no other. The proof runs through the bit rows, the wavelet
+  tree, the dictionary and the minus points.
+- **A given name counts only for its own partner,** and adding one never adds a marriage. What's
+  typed before a `+` is the surname's beginning, and what's after it is the given name's. A name is
+  refused just when it has a second `+`.
 - **Each is listed once and counted once.** The count is the number that fit, and so is the length
   of the list. A list is held back exactly when that's over the limit.
 - **Swapping the two names** gives the very same query, which is all that the search is told.
-- **The question is the best one.** There's one unless both names are whole. It offers every letter
-  that would leave any marriages, with just how many, and every marriage in the list is left by one
-  of them. Asking about the other name wouldn't have a smaller worst case.
-- **A letter at the desk** is folded and added to the name that was asked about, and the other name
-  and the years stay. A line that the desk refuses leaves its last search and open question alone.
+- **The surname question is the best one.** There's one unless both surnames are whole. It offers
+  every letter that would leave any marriages, with just how many, and every marriage in the list is
+  left by one of them. Asking about the other surname wouldn't have a smaller worst case.
+- **So is the given-name question.** There's one just when the surname question is missing or may
+  not shorten the list, and a partner has a letter to offer. It offers just the letters that the
+  list records, with how many marriages each leaves, unknown names included. Every marriage is left
+  by one of them, and asking about the other partner wouldn't have a smaller worst case.
+- **A letter at the desk** is folded and added to the surname that was asked about, and the rest of
+  the search stays. A line that the desk refuses leaves its last search and open questions alone.
+- **A `+` word at the desk** such as `+ada` is only accepted with a given-name question open. It
+  then replaces that partner's given beginning, and the rest of the search stays. That the desk does
+  accept it, and what a lone `+` does, is only tested.
 - **No row of the register is skipped.** If it's accepted, each row has become one marriage, with
   the volume, page, year and present surnames that the CSV library decoded from that row. The index
   holds those marriages unchanged, in order of year, volume and page, and then as in the file.
@@ -109,12 +125,14 @@ The proofs are about calls that return, and rely on the claims of Stet's own lib
 ## What's only tested
 
 - How names are folded, and so that a letter which the desk offers means the same when it's typed.
+  That includes how a given name is split into words, and which ones count as unknown.
 - How a cell becomes a number or a list of former surnames, and which registers are refused. That
   includes one in which stray quotes make a single row of several lines.
-- How the command line, a typed search and its years are read, and the exit codes.
+- How the command line, the desk's other lines and typed years are read, and the exit codes.
 - The table's layout and its names, and the rest of what's printed: the heading with its count, "No
   marriages", and a question with its counts. Also that the desk prints its replies.
-- Which name is asked about when both have the same worst case.
+- The order of a heading's partners and of a question's choices, and which partner is asked about
+  when both have the same worst case.
 
 The search is also compared with a plain one, on generated registers in Latin, Cyrillic, Greek,
 Korean and Chinese letters. A generated visitor answers the desk, letter by letter, until each
@@ -123,6 +141,7 @@ marriage is listed. The built program is compared with a scan in Python on a mil
 
 ## What's checked at run time
 
-It isn't proved that the program never panics or always finishes. That each surname is in the
-dictionary is checked as the index is built, and any indexes and arithmetic that the compiler
-doesn't prove safe are checked as they run. If such a check fails, the program stops.
+It isn't proved that the program never panics or always finishes. That each surname and given name
+has been folded is checked as the index is built. That the grids are never asked about a given name
+is checked on every call, as are any indexes and arithmetic that the compiler doesn't prove safe. If
+such a check fails, the program stops.
