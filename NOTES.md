@@ -1,7 +1,12 @@
 # Notes
 
 ## Open questions
-None.
+- Lines that repeat an entry needn't agree on former surnames, and the ticket only says which line is
+  shown. Rules 1 and 7 still hold, so those of every line find the marriage. The clerk may then see a
+  marriage listed without the former surname that found it. Should a list show that one too?
+- If both partners have the very same given name and surname, a repeat doesn't say which is which, so
+  its former surnames are placed by a guess (see below). Each line is still found by its own names.
+  But a wrong guess can miss, or wrongly find, a search for former surnames from two different lines.
 
 ## Rules that must always hold
 1. If one partner's surname starts with one beginning, the other's starts with the other, and the
@@ -22,6 +27,8 @@ None.
 10. A given name counts only for the partner whose surname it's typed with, and adding one never
     adds a marriage.
 11. Every marriage in a list is still there after one of the given-name question's answers.
+12. An entry that was typed more than once is listed once and counted once.
+13. Two different couples on the same page are both still found.
 
 ## Other rules
 - "Roughly the year" is two years either way. A range of years is exact.
@@ -52,7 +59,14 @@ None.
 - Korean is matched by whole syllables, so 기 doesn't find 김. Marks that make another letter have
   to match: й isn't и, ゴ isn't コ, and the vowel signs of Hindi or Thai count.
 - A list is in order of year, volume and page, and then as in the file.
-- Every line of the register is a marriage of its own, even if two lines are the same.
+- Lines are one marriage if they have the same volume, page and year, and the same two partners in
+  either order. A partner is the same if the given name and the present surname are written exactly
+  alike, apart from spaces around them. A list shows the first of those lines, in that line's place.
+- A partner has the former surnames of all those lines, for a search and for both questions. So one
+  partner's from one line and the other's from another find the marriage together.
+- If both partners have the same name, a repeat is taken whichever way round adds fewer former
+  surnames to the earlier lines', as they're spelled. If that's a tie, it's the way that makes fewer
+  pairs of the two partners' surnames, and then the way that it's written.
 - A register needn't end with a line break, since spreadsheets write such files. So rule 6 can't
   cover a file that's cut between lines, or inside its last cell.
 - A quoted cell may have several lines. But the register is refused if quotes, such as two ditto
