@@ -52,7 +52,9 @@ pub spec fn has_surname(partner: Partner, beginning: [u8]) -> Bool {
   any surname in surnames(partner) { names.key(surname).bytes.starts_with(beginning) }
 }
 
-pub spec fn surnames(partner: Partner) -> [Text] { [partner.surname] + partner.former_surnames }
+pub spec fn surnames(partner: Partner) -> [Text] {
+  [partner.surname] + partner.former_surnames + partner.unlisted_surnames
+}
 
 pub spec fn count_by_surnames(marriages: [Marriage], one: [u8], other: [u8], years: Years?) -> Int {
   marriages.count(marriage => surnames_fit(marriage, one, other, years))

@@ -80,6 +80,7 @@ fn distinct_surnames(marriages: [Marriage]) -> List<Text> {
     for partner in marriage.partners {
       surnames.add(partner.surname)
       for former in partner.former_surnames { surnames.add(former) }
+      for former in partner.unlisted_surnames { surnames.add(former) }
     }
   }
 
@@ -151,6 +152,7 @@ fn ids(partner: Partner, spellings: Spellings) -> List<Id> {
 
   var found: List<Id> = [spellings[partner.surname]]
   for former in partner.former_surnames { found.push(spellings[former]) }
+  for former in partner.unlisted_surnames { found.push(spellings[former]) }
 
   found
 }

@@ -5,7 +5,13 @@ import unicode
 pub type Year = Int where 1 <= it <= 9999, "has to be from 1 to 9999"
 pub type Number = Int where it >= 1, "has to be 1 or more"
 
-pub data Partner { given_name: Text, surname: Text, former_surnames: List<Text> = [] }
+pub data Partner {
+  given_name: Text,
+  surname: Text,
+  former_surnames: List<Text> = [],
+  unlisted_surnames: List<Text> = [],  // More former ones, which are searched but never shown.
+}
+
 pub data Marriage { volume: Number, page: Number, year: Year, partners: [Partner; 2] }
 
 type Surname = Text

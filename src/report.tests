@@ -139,3 +139,15 @@ test "with a given name, the surname question says whose surname it means" {
     "Ask: which letter comes next in the surname of the other partner? That leaves at most 2.",
   ]
 }
+
+test "an unlisted surname finds its marriage and is asked about, but isn't shown" {
+  partners = [
+    Partner { given_name: "Ada", surname: "Lind", unlisted_surnames: ["Roth"] },
+    Partner { given_name: "Ben", surname: "Kim" },
+  ]
+
+  index = Index.new([Marriage { volume: 1, page: 1, year: 1950, partners }])
+  query = Query.new(each("ro", "ro+ada"), "kim$", none)
+  expect text(index, query, search.answer(index, query, 1)).ends_with("Ada Lind and Ben Kim\n")
+  expect text(index, query, search.answer(index, query, 0)).lines()[2] == "  rot 1"
+}
