@@ -28,7 +28,7 @@ test "a former surname matches, but one partner can't stand for both beginnings"
 }
 
 test "two marriages of people with the same names are both found" {
-  expect pages("1,1,1950,A,Li,,B,Kim,\n".repeat(2), "li", "kim") == [1, 1]
+  expect pages("1,1,1950,A,Li,,B,Kim,\n2,1,1950,A,Li,,B,Kim,\n", "li", "kim") == [1, 1]
 }
 
 test "an empty register has no marriages" { expect pages("", "-", "-") == [] }

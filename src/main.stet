@@ -7,6 +7,7 @@ import ./index { Index }
 import ./invent
 import ./query { Query, parse_years }
 import ./register
+import ./repeats
 import ./report
 import ./search
 
@@ -41,10 +42,15 @@ FindOptions is cli.Cli
 DeskOptions is cli.Cli
 InventOptions is cli.Cli
 
-// No command searches anything but an index of all that was read from a register.
+// No command searches anything but an index of all that was read from a register, with its
+// repeats merged.
 claim before Index.new(marriages) {
+  last repeats.merge(_) returned merged and identical(merged, marriages)
+}
+
+claim before repeats.merge(lines) {
   last register.parse(text) returned parsed
-    and identical(parsed, marriages)
+    and identical(parsed, lines)
     and any io.read_text(_, _) returned contents { contents == text }
 }
 
@@ -54,8 +60,8 @@ fn load(path: Path) -> Index {
     any Index.new(_) returned index { identical(index, result) }
   }
 
-  marriages = register.parse(io.read_text(path))
-  Index.new(marriages)
+  lines = register.parse(io.read_text(path))
+  Index.new(repeats.merge(lines))
 }
 
 // Returns 1 if no marriage fits, as grep does.

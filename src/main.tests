@@ -461,3 +461,186 @@ test "with no given-name question, + is refused and the other stays open" with s
       == CommandResult { ..refusal(desk.Mistake.no_given_question.message), stdout: replies }
   })
 }
+
+test "an entry that's typed three times is listed once" with scenarios {
+  lines = """
+    1,1,1950,Ada,Roth,Weiß,Ben,Kim,
+    1,1,1950,Ada,Roth,Weiß,Ben,Kim,
+    1,1,1950,Ada,Roth,Weiß,Ben,Kim,
+
+    """
+  reply = """
+    1 marriage between kim… and roth… in any year:
+    Volume  Page  Year  Partners
+         1     1  1950  Ada Roth (formerly Weiß) and Ben Kim
+
+    """
+
+  with_tool(() => {
+    expect run_on(lines, "find r.csv roth kim") == CommandResult { stdout: reply }
+  })
+}
+
+test "repeats in either order count once against the limit, and the first line is shown"
+    with scenarios {
+  lines = """
+    2,5,1950,Ben,Kim,,Ada,Roth,
+    2,5,1950,Eva,Roth,,Carl,Kim,
+    2,4,1950,Ina,Rossi,,Dan,Kim,
+    2,5,1950,Carl,Kim,,Eva,Roth,
+    2,4,1950,Dan,Kim,,Ina,Rossi,
+    2,5,1950,Ada,Roth,,Ben,Kim,
+
+    """
+  reply = """
+    3 marriages between ki… and ro… from 1948 to 1952:
+    Volume  Page  Year  Partners
+         2     4  1950  Ina Rossi and Dan Kim
+         2     5  1950  Ben Kim and Ada Roth
+         2     5  1950  Eva Roth and Carl Kim
+
+    """
+
+  with_tool(() => {
+    expect run_on(lines, "find r.csv ro ki 1950 --limit 3") == CommandResult { stdout: reply }
+  })
+}
+
+test "names that aren't written exactly alike are different marriages" with scenarios {
+  lines = """
+    3,1,1950,Ada,Müller,,Ben,Kim,
+    3,1,1950,Ada,Muller,,Ben,Kim,
+    3,1,1950,Ada,MÜLLER,,Ben,Kim,
+    3,1,1950,Ben,Müller,,Ada,Kim,
+    3,1,1950,,Müller,,Ben,Kim,
+    3,1,1950,?,Müller,,Ben,Kim,
+    3,1,1950,Ben,Kim,,,Müller,
+
+    """
+  reply = """
+    6 marriages between kim… and mu… in any year:
+    Volume  Page  Year  Partners
+         3     1  1950  Ada Müller and Ben Kim
+         3     1  1950  Ada Muller and Ben Kim
+         3     1  1950  Ada MÜLLER and Ben Kim
+         3     1  1950  Ben Müller and Ada Kim
+         3     1  1950  Müller and Ben Kim
+         3     1  1950  ? Müller and Ben Kim
+
+    """
+
+  with_tool(() => {
+    expect run_on(lines, "find r.csv mu kim") == CommandResult { stdout: reply }
+  })
+}
+
+test "so is the same couple in another volume, page or year" with scenarios {
+  lines = """
+    4,1,1950,Ada,Roth,,Ben,Kim,
+    4,2,1950,Ada,Roth,,Ben,Kim,
+    5,1,1950,Ada,Roth,,Ben,Kim,
+    4,1,1951,Ada,Roth,,Ben,Kim,
+    4,1,1950,Ben,Kim,,Ada,Roth,
+
+    """
+  reply = """
+    4 marriages between kim… and roth… in any year:
+    Volume  Page  Year  Partners
+         4     1  1950  Ada Roth and Ben Kim
+         4     2  1950  Ada Roth and Ben Kim
+         5     1  1950  Ada Roth and Ben Kim
+         4     1  1951  Ada Roth and Ben Kim
+
+    """
+
+  with_tool(() => {
+    expect run_on(lines, "find r.csv roth kim") == CommandResult { stdout: reply }
+  })
+}
+
+test "zeros, spaces, former surnames and other columns needn't agree" with scenarios {
+  file = """
+    volume,page,year,given_1,surname_1,former_1,given_2,surname_2,former_2,card
+    7,12,1950,Ada,Lind,Weiß,Ben,Kim,,L 301
+    007,012,1950, Ben , Kim ,,Ada,Lind ,,K 88
+
+    """
+  reply = """
+    1 marriage between kim… and li… (given ada…) in any year:
+    Volume  Page  Year  Partners
+         7    12  1950  Ada Lind (formerly Weiß) and Ben Kim
+
+    """
+
+  with_tool(() => {
+    write_file("r.csv", file)
+    expect run_command("find r.csv li+ada kim") == CommandResult { stdout: reply }
+  })
+}
+
+test "a repeat counts once in both questions at the desk" with scenarios {
+  lines = """
+    8,1,1950,Ada,Roth,,Ben,Kim,
+    8,2,1950,Eva,Roth,,Ben,Kim,
+    8,3,1950,Ina,Rossi,,Dan,Kim,
+    8,1,1950,Ben,Kim,,Ada,Roth,
+    8,1,1950,Ada,Roth,,Ben,Kim,
+    8,3,1950,Dan,Kim,,Ina,Rossi,
+
+    """
+  reply = """
+    3 marriages between kim$ and ro… in any year. That's too many to list.
+    Ask: which letter comes after "ro"? That leaves at most 2.
+      ros 1  rot 2
+
+    2 marriages between kim$ and rot… in any year. That's too many to list.
+    Ask: which letter comes after "rot"? That leaves at most 2.
+      roth 2
+    One more letter may not shorten the list. Ask roughly which year it was, or list them with --all (at the desk, type all).
+    Or ask: which letter comes next in the given name of rot…? That leaves at most 1.
+      +a 1  +e 1
+
+    1 marriage between kim$ and rot… (given a…) in any year:
+    Volume  Page  Year  Partners
+         8     1  1950  Ada Roth and Ben Kim
+
+
+    """
+
+  with_tool(() => {
+    expect run_on(lines, "desk r.csv --limit 1", input: "ro kim$\nt\n+a\n")
+      == CommandResult { stdout: reply }
+  })
+}
+
+test "a bad line after some repeats has its number in the file" with scenarios {
+  lines = """
+    9,1,1950,Ada,Roth,,Ben,Kim,
+    9,1,1950,Ben,Kim,,Ada,Roth,
+    9,1,1950,Ada,Roth,,Ben,Kim,
+    9,1,1950,Ada,Roth,,Ben,,
+
+    """
+
+  with_tool(() => {
+    expect run_on(lines, "find r.csv roth kim")
+      == refusal("surname_2: can't be blank (write ? if it's unknown), on line 5")
+  })
+}
+
+test "a former surname that only a repeat has finds the marriage, for its own partner"
+    with scenarios {
+  lines = "1,1,1950,Ada,Lind,Weiß,Ben,Kim,\n1,1,1950,Ben,Kim,Ott,Ada,Lind,Roth\n"
+  listed = "     1     1  1950  Ada Lind (formerly Weiß) and Ben Kim"
+  with_tool(() => {
+    for names in ["weiss kim", "roth kim", "ott lind", "weiss ott", "roth+ada ott+ben"] {
+      expect run_on(lines, "find r.csv {names}").stdout.lines()[2..] == [listed]
+    }
+
+    for names in ["roth weiss", "roth lind", "ott kim", "ott+ada -"] {
+      expect run_on(lines, "find r.csv {names}").exit_code == 1
+    }
+
+    expect run_on(lines, "find r.csv - kim$ --limit 0").stdout.lines()[2] == "  l 1  r 1  w 1"
+  })
+}

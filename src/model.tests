@@ -33,7 +33,8 @@ fn given_spellings(partner: Partner) -> List<Text> {
 
 fn fits(partner: Partner, typed: Str) -> Bool {
   (surname, given) = typed.cut('+')
-  (starts(partner.surname, surname) or partner.former_surnames.any(each => starts(each, surname)))
+  formers = partner.former_surnames + partner.unlisted_surnames
+  (starts(partner.surname, surname) or formers.any(each => starts(each, surname)))
     and (if given is some(beginning) { may_be_called(partner, beginning) } else { true })
 }
 
@@ -50,6 +51,38 @@ pub fn plain_search(marriages: [Marriage], a: Str, b: Str, years: Years?) -> Lis
   })
 
   found.sorted_by(marriage => (marriage.year, marriage.volume, marriage.page))
+}
+
+pub fn is_same_partner(a: Partner, b: Partner) -> Bool {
+  a.given_name == b.given_name and a.surname == b.surname
+}
+
+pub fn is_repeat(one: Marriage, other: Marriage) -> Bool {
+  ([a, b], [c, d]) = (one.partners, other.partners)
+  (one.volume, one.page, one.year) == (other.volume, other.page, other.year)
+    and (is_same_partner(a, c) and is_same_partner(b, d)
+      or is_same_partner(a, d) and is_same_partner(b, c))
+}
+
+// The lines that don't repeat an earlier one.
+pub fn first_lines(lines: [Marriage]) -> List<Marriage> {
+  var firsts = List<Marriage>()
+  for line in lines {
+    if not firsts.any(first => is_repeat(first, line)) { firsts.push(line) }
+  }
+
+  firsts
+}
+
+// Gives each partner the former surnames of their namesakes on all the entry's lines.
+pub fn with_every_surname(take marriage: Marriage, lines: [Marriage]) -> Marriage {
+  people = lines.filter(line => is_repeat(line, marriage)).flat_map(line => line.partners)
+  for edit partner in marriage.partners {
+    namesakes = people.filter(each => is_same_partner(each, partner))
+    partner.former_surnames = namesakes.flat_map(each => each.former_surnames)
+  }
+
+  marriage
 }
 
 // With only three letters, names often share a beginning or are the same.

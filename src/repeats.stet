@@ -1,0 +1,111 @@
+// Makes one marriage of the lines that repeat an entry.
+import fnv
+import parallel
+import ./register { Marriage, Number, Partner, Year }
+
+// Lines repeat each other if they have the same Entry. Its names are in order.
+type Entry { volume: Number, page: Number, year: Year, names: [Name; 2] }
+type Name = (Str, Str)
+
+// Returns the first line of each entry, in the file's order. Former surnames that only its repeats
+// have are added to it as unlisted ones, so that they still find the marriage.
+pub fn merge(take lines: List<Marriage>) -> List<Marriage> {
+  firsts = first_lines(lines)
+  add_unlisted_surnames(edit lines, firsts)
+
+  // This is done in place, since filling a second list would take much longer.
+  var kept = 0
+  for i, first in firsts {
+    if first != i { continue }
+    if kept < i { lines.swap(kept, i) }
+    kept += 1
+  }
+
+  lines.truncate(kept)
+  lines
+}
+
+// Returns where each line's entry is first written. A map of all the entries would be slow, so this
+// goes by their hashes, and only keeps those whose hash was taken by another.
+fn first_lines(lines: [Marriage]) -> List<Size> {
+  guesses = first_places(parallel.map(lines, line => hash(entry(line))))
+  are_right = parallel.filled_by(lines.size, i => {
+    guesses[i] == i or entry(lines[guesses[i]]) == entry(lines[i])
+  })
+
+  var others = Map<Entry, Size>(), firsts = List<Size>()
+  for i, line in lines {
+    firsts.push(if are_right[i] { guesses[i] } else { others.get_or_insert(entry(line), i) })
+  }
+
+  firsts
+}
+
+fn first_places(hashes: [u64]) -> List<Size> {
+  var seen = Map<u64, Size>(), places = List<Size>()
+  seen.reserve(hashes.size)
+  for i, each in hashes { places.push(seen.get_or_insert(each, i)) }
+  places
+}
+
+fn entry(line: Marriage) -> Entry {
+  (a, b) = (name(line.partners[0]), name(line.partners[1]))
+  names = if a <= b { [a, b] } else { [b, a] }
+  Entry { volume: line.volume, page: line.page, year: line.year, names }
+}
+
+fn name(partner: Partner) -> Name { (partner.surname, partner.given_name) }
+
+fn hash(entry: Entry) -> u64 {
+  var mixed = fnv.hash_64([])
+  for number in [entry.volume, entry.page, entry.year] {
+    mixed = fnv.hash_64(u64(number).le_bytes(), mixed)
+  }
+
+  for (surname, given) in entry.names { mixed = fnv.hash_64(given, fnv.hash_64(surname, mixed)) }
+  mixed
+}
+
+fn add_unlisted_surnames(edit lines: [Marriage], firsts: [Size]) {
+  var repeats = Map<Size, List<Size>>()
+  for i, first in firsts {
+    if first != i and lines[i].partners.any(partner => not partner.former_surnames.is_empty()) {
+      repeats.get_or_insert(first, []).push(i)
+    }
+  }
+
+  found = parallel.filled_by(
+    repeats.size,
+    k => more_surnames(lines, repeats.key_at(k), repeats.value_at(k)),
+  )
+  for k, (one, other) in take found {
+    edit marriage = lines[repeats.key_at(k)]
+    marriage.partners[0].unlisted_surnames = one
+    marriage.partners[1].unlisted_surnames = other
+  }
+}
+
+// Returns the former surnames that the repeats add to each partner of the first line.
+fn more_surnames(lines: [Marriage], first: Size, repeats: [Size]) -> (List<Text>, List<Text>) {
+  [a, b] = lines[first].partners
+  var one = Gathered.new(a), other = Gathered.new(b)
+  for i in repeats {
+    partners = lines[i].partners
+    side = if name(partners[0]) == name(a) { 0 } else { 1 }
+    one.add(partners[side])
+    other.add(partners[1 - side])
+  }
+
+  (one.added, other.added)
+}
+
+// One partner's former surnames from the lines so far, and those that the first line lacks.
+type Gathered { all: Set<Text>, added: List<Text> = [] }
+
+fn Gathered.new(partner: Partner) -> Gathered { Gathered { all: Set.of(partner.former_surnames) } }
+
+fn Gathered.add(edit self, partner: Partner) {
+  for former in partner.former_surnames {
+    if @all.add(former) { @added.push(former) }
+  }
+}

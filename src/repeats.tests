@@ -1,0 +1,98 @@
+import ./index { Index }
+import ./model
+import ./query { Query }
+import ./register
+import ./search
+
+// There's so little to choose from that lines often repeat. The first two have the same hash.
+table Person | given_name: Str | surname: Str {
+  first      | "Ab"            | "A"
+  run_on     | "b"             | "AA"
+  accented   | "Ab"            | "Á"
+  blank      | ""              | "A"
+}
+
+table Place   | volume: Number | page: Number | year: Year {
+  first       | 1              | 1            | 1950
+  next_volume | 2              | 1            | 1950
+  next_page   | 1              | 2            | 1950
+  next_year   | 1              | 1            | 1951
+}
+
+type Formers = List<model.Letter> where it.size <= 2
+data Line { place: Place, people: [Person; 2], formers: [Formers; 2] }
+type Lines = List<Line> where it.size <= 30
+
+fn Line.partner(self, side: Int) -> Partner {
+  Partner {
+    given_name: @people[side].given_name,
+    surname: @people[side].surname,
+    former_surnames: @formers[side].map(letter => "B{letter.name}"),
+  }
+}
+
+fn Line.marriage(self) -> Marriage {
+  partners = [@partner(0), @partner(1)]
+  Marriage { volume: @place.volume, page: @place.page, year: @place.year, partners }
+}
+
+fn as_listed(take marriage: Marriage) -> Marriage {
+  for edit partner in marriage.partners { partner.unlisted_surnames = [] }
+  marriage
+}
+
+fn read_lines(text: Str) -> List<Marriage> { register.parse(register.header_line() + text) }
+
+const beginnings: List<Text> = ["", "a$", "aa", "b", "ba", "bb", "bc", "ba+a", "bb+b"]
+
+test "the first line of each entry is kept as it's written, in the file's order" (drawn: Lines) {
+  lines = drawn.map(line => line.marriage())
+  expect merge(lines).map(each => as_listed(each)) == model.first_lines(lines)
+}
+
+test "whatever found a line finds its marriage, once" (drawn: Lines) {
+  set_time_limit(120s)
+  lines = drawn.map(line => line.marriage())
+  marriages = merge(lines)
+  for a in beginnings {
+    for b in beginnings {
+      found = model.plain_search(marriages, a, b, none)
+      for line in model.plain_search(lines, a, b, none) {
+        expect found.count(each => model.is_repeat(each, line)) == 1
+      }
+    }
+  }
+}
+
+// The plain version can't tell two partners apart if they have the same name.
+test "a search agrees with a plain one that has every line's surnames" (drawn: Lines) {
+  set_time_limit(120s)
+  lines = drawn.filter(line => line.people[0] != line.people[1]).map(line => line.marriage())
+  plain = model.first_lines(lines).map(first => model.with_every_surname(first, lines))
+  index = Index.new(merge(lines))
+  for a in beginnings {
+    for b in beginnings {
+      :listed(places) = search.answer(index, Query.new(a, b, none), none) else panic("no limit")
+      expect places.map(place => model.with_every_surname(as_listed(index.marriages[place]), lines))
+        == model.plain_search(plain, a, b, none)
+    }
+  }
+}
+
+test "entries with the same hash stay apart, and their own repeats are still merged" {
+  lines = read_lines("1,1,1950,Ab,A,,C,D,\n1,1,1950,b,AA,,C,D,\n".repeat(3))
+  expect hash(entry(lines[0])) == hash(entry(lines[1]))
+  expect merge(lines) == lines[..2]
+}
+
+test "a former surname is only added once, and not if the first line has it" {
+  lines = read_lines("1,1,1950,A,Li,Roth,B,Kim,\n" + "1,1,1950,B,Kim,,A,Li,Ott;Roth\n".repeat(3))
+  expect merge(lines).map(each => each.partners[0].unlisted_surnames) == [["Ott"]]
+}
+
+test "any spaces around a name are ignored, but not those inside it or how an accent is encoded" {
+  first = "1,1,1950,Zoë Ada,Li,,,Kim,\n"
+  expect merge(read_lines("{first}1.0,1,1950,\u{a0},Kim\t,,\u{3000}Zoë Ada,Li,\n")).size == 1
+  expect merge(read_lines("{first}1,1,1950,{each("Zoë  Ada", "Zoe\u{308} Ada")},Li,,,Kim,\n")).size
+    == 2
+}
