@@ -90,13 +90,25 @@ fn more_surnames(lines: [Marriage], first: Size, repeats: [Size]) -> (List<Text>
   [a, b] = lines[first].partners
   var one = Gathered.new(a), other = Gathered.new(b)
   for i in repeats {
-    partners = lines[i].partners
-    side = if name(partners[0]) == name(a) { 0 } else { 1 }
-    one.add(partners[side])
-    other.add(partners[1 - side])
+    [c, d] = lines[i].partners
+    is_swapped = if name(a) == name(b) {
+      sizes_after(one, d, other, c) < sizes_after(one, c, other, d)
+    } else {
+      name(a) != name(c)
+    }
+
+    one.add(if is_swapped { d } else { c })
+    other.add(if is_swapped { c } else { d })
   }
 
   (one.added, other.added)
+}
+
+// Only their former surnames can tell two partners of the same name apart. So a repeat is taken the
+// way round that makes the fewest surnames, and then the fewest pairs, lest one stand for both.
+fn sizes_after(one: Gathered, to_one: Partner, other: Gathered, to_other: Partner) -> (Int, Int) {
+  (a, b) = (one.size_with(to_one), other.size_with(to_other))
+  (a + b, a * b)
 }
 
 // One partner's former surnames from the lines so far, and those that the first line lacks.
@@ -108,4 +120,8 @@ fn Gathered.add(edit self, partner: Partner) {
   for former in partner.former_surnames {
     if @all.add(former) { @added.push(former) }
   }
+}
+
+fn Gathered.size_with(self, partner: Partner) -> Int {
+  @all.size + partner.former_surnames.count(former => not @all.has(former))
 }

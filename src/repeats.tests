@@ -96,3 +96,35 @@ test "any spaces around a name are ignored, but not those inside it or how an ac
   expect merge(read_lines("{first}1,1,1950,{each("Zoë  Ada", "Zoe\u{308} Ada")},Li,,,Kim,\n")).size
     == 2
 }
+
+// Each line is the two partners' former surnames, with a | between them.
+fn namesakes_are_found(formers: [Str], one: Str, other: Str) -> Bool {
+  lines = formers.map(cells => "1,1,1950,Sam,Li,{cells.replace("|", ",Sam,Li,")}\n")
+  Index.new(merge(read_lines(lines.join("")))).count(Query.new(one, other, none)) == 1
+}
+
+test "partners with the same name are told apart by their former surnames" {
+  formers = ["Roth|Weiß", each("Weiß|Ott;Roth", "Ott;Roth|Weiß", "|Roth;Ott")]
+  expect namesakes_are_found(formers, "roth", "weiss")
+  expect namesakes_are_found(formers, "ott", "weiss")
+  expect not namesakes_are_found(formers, "roth", each("roth", "ott"))
+  expect not namesakes_are_found(formers, "weiss", "weiss")
+}
+
+test "if nothing says that both of them had another surname, only one is given any" {
+  formers = ["Roth|", each("|Weiß", "Weiß|"), "|Roth"]
+  expect namesakes_are_found(formers, each("roth", "weiss"), "li")
+  expect not namesakes_are_found(formers, "roth", each("roth", "weiss"))
+}
+
+test "if either way round would do, it's the way that the repeat is written" {
+  expect namesakes_are_found(["Roth|Weiß", "Ott|Berg"], "roth", "berg")
+  expect not namesakes_are_found(["Roth|Weiß", "Ott|Berg"], "roth", "ott")
+}
+
+test "typing a line again, either way round, changes nothing" (line: Line, swaps: List<Bool>) {
+  first = line.marriage()
+  swapped = Marriage { ..first, partners: [first.partners[1], first.partners[0]] }
+  expect merge([first] + swaps.map(is_swapped => if is_swapped { swapped } else { first }))
+    == [first]
+}
