@@ -16,6 +16,7 @@ part sifting, proofs/index, proofs/sifting
 pub type Index {
   // By year, volume and page. A point's label is a place here.
   pub readonly marriages: List<Marriage>,
+  pub readonly has_grids: Bool,  // If not, they're empty, and every search has to sift.
   dictionary: Dictionary,
   years: List<YearGrids>,
   couples: List<[Folded; 2]>,    // The partners of each marriage.
@@ -26,7 +27,10 @@ pub type Index {
   claim are_right(@spellings, @dictionary) and are_spelled(@marriages, @spellings)
   claim have_ids(@couples, @marriages, @spellings)
   claim have_given_keys(@couples, @marriages, @given_keys)
-  claim every grids in @years { grids.is_right(@marriages, @dictionary, @spellings) }
+  claim every grids in @years { grids.has_one_year(@marriages) }
+  claim if @has_grids {
+    every grids in @years { grids.is_right(@marriages, @dictionary, @spellings) }
+  }
   claim every i, grids in @years {
     grids.span.start == if i == 0 { 0 } else { @years[i - 1].span.end }
   }
@@ -65,13 +69,42 @@ pub fn Index.new(take marriages: List<Marriage>) -> Index {
 
   (couples, given_keys) = folded_couples(marriages, spellings)
   spans = year_spans(marriages)
-  years =
-    parallel.map(spans, span => YearGrids.new(marriages, couples, span, dictionary, spellings))
+  has_grids = not would_flood_grids(marriages)
+  years = parallel.map(spans, span => if has_grids {
+    YearGrids.new(marriages, couples, span, dictionary, spellings)
+  } else {
+    YearGrids.empty(marriages[span.start].year, span)
+  })
+
   prove every i, grids in years {
-    grids.span == spans[i] and grids.is_right(marriages, dictionary, spellings)
+    grids.span == spans[i]
+      and grids.has_one_year(marriages)
+      and if has_grids { grids.is_right(marriages, dictionary, spellings) }
   }
 
-  Index { marriages, dictionary, years, couples, given_keys, spellings: proof_only(spellings) }
+  Index {
+    marriages,
+    has_grids,
+    dictionary,
+    years,
+    couples,
+    given_keys,
+    spellings: proof_only(spellings),
+  }
+}
+
+// A couple has points for each pair of their surnames, so n repeats with new ones for both partners
+// make n × n pairs. The grids are only built if those stay in proportion to the file.
+fn would_flood_grids(marriages: [Marriage]) -> Bool {
+  var pairs = 0, written = 0
+  for marriage in marriages {
+    [a, b] = marriage.partners
+    (listed_a, listed_b) = (1 + a.former_surnames.size, 1 + b.former_surnames.size)
+    pairs += (listed_a + a.unlisted_surnames.size) * (listed_b + b.unlisted_surnames.size)
+    written += listed_a * listed_b + a.unlisted_surnames.size + b.unlisted_surnames.size
+  }
+
+  pairs > 2 * written
 }
 
 fn distinct_surnames(marriages: [Marriage]) -> List<Text> {
@@ -146,6 +179,10 @@ fn YearGrids.new(
   YearGrids { year: marriages[span.start].year, plus, minus, span }
 }
 
+fn YearGrids.empty(year: Year, span: Span) -> YearGrids {
+  YearGrids { year, plus: Grid.new([]), minus: Grid.new([]), span }
+}
+
 fn ids(partner: Partner, spellings: Spellings) -> List<Id> {
   claim is_spelled(partner, spellings)
   claim are_ids_of(result, partner, spellings)
@@ -159,7 +196,7 @@ fn ids(partner: Partner, spellings: Spellings) -> List<Id> {
 
 // Counts the marriages that fit, without visiting them. That can only be done by surnames.
 pub fn Index.count(self, query: Query) -> Size {
-  require not query.has_given_name()
+  require @has_grids, not query.has_given_name()
 
   // Each marriage that fits is counted once, and no other is.
   claim result == fit.count_fitting(@marriages, query.first, query.second, query.years)
@@ -172,7 +209,7 @@ pub fn Index.count(self, query: Query) -> Size {
 
 // The minus points only cancel properly in a band that's the span of some beginning.
 fn Index.count_bands(self, xs: Span, edges: [Size], years: Years?) -> List<Size> {
-  proved require @dictionary.is_subtree(xs)
+  proved require @has_grids and @dictionary.is_subtree(xs)
   proved require every i in 1..edges.size {
     edges[i - 1] <= edges[i] and @dictionary.is_subtree(band_at(edges, i - 1))
   }
@@ -228,7 +265,7 @@ pub spec fn is_the_list(
 
 // Returns the places in `marriages` of those that fit, without visiting any others.
 pub fn Index.list(self, query: Query) -> List<u32> {
-  require not query.has_given_name()
+  require @has_grids, not query.has_given_name()
 
   // A marriage is listed if it fits, and only then.
   claim every place in result { place < @marriages.size }
@@ -307,7 +344,7 @@ pub spec fn lose_nobody(
 
 // Returns the letters that can come next in the surname of `asked`, without visiting any marriages.
 pub fn Index.next_letters(self, asked: Sought, other: Sought, years: Years?) -> List<Choice> {
-  require asked.given.is_empty(), other.given.is_empty()
+  require @has_grids, asked.given.is_empty(), other.given.is_empty()
   claim if fit.is_whole(asked.surname) {
     result.is_empty()
   } else {
@@ -338,6 +375,7 @@ fn Index.count_branches(
   other: Str,
   years: Years?,
 ) -> List<Size> {
+  proved require @has_grids
   proved require every branch in branches {
     @dictionary.is_span_of(branch.ids, "{_beginning}{branch.letter}")
   }

@@ -37,7 +37,7 @@ pub fn answer(index: Index, query: Query, limit: Size?) -> Answer {
       == (fit.is_whole(query.first.surname) and fit.is_whole(query.second.surname))
   }
 
-  if query.has_given_name() { return answer_from_list(index, query, limit) }
+  if query.has_given_name() or not index.has_grids { return answer_from_list(index, query, limit) }
 
   count = index.count(query)
   if limit is some(most) and count > most {
@@ -50,7 +50,7 @@ pub fn answer(index: Index, query: Query, limit: Size?) -> Answer {
   :listed(index.list(query))
 }
 
-// The grids can't count by given names, so all the counts come from the list.
+// The grids can't count by given names, or are empty, so all the counts come from the list.
 fn answer_from_list(index: Index, query: Query, limit: Size?) -> Answer {
   spec marriages = index.marriages
   spec fitting = fit.count_fitting(marriages, query.first, query.second, query.years)
@@ -78,7 +78,7 @@ pub fn must_shorten(question: Question?, count: Size) -> Bool {
 
 // Asks about a surname, with counts from the grids.
 fn best_counted(index: Index, query: Query) -> Question? {
-  require not query.has_given_name()
+  require index.has_grids, not query.has_given_name()
   proved require fit.count_fitting(index.marriages, query.first, query.second, query.years) > 0
   claim is_best(result, index.marriages, :surname, query)
 
@@ -91,7 +91,7 @@ fn best_counted(index: Index, query: Query) -> Question? {
 }
 
 fn counted_question(index: Index, asked: Sought, other: Sought, years: Years?) -> Question {
-  require asked.given.is_empty(), other.given.is_empty()
+  require index.has_grids, asked.given.is_empty(), other.given.is_empty()
   proved require fit.count_fitting(index.marriages, asked, other, years) > 0
   claim result.part == :surname and result.asked == asked and result.other == other
   claim result.is_right(index.marriages, years)

@@ -1,6 +1,6 @@
 import ./model
 import ./query { Years }
-import ./register { Marriage }
+import ./register { Marriage, Partner }
 
 // Each couple is two surnames with a space between them.
 fn index_of(couples: [Str]) -> Index {
@@ -62,6 +62,17 @@ test "so does it with given names" (entries: model.NamedEntries, which: model.Ye
   alphabet = each(model.Alphabet.all)
   marriages = model.named_marriages_of(entries, alphabet)
   expect_plain_answers(marriages, alphabet.names_with_given(), model.year_choices()[which])
+}
+
+// One marriage has so many surnames from its repeats that the others are left without grids too.
+test "and without the grids" (entries: model.Entries, which: model.YearsIndex) {
+  set_time_limit(120s)
+  var marriages = model.marriages_of(entries, :ascii)
+  unlisted_surnames = List.filled_by(40, i => "B{"C".repeat(i % 3)}")
+  partner = Partner { given_name: "C", surname: "A", unlisted_surnames }
+  marriages.push(Marriage { volume: 1, page: 1, year: 1951, partners: [partner, partner] })
+  expect not Index.new(marriages).has_grids
+  expect_plain_answers(marriages, model.Alphabet.ascii.beginnings(), model.year_choices()[which])
 }
 
 fn expect_plain_answers(marriages: [Marriage], typed_names: [Text], years: Years?) {

@@ -1,4 +1,4 @@
-// What the grids can't answer, since it depends on given names. This visits marriages in turn.
+// What the grids can't answer, such as what depends on given names. This visits marriages in turn.
 part of index
 
 // A partner's names, as ids in the dictionary and a place in the index's `given_keys`. Folding them
@@ -229,6 +229,6 @@ fn add_next_letter(key: Str, beginning: Str, edit letters: List<Char>) {
   }
 
   if key.starts_with(beginning) and next_letter(key, beginning) is some(letter) {
-    letters.push(letter)
+    letters.push_unique(letter)
   }
 }

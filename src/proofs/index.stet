@@ -81,7 +81,12 @@ spec fn YearGrids.is_right(
     @span.end,
     dictionary,
     spellings,
-  ) and every place in @span.start..@span.end { marriages[place].year == @year }
+  ) and @has_one_year(marriages)
+}
+
+spec fn YearGrids.has_one_year(self, marriages: [Marriage]) -> Bool {
+  @span.end <= marriages.size
+    and every place in @span.start..@span.end { marriages[place].year == @year }
 }
 
 // Where the marriages of the years from this one on start.
@@ -113,7 +118,8 @@ proof fn order_is_ignored(a: [Point], b: [Point]) {
 }
 
 proof fn one_more_year(index: Index, i: Int, xs: Span, ys: Span, years: Years?) {
-  require 0 <= i < index.years.size,
+  require index.has_grids,
+    0 <= i < index.years.size,
     index.dictionary.is_subtree(xs),
     index.dictionary.is_subtree(ys)
 
