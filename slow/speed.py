@@ -33,6 +33,13 @@ def many_letters(file):
         file.write(f"1,{i + 1},1950,{a if i % 9 else '?'},Li,,{b},Li,\n")
 
 
+def one_entry(file):
+    """Each line repeats the first with new former surnames, so there are no grids."""
+    file.write(HEADER)
+    for i in range(1_000_000):
+        file.write(f"1,1,1950,Ada,Roth,F{i:06},Ben,Kim,G{i:06}\n")
+
+
 def seconds_to_reply(desk, line):
     start = time.monotonic()
     print(line, file=desk.stdin, flush=True)
@@ -50,7 +57,7 @@ def check(write_register, searches):
             write_register(file)
 
         pipes = {"stdin": subprocess.PIPE, "stdout": subprocess.PIPE, "encoding": "utf-8"}
-        with subprocess.Popen([PROGRAM, "desk", path], **pipes) as desk:
+        with subprocess.Popen([PROGRAM, "desk", path, "--limit", "0"], **pipes) as desk:
             seconds_to_reply(desk, "zz zz")  # This waits for the register to load.
             for search in searches:
                 seconds = seconds_to_reply(desk, search)
@@ -61,3 +68,4 @@ def check(write_register, searches):
 check(invented, ["+a -", "+a +m", "+zz -", "muller$ schmidt$", "mu+a sch 1950"])
 check(all_different, ["- -", "+a -", "s+a s+a", "sa+a sa", "+z -"])
 check(many_letters, ["- -", "li$ li$", "li+$ li"])
+check(one_entry, ["- -", "f g", "f9 g9", "f+a g+b", "zz g"])

@@ -110,6 +110,40 @@ def check(marriages, typed_one, typed_other, first, last, replies):
     assert dict(zip(cells[::2], cells[1::2])) == {c: f"{n:,}" for c, n in best.items()}, asking
 
 
+def desk(path, typed):
+    return subprocess.check_output([PROGRAM, "desk", path], input=typed, encoding="utf-8")
+
+
+def write_with_repeats(path):
+    """Types every other entry again at the end, backward and with its partners swapped."""
+    with open("register.csv", encoding="utf-8") as file:
+        lines = file.readlines()
+
+    with open(path, "w", encoding="utf-8") as file:
+        file.writelines(lines)
+        for line in lines[:0:-2]:
+            cells = line.rstrip("\n").split(",")
+            file.write("00" + ",".join(cells[:3] + cells[6:] + cells[3:6]) + "\n")
+
+
+def check_one_page():
+    """Half of a million lines are one entry, with new former surnames each time."""
+    with open("page.csv", "w", encoding="utf-8") as file:
+        file.write("volume,page,year,given_1,surname_1,former_1,given_2,surname_2,former_2\n")
+        for i in range(500_000):
+            file.write(f"1,1,1950,Ada,Roth,F{i:06},Ben,Kim,G{i:06}\n1,1,1950,A{i},Li,,Ben,Kim,\n")
+
+    everyone, by_repeats, by_one_partner, _ = desk(
+        "page.csv", "- -\nf499999 g000007\nf499999 f000007\n"
+    ).split("\n\n")
+    assert everyone.startswith("500,001 marriages"), everyone
+    assert everyone.splitlines()[2] == "  f 1  g 1  k 500,001  l 500,000  r 1", everyone
+    assert by_repeats.splitlines()[2:] == [
+        "     1     1  1950  Ada Roth (formerly F000000) and Ben Kim (formerly G000000)"
+    ], by_repeats
+    assert by_one_partner.startswith("No marriages"), by_one_partner
+
+
 def main():
     with open("register.csv", "wb") as file:
         subprocess.run([PROGRAM, "invent", "1000000"], stdout=file, check=True)
@@ -119,14 +153,17 @@ def main():
         f"{b or '-'} {a or '-'} {first:04}-{last:04}\n"
         for a, b, first, last in SEARCHES
     )
-    command = [PROGRAM, "desk", "register.csv"]
-    printed = subprocess.check_output(command, input=typed, encoding="utf-8")
+    printed = desk("register.csv", typed)
     replies = [reply.splitlines() for reply in printed.rstrip().split("\n\n")]
     assert len(replies) == 3 * len(SEARCHES)
 
     marriages = read_register("register.csv")
     for i, search in enumerate(SEARCHES):
         check(marriages, *search, replies[3 * i : 3 * i + 3])
+
+    write_with_repeats("repeats.csv")
+    assert desk("repeats.csv", typed) == printed
+    check_one_page()
 
 
 main()
