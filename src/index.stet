@@ -180,6 +180,9 @@ fn YearGrids.new(
 }
 
 fn YearGrids.empty(year: Year, span: Span) -> YearGrids {
+  require span.end <= 1 << 32  // A place is a u32.
+  claim result.year == year and result.span == span
+
   YearGrids { year, plus: Grid.new([]), minus: Grid.new([]), span }
 }
 
