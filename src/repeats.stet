@@ -3,6 +3,8 @@ import fnv
 import parallel
 import ./register { Marriage, Number, Partner, Year }
 
+part proofs/repeats
+
 // Lines repeat each other if they have the same Entry. Its names are in order.
 type Entry { volume: Number, page: Number, year: Year, names: [Name; 2] }
 type Name = (Str, Str)
@@ -10,12 +12,31 @@ type Name = (Str, Str)
 // Returns the first line of each entry, in the file's order. Former surnames that only its repeats
 // have are added to it as unlisted ones, so that they still find the marriage.
 pub fn merge(take lines: List<Marriage>) -> List<Marriage> {
+  spec written = old lines
+  spec places = kept_places(written, written.size)
+
+  // There's a marriage for each line that doesn't repeat an earlier one, shown as that line has it.
+  claim result.size == places.size
+  claim every k, marriage in result { is_listed_as(marriage, written[places[k]]) }
+
+  // So no entry is there twice, and no couple is lost to another on the same page.
+  claim every i in 0..result.size, j in 0..i { not is_repeat(result[j], result[i]) }
+  claim every line in written {
+    any marriage in result { is_repeat(marriage, line) }
+  }
+
   firsts = first_lines(lines)
   add_unlisted_surnames(edit lines, firsts)
+  spec completed = lines
 
   // This is done in place, since filling a second list would take much longer.
   var kept = 0
   for i, first in firsts {
+    invariant lines.size == completed.size and kept == kept_places(written, i).size <= i
+    invariant every k in 0..kept { lines[k] == completed[kept_places(written, i)[k]] }
+    invariant every k in i..lines.size { lines[k] == completed[k] }
+
+    prove (first == i) == is_first(written, i)
     if first != i { continue }
     if kept < i { lines.swap(kept, i) }
     kept += 1
@@ -28,6 +49,8 @@ pub fn merge(take lines: List<Marriage>) -> List<Marriage> {
 // Returns where each line's entry is first written. A map of all the entries would be slow, so this
 // goes by their hashes, and only keeps those whose hash was taken by another.
 fn first_lines(lines: [Marriage]) -> List<Size> {
+  claim are_firsts(result, lines)
+
   guesses = first_places(parallel.map(lines, line => hash(entry(line))))
   are_right = parallel.filled_by(lines.size, i => {
     guesses[i] == i or entry(lines[guesses[i]]) == entry(lines[i])
@@ -35,6 +58,14 @@ fn first_lines(lines: [Marriage]) -> List<Size> {
 
   var others = Map<Entry, Size>(), firsts = List<Size>()
   for i, line in lines {
+    invariant firsts.size == i
+    invariant every key, j in others { j < i and entry(lines[j]) == key }
+    invariant every j, first in firsts {
+      first <= j
+        and entry(lines[first]) == entry(lines[j])
+        and if are_right[j] { first == guesses[j] } else { others.get(entry(lines[j])) == first }
+    }
+
     firsts.push(if are_right[i] { guesses[i] } else { others.get_or_insert(entry(line), i) })
   }
 
@@ -42,9 +73,21 @@ fn first_lines(lines: [Marriage]) -> List<Size> {
 }
 
 fn first_places(hashes: [u64]) -> List<Size> {
+  claim result.size == hashes.size
+  claim every i, place in result { place <= i }
+  claim every i in 0..hashes.size, j in 0..i {
+    if hashes[j] == hashes[i] { result[j] == result[i] }
+  }
+
   var seen = Map<u64, Size>(), places = List<Size>()
   seen.reserve(hashes.size)
-  for i, each in hashes { places.push(seen.get_or_insert(each, i)) }
+  for i, each in hashes {
+    invariant places.size == i and every _, place in seen { place < i }
+    invariant every j, place in places { place <= j and seen.get(hashes[j]) == place }
+
+    places.push(seen.get_or_insert(each, i))
+  }
+
   places
 }
 
@@ -67,6 +110,8 @@ fn hash(entry: Entry) -> u64 {
 }
 
 fn add_unlisted_surnames(edit lines: [Marriage], firsts: [Size]) {
+  claim every i, line in lines { is_listed_as(line, (old lines)[i]) }
+
   var repeats = Map<Size, List<Size>>()
   for i, first in firsts {
     if first != i and lines[i].partners.any(partner => not partner.former_surnames.is_empty()) {
@@ -79,6 +124,8 @@ fn add_unlisted_surnames(edit lines: [Marriage], firsts: [Size]) {
     k => more_surnames(lines, repeats.key_at(k), repeats.value_at(k)),
   )
   for k, (one, other) in take found {
+    invariant every i, line in lines { is_listed_as(line, (old lines)[i]) }
+
     edit marriage = lines[repeats.key_at(k)]
     marriage.partners[0].unlisted_surnames = one
     marriage.partners[1].unlisted_surnames = other
