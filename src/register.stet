@@ -117,6 +117,8 @@ spec fn is_from(marriage: Marriage, row: Row) -> Bool {
     and marriage.year == row.year
     and marriage.partners[0].surname == unicode.trim(row.surname_1)
     and marriage.partners[1].surname == unicode.trim(row.surname_2)
+    and marriage.partners[0].unlisted_surnames.is_empty()
+    and marriage.partners[1].unlisted_surnames.is_empty()
 }
 
 fn partner(given_name: Str, surname: Str, former_cell: Str) -> Partner {

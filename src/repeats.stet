@@ -1,6 +1,8 @@
 // Makes one marriage of the lines that repeat an entry.
 import fnv
 import parallel
+import ./fit
+import ./query { Sought, Years }
 import ./register { Marriage, Number, Partner, Year }
 
 part proofs/repeats
@@ -12,6 +14,7 @@ type Name = (Str, Str)
 // Returns the first line of each entry, in the file's order. Former surnames that only its repeats
 // have are added to it as unlisted ones, so that they still find the marriage.
 pub fn merge(take lines: List<Marriage>) -> List<Marriage> {
+  proved require every line in lines { has_none_unlisted(line) }
   spec written = old lines
   spec places = kept_places(written, written.size)
 
@@ -24,6 +27,9 @@ pub fn merge(take lines: List<Marriage>) -> List<Marriage> {
   claim every line in written {
     any marriage in result { is_repeat(marriage, line) }
   }
+
+  // No line's former surname is lost, or goes to a partner with another name.
+  claim every marriage in result { has_right_surnames(marriage, written) }
 
   firsts = first_lines(lines)
   add_unlisted_surnames(edit lines, firsts)
@@ -110,21 +116,34 @@ fn hash(entry: Entry) -> u64 {
 }
 
 fn add_unlisted_surnames(edit lines: [Marriage], firsts: [Size]) {
+  proved require are_firsts(firsts, lines) and every line in lines { has_none_unlisted(line) }
   claim every i, line in lines { is_listed_as(line, (old lines)[i]) }
-
-  var repeats = Map<Size, List<Size>>()
-  for i, first in firsts {
-    if first != i and lines[i].partners.any(partner => not partner.former_surnames.is_empty()) {
-      repeats.get_or_insert(first, []).push(i)
-    }
+  claim every i, line in lines {
+    if firsts[i] == i { has_right_surnames(line, old lines) }
   }
 
+  spec written = lines
+  repeats = repeats_with_formers(lines, firsts)
   found = parallel.filled_by(
     repeats.size,
     k => more_surnames(lines, repeats.key_at(k), repeats.value_at(k)),
   )
+
+  spec all_found = found
+  prove every k, (one, other) in found {
+    are_right_to_add(one, other, written[repeats.key_at(k)], written)
+  }
+
   for k, (one, other) in take found {
-    invariant every i, line in lines { is_listed_as(line, (old lines)[i]) }
+    invariant every i, line in lines { is_listed_as(line, written[i]) }
+    invariant every i, line in lines {
+      if repeats.position(i) is some(at) and at < k {
+        line.partners[0].unlisted_surnames == all_found[at].0
+          and line.partners[1].unlisted_surnames == all_found[at].1
+      } else {
+        has_none_unlisted(line)
+      }
+    }
 
     edit marriage = lines[repeats.key_at(k)]
     marriage.partners[0].unlisted_surnames = one
@@ -132,11 +151,47 @@ fn add_unlisted_surnames(edit lines: [Marriage], firsts: [Size]) {
   }
 }
 
+// Returns the repeats that have any former surnames, by the place of their entry's first line.
+fn repeats_with_formers(lines: [Marriage], firsts: [Size]) -> Map<Size, List<Size>> {
+  proved require are_firsts(firsts, lines)
+  claim every first, repeats in result { are_repeats_of(repeats, first, lines) }
+  claim every first in 0..lines.size {
+    if firsts[first] == first and not result.has(first) { are_repeats_of([], first, lines) }
+  }
+
+  var repeats = Map<Size, List<Size>>()
+  for i, first in firsts {
+    invariant every key, places in repeats {
+      key < lines.size and firsts[key] == key and every j in places { j < i and firsts[j] == key }
+    }
+
+    invariant every j in 0..i {
+      if firsts[j] != j and has_formers(lines[j]) {
+        repeats.get(firsts[j]) is some(places) and places.has(j)
+      }
+    }
+
+    if first != i and lines[i].partners.any(partner => not partner.former_surnames.is_empty()) {
+      repeats.get_or_insert(first, []).push(i)
+    }
+  }
+
+  repeats
+}
+
 // Returns the former surnames that the repeats add to each partner of the first line.
 fn more_surnames(lines: [Marriage], first: Size, repeats: [Size]) -> (List<Text>, List<Text>) {
+  proved require are_repeats_of(repeats, first, lines)
+  claim are_right_to_add(result.0, result.1, lines[first], lines)
+
   [a, b] = lines[first].partners
   var one = Gathered.new(a), other = Gathered.new(b)
-  for i in repeats {
+  for k, i in repeats {
+    invariant one.is_of(a) and other.is_of(b)
+    invariant every j in repeats[..k] { takes_in(lines[first], one.added, other.added, lines[j]) }
+    invariant every surname in one.added { is_recorded(surname, lines[first], 0, lines) }
+    invariant every surname in other.added { is_recorded(surname, lines[first], 1, lines) }
+
     [c, d] = lines[i].partners
     is_swapped = if name(a) == name(b) {
       sizes_after(one, d, other, c) < sizes_after(one, c, other, d)
@@ -164,6 +219,12 @@ type Gathered { all: Set<Text>, added: List<Text> = [] }
 fn Gathered.new(partner: Partner) -> Gathered { Gathered { all: Set.of(partner.former_surnames) } }
 
 fn Gathered.add(edit self, partner: Partner) {
+  claim every surname: Text {
+    @all.has(surname) == ((old @all).has(surname) or partner.former_surnames.has(surname))
+      and @added.has(surname)
+        == ((old @added).has(surname) or @all.has(surname) and not (old @all).has(surname))
+  }
+
   for former in partner.former_surnames {
     if @all.add(former) { @added.push(former) }
   }

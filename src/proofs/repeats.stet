@@ -54,3 +54,97 @@ spec fn is_listed_as(marriage: Marriage, line: Marriage) -> Bool {
 spec fn is_shown_as(a: Partner, b: Partner) -> Bool {
   have_same_name(a, b) and a.former_surnames == b.former_surnames
 }
+
+// Former surnames
+
+spec fn has_none_unlisted(line: Marriage) -> Bool {
+  line.partners[0].unlisted_surnames.is_empty() and line.partners[1].unlisted_surnames.is_empty()
+}
+
+// Each partner has the former surnames that any of the entry's lines gives them, and no others.
+spec fn has_right_surnames(marriage: Marriage, lines: [Marriage]) -> Bool {
+  [a, b] = marriage.partners
+  are_right_to_add(a.unlisted_surnames, b.unlisted_surnames, marriage, lines)
+}
+
+spec fn are_right_to_add(
+  one: [Text],
+  other: [Text],
+  marriage: Marriage,
+  lines: [Marriage],
+) -> Bool {
+  (every line in lines {
+    if is_repeat(marriage, line) { takes_in(marriage, one, other, line) }
+  })
+    and (every surname in one { is_recorded(surname, marriage, 0, lines) })
+    and every surname in other { is_recorded(surname, marriage, 1, lines) }
+}
+
+// With `one` and `other` added, each partner has all the surnames of a different one of the line's.
+spec fn takes_in(marriage: Marriage, one: [Text], other: [Text], line: Marriage) -> Bool {
+  ([a, b], [c, d]) = (marriage.partners, line.partners)
+  covers(a, one, c) and covers(b, other, d) or covers(a, one, d) and covers(b, other, c)
+}
+
+spec fn covers(partner: Partner, added: [Text], written: Partner) -> Bool {
+  have_same_name(partner, written) and every surname in written.former_surnames {
+    partner.former_surnames.has(surname) or added.has(surname)
+  }
+}
+
+spec fn is_recorded(surname: Text, marriage: Marriage, side: Int, lines: [Marriage]) -> Bool {
+  require 0 <= side <= 1
+
+  any line in lines {
+    is_repeat(marriage, line) and any written in line.partners {
+      have_same_name(marriage.partners[side], written) and written.former_surnames.has(surname)
+    }
+  }
+}
+
+spec fn has_formers(line: Marriage) -> Bool {
+  not line.partners[0].former_surnames.is_empty() or not line.partners[1].former_surnames.is_empty()
+}
+
+// They repeat the line at `first`, and no other repeat of it has a former surname.
+spec fn are_repeats_of(repeats: [Size], first: Size, lines: [Marriage]) -> Bool {
+  first < lines.size
+    and (every i in repeats { i < lines.size and is_repeat(lines[first], lines[i]) })
+    and every i, line in lines {
+      if i != first and is_repeat(lines[first], line) and has_formers(line) { repeats.has(i) }
+    }
+}
+
+spec fn Gathered.is_of(self, partner: Partner) -> Bool {
+  every surname: Text {
+    @all.has(surname) == (partner.former_surnames.has(surname) or @added.has(surname))
+  }
+}
+
+// A visitor who'd have been given a line's volume and page is still given them.
+pub proof fn whatever_fits_a_line_fits_its_marriage(
+  marriage: Marriage,
+  lines: [Marriage],
+  place: Size,
+  one: Sought,
+  other: Sought,
+  years: Years?,
+) {
+  require place < lines.size, has_none_unlisted(lines[place])
+  require is_repeat(marriage, lines[place]), has_right_surnames(marriage, lines)
+  claim if fit.fits(lines[place], one, other, years) { fit.fits(marriage, one, other, years) }
+
+  ([a, b], [c, d]) = (marriage.partners, lines[place].partners)
+  keeps_fitting(a, c, one, other)
+  keeps_fitting(a, d, one, other)
+  keeps_fitting(b, c, one, other)
+  keeps_fitting(b, d, one, other)
+}
+
+proof fn keeps_fitting(partner: Partner, written: Partner, one: Sought, other: Sought) {
+  require written.unlisted_surnames.is_empty()
+  claim if covers(partner, partner.unlisted_surnames, written) {
+    (if fit.is_sought(written, one) { fit.is_sought(partner, one) })
+      and if fit.is_sought(written, other) { fit.is_sought(partner, other) }
+  }
+}
