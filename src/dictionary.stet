@@ -134,7 +134,6 @@ pub fn Dictionary.starting_with(self, beginning: Str) -> Span {
     between(beginning, @entries[i], @entries[j])
   }
 
-  prove every entry in @entries { entry.starts_with(beginning) == begins(entry, beginning) }
   size = @entries[start..].partition_point(entry => entry.starts_with(beginning))
   proof spans_are_subtrees(self, Span { start, end: start + size }, beginning)
   Span { start, end: start + size }

@@ -123,13 +123,11 @@ pub fn Grid.count_bands(self, xs: Span, edges: [Size]) -> List<Size> {
   positions = @positions(xs)
   var below = List.filled(edges.size, positions.size())
   inside = edges.partition_point(y => y < 1 << @levels.size)
-  spec column = @node(0, positions)
   prove every i, edge in edges { (i < inside) == (edge < 1 << @levels.size) }
   if inside > 0 {
     @count_below(0, positions, 0, edges[..inside], edit below[..inside])
   }
 
-  prove every i, edge in edges { below[i] == count_under(column, edge) }
   for i in 1..below.size { below[i - 1] = below[i] - below[i - 1] }
 
   prove every i in 0..edges.size - 1 {

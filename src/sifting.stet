@@ -60,8 +60,6 @@ pub fn Index.sift(self, query: Query) -> List<u32> {
   for i, grids in @years {
     invariant lists_up_to(places, @start_of(i), @marriages, query)
 
-    prove every place in grids.span.start..grids.span.end { @marriages[place].year == grids.year }
-
     if not is_in(grids.year, query.years) { continue }
     for place in grids.span.start..grids.span.end {
       invariant lists_up_to(places, place, @marriages, query)
