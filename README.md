@@ -57,8 +57,18 @@ line break needs quotes around it.
     12,340,1951,Ada,Müller,Roth;de Vries,Ben,O'Brien,
     12,341,1951,Eva,Lind,"Roth, Weiß",Carl,Kim,
 
+An entry that was typed more than once is one marriage. That's when lines have the same volume, page
+and year, and the same two partners in either order. A list shows the first of those lines. The
+former surnames of all of them find the marriage, even one that the first line doesn't show.
+
 ## Limits
 
+- Lines only repeat an entry if each partner's given name and present surname are written exactly
+  alike, apart from spaces around them. Müller, Muller and MÜLLER stay separate marriages, and so do
+  a blank given name and `?`.
+- If both partners have the very same name, a repeat's former surnames are matched to them by a
+  guess, which NOTES.md gives. A search for former surnames from two different lines can then be
+  answered wrongly.
 - A former surname can't have a comma in it. "Vries, de" becomes two, Vries and de.
 - Other spellings of a name don't match. "th" doesn't find Þórðarson, nor "mue" Müller, and katakana
   doesn't find hiragana.
@@ -70,6 +80,8 @@ line break needs quotes around it.
 
 ## How it works
 
+Lines that repeat an entry are merged first (src/repeats.stet).
+
 The sorted surnames run along both sides of a grid, so a beginning is a range and two beginnings
 are a rectangle (src/dictionary.stet). Each pair of a couple's surnames is a point. Several of those
 can fall in one rectangle, so "minus" points cancel the extra ones (src/points.stet), and a count is
@@ -79,11 +91,15 @@ exact without listing anything. Each year keeps its plus and minus points in two
 The grids only know surnames. A search with a given name, or a question about one, tries each
 marriage of its years instead (src/sifting.stet, src/tally.stet).
 
-On four cores, a million marriages load in just over a second and 460 MB, and ten million in 15
-seconds and 4.3 GB. With a million loaded, a search takes about 0.1 ms with a rough year, and 2 ms
-without. With a given name, or a question about one, that's about 2 ms and 50 ms. The slowest
-replies found, with all million in the list and hardly a name repeated, take 0.6 s (slow/speed.py).
-A couple's points grow with the square of how many surnames they've had.
+On four cores, a million lines load in about a second and 500 MB, with or without repeats, and ten
+million in about 10 seconds and 4.7 GB. With a million loaded, a search takes about 0.1 ms with a
+rough year, and 2 ms without. With a given name, or a question about one, that's about 2 ms and
+50 ms. The slowest replies found, with all million in the list and hardly a name repeated, take
+0.6 s (slow/speed.py).
+
+A couple's points grow with the square of how many surnames they've had. If the former surnames of
+repeats would make far too many, no grids are built, and every search tries each marriage of its
+years.
 
 ## What's proved
 
@@ -111,9 +127,15 @@ fit, in terms of names that are already folded. The longer proofs are in src/pro
 - **A `+` word at the desk** such as `+ada` is only accepted with a given-name question open. It
   then replaces that partner's given beginning, and the rest of the search stays. That the desk does
   accept it, and what a lone `+` does, is only tested.
-- **No row of the register is skipped.** If it's accepted, each row has become one marriage, with
-  the volume, page, year and present surnames that the CSV library decoded from that row. The index
-  holds those marriages unchanged, in order of year, volume and page, and then as in the file.
+- **No row of the register is skipped.** If it's accepted, each row has been read, with the volume,
+  page, year and present surnames that the CSV library decoded from that row.
+- **An entry that's typed twice is one marriage, and different couples stay apart.** There's a
+  marriage for just the rows that don't repeat an earlier one, with that row's numbers and names as
+  they were read. The index holds those marriages unchanged, in order of year, volume and page, and
+  then as in the file.
+- **A repeat's former surnames still find the marriage.** Any search that fits one of an entry's
+  rows fits its marriage. A partner only gains former surnames that one of those rows gives to
+  someone of the same name.
 - **The volume and page shown are the marriage's own,** in the cells that are handed to the library
   that lays out the table. When `find` lists marriages, it prints their heading and that table.
 - **A rough year** is widened by two years either way.
@@ -128,6 +150,8 @@ The proofs are about calls that return, and rely on the claims of Stet's own lib
   That includes how a given name is split into words, and which ones count as unknown.
 - How a cell becomes a number or a list of former surnames, and which registers are refused. That
   includes one in which stray quotes make a single row of several lines.
+- That spaces around a given name are dropped before repeats are looked for, which of two partners
+  with the same name gets a repeat's former surnames, and that a list doesn't show those.
 - How the command line, the desk's other lines and typed years are read, and the exit codes.
 - The table's layout and its names, and the rest of what's printed: the heading with its count, "No
   marriages", and a question with its counts. Also that the desk prints its replies.
@@ -137,11 +161,11 @@ The proofs are about calls that return, and rely on the claims of Stet's own lib
 The search is also compared with a plain one, on generated registers in Latin, Cyrillic, Greek,
 Korean and Chinese letters. A generated visitor answers the desk, letter by letter, until each
 marriage is listed. The built program is compared with a scan in Python on a million marriages
-(test/large.py).
+(test/large.py), and has to answer the same when half of them are typed again.
 
 ## What's checked at run time
 
 It isn't proved that the program never panics or always finishes. That each surname and given name
-has been folded is checked as the index is built. That the grids are never asked about a given name
-is checked on every call, as are any indexes and arithmetic that the compiler doesn't prove safe. If
-such a check fails, the program stops.
+has been folded is checked as the index is built. That the grids are never asked about a given name,
+or when they weren't built, is checked on every call, as are any indexes and arithmetic that the
+compiler doesn't prove safe. If such a check fails, the program stops.
