@@ -103,58 +103,76 @@ years.
 
 ## What's proved
 
-These hold for every register and every search. src/fit.stet says what it means for a marriage to
-fit, in terms of names that are already folded. The longer proofs are in src/proofs/.
+The proofs cover the search itself, for every register and every search. Most of the reading that
+comes before it, and the printing after it, is only tested. The next section lists those parts.
+
+Searching:
 
 - **The right marriages are found.** A list has every marriage that fits, by present or former
-  surnames and any given beginnings, and no other. The proof runs through the bit rows, the wavelet
-  tree, the dictionary and the minus points.
+  surnames and any given beginnings, and no other.
 - **A given name counts only for its own partner,** and adding one never adds a marriage. What's
-  typed before a `+` is the surname's beginning, and what's after it is the given name's. A name is
-  refused just when it has a second `+`.
-- **Each is listed once and counted once.** The count is the number that fit, and so is the length
-  of the list. A list is held back exactly when that's over the limit.
-- **Swapping the two names** gives the very same query, which is all that the search is told.
+  typed before a `+` is the surname's beginning, and what's after it is the given name's. A name
+  with a second `+` is refused.
+- **Each marriage is listed once and counted once.** A list is held back exactly when the count is
+  over the search's limit.
+- **Swapping the two names** never changes the answer.
+- **The volume, page and year in a list are the marriage's own,** up to where the table is laid out.
+  When `find` lists marriages, it prints their heading and that table.
+
+When there are too many to list:
+
 - **The surname question is the best one.** There's one unless both surnames are whole. It offers
-  every letter that would leave any marriages, with just how many, and every marriage in the list is
-  left by one of them. Asking about the other surname wouldn't have a smaller worst case.
-- **So is the given-name question.** There's one just when the surname question is missing or may
-  not shorten the list, and a partner has a letter to offer. It offers just the letters that the
-  list records, with how many marriages each leaves, unknown names included. Every marriage is left
-  by one of them, and asking about the other partner wouldn't have a smaller worst case.
-- **A letter at the desk** is folded and added to the surname that was asked about, and the rest of
-  the search stays. A line that the desk refuses leaves its last search and open questions alone.
-- **A `+` word at the desk** such as `+ada` is only accepted with a given-name question open. It
-  then replaces that partner's given beginning, and the rest of the search stays. That the desk does
-  accept it, and what a lone `+` does, is only tested.
-- **No row of the register is skipped.** If it's accepted, each row has been read, with the volume,
-  page, year and present surnames that the CSV library decoded from that row.
-- **An entry that's typed twice is one marriage, and different couples stay apart.** There's a
-  marriage for just the rows that don't repeat an earlier one, with that row's numbers and names as
-  they were read. The index holds those marriages unchanged, in order of year, volume and page, and
-  then as in the file.
+  every letter that would leave any marriages, with just how many, and every marriage is left by one
+  of them. Asking about the other surname wouldn't have a smaller worst case.
+- **So is the given-name question.** It's asked just when no surname question is sure to shorten the
+  list, and a partner has a letter to offer. It offers the next letters of the given names in the
+  list, and each count includes the marriages where that name is unknown.
+
+At the desk:
+
+- **An answer changes only the name that was asked about.** A letter is added to that surname. A
+  word such as `+ada` replaces that given beginning, and is refused if no such question is open.
+- **A refused line** leaves the last search and its open questions alone.
+
+The register:
+
+- **No row is skipped.** If the file is accepted, each CSV row is read with its own volume, page,
+  year and present surnames. A row isn't always one line: stray quotes can join several, and the
+  check for that misses a line that's short of a cell.
+- **An entry that's typed twice is one marriage,** as its first row has it. Rows stay apart if their
+  volume, page, year, given names or present surnames differ. Former surnames don't keep them apart.
 - **A repeat's former surnames still find the marriage.** Any search that fits one of an entry's
   rows fits its marriage. A partner only gains former surnames that one of those rows gives to
-  someone of the same name.
-- **The volume and page shown are the marriage's own,** in the cells that are handed to the library
-  that lays out the table. When `find` lists marriages, it prints their heading and that table.
-- **A rough year** is widened by two years either way.
-- **A short year is refused** by the function that reads typed years, alone or at either end of a
-  range. That `find` and the desk use it, and that it accepts the other years, is only tested.
+  someone of the same name. If both partners have that name, which one gains them is a guess (see
+  Limits).
+- **A list is in order** of year, volume and page, and then as in the file.
 
-The proofs are about calls that return, and rely on the claims of Stet's own libraries.
+Years, for which just one step of each rule is proved:
+
+- **A rough year means two years either way.** The widening is proved. That a single typed year is
+  widened, and a range isn't, is only tested.
+- **A year with fewer than four digits is refused,** alone or in a range, by the function that reads
+  years. That it accepts the other years is only tested.
+
+The proofs are about calls that return, and rely on the claims of Stet's own libraries. src/fit.stet
+says what it means for a marriage to fit, and the longer proofs are in src/proofs/.
 
 ## What's only tested
 
-- How names are folded, and so that a letter which the desk offers means the same when it's typed.
-  That includes how a given name is split into words, and which ones count as unknown.
-- How a cell becomes a number or a list of former surnames, and which registers are refused. That
-  includes one in which stray quotes make a single row of several lines.
-- That spaces around a given name are dropped before repeats are looked for, which of two partners
-  with the same name gets a repeat's former surnames, and that a list doesn't show those.
-- How the command line, the desk's other lines and typed years are read, and the exit codes.
+- How case, accents and punctuation are dropped from names ("folding"), and so that a letter which
+  the desk offers means the same when it's typed. Also how a given name is split into words, and
+  which ones count as unknown.
+- That each partner's given name and former surnames are read from that partner's own cells, without
+  the spaces around them.
+- How a cell becomes a number or a list of former surnames, and which registers are refused,
+  including those with stray quotes.
+- That `find` and the desk search with the names, year and limit that were typed. That includes
+  which lines the desk takes for a letter, a `+` word or `all`, and what a lone `+` does.
+- The guess for partners with the same name, and that a list doesn't show the former surnames that
+  only a repeat has.
 - The table's layout and its names, and the rest of what's printed: the heading with its count, "No
-  marriages", and a question with its counts. Also that the desk prints its replies.
+  marriages", and a question with its counts. Also the exit codes, and that the desk prints its
+  replies.
 - The order of a heading's partners and of a question's choices, and which partner is asked about
   when both have the same worst case.
 
