@@ -644,3 +644,33 @@ test "a former surname that only a repeat has finds the marriage, for its own pa
     expect run_on(lines, "find r.csv - kim$ --limit 0").stdout.lines()[2] == "  l 1  r 1  w 1"
   })
 }
+
+fn expect_refused(outcome: CommandResult, words: [Str]) {
+  expect outcome.exit_code == 2 and outcome.stdout.is_empty()
+  for word in words { expect outcome.stderr.contains(word) }
+}
+
+test "ditto marks that swallow a line are refused" with scenarios {
+  lines = "1,2,1950,\",Berg,,Otto,Nowak,\n1,3,1950,\",Lind,\"Weiß\nVries\",Carl,Li,\n"
+  with_tool(() => {
+    expect_refused(run_on(lines, "find r.csv berg nowak"), ["quote", "line 2"])
+    expect_refused(run_on(lines, "desk r.csv", input: "lind li\n"), ["quote", "line 2"])
+  })
+}
+
+fn with_notes(lines: Str) -> Text { "{register.header_line().trim()},note\n{lines}" }
+
+test "so are those in a note, though the line lacks a cell or its numbers, or follows a CR"
+    with scenarios {
+  lines = each(
+    "1,1,1950,Ada,Roth,,Ben,Kim,,\"\n1,2,1950,Eva,Lind,,Carl,Li,\"\n",
+    "1,1,1950,Ada,Roth,,Ben,Kim,,\"\n,2,,Eva,Lind,,Carl,Li,,\"\n",
+    "1,1,1950,Ada,Roth,,Ben,Kim,,\" \r,2,,Eva,Lind,,Carl,Li,\"\n",
+    "1,1,1950,Ada,Roth,\"Ott\nWeiß\",Ben,Kim,,\"\n1,2,1950,Eva,Lind,,Carl,Li,,\"\n",
+  )
+
+  with_tool(() => {
+    write_file("r.csv", with_notes(lines))
+    expect_refused(run_command("find r.csv lind li"), ["quote", "line 2"])
+  })
+}
