@@ -292,6 +292,49 @@ test "stray quotes never lose a line, in whichever column they meet" (
   expect_no_line_is_lost(others)
 }
 
+// What else can be odd about a line, in a register that has ditto marks.
+type Oddity = ditto | broken_cell | blank_cell | missing_cell | ends_in_cr | ends_in_crlf
+data OddCell { line: u8, column: u8, oddity: Oddity }
+type OddCells = List<OddCell> where it.size <= 3
+
+// Line 0 is the header, and each entry's page is its line. Two lines have a ditto in one column.
+fn dittoed_register(ditto: Str, dittoed: [Int], column: Int, odd_cells: [OddCell]) -> Text {
+  var text = ""
+  for i in 0..=3 {
+    line = if i == 0 { "note,{header.trim()},remark" } else { "n,1,{i},1950,A,B,C,D,E,F,r" }
+    var cells = line.split(',').map(cell => Text(cell)), line_end = "\n"
+    if dittoed.has(i) { cells[column] = ditto }
+    for odd in odd_cells.filter(each => Int(each.line) % 4 == i) {
+      at = Int(odd.column) % cells.size
+      match odd.oddity {
+        :ditto => cells[at] = ditto
+        :broken_cell => cells[at] = "\"G\nH\""
+        :blank_cell => cells[at] = ""
+        :missing_cell => _ = cells.remove(at)
+        :ends_in_cr => line_end = "\r"
+        :ends_in_crlf => line_end = "\r\n"
+      }
+    }
+
+    text += cells.join(",") + line_end
+  }
+
+  text
+}
+
+test "ditto marks never hide a marriage or give it another's page, whatever the lines are like" (
+  odd_cells: OddCells,
+  spacing: Spacing,
+) {
+  for dittoed in [[0, 1], [0, 3], [1, 2], [1, 3], [2, 3]] {
+    for column in 0..=10 {
+      text = dittoed_register("\"{spacing.text}", dittoed, column, odd_cells)
+      marriages = parse(text) catch _ { continue }
+      expect marriages.map(marriage => Int(marriage.page)) == [1, 2, 3]
+    }
+  }
+}
+
 test "a quoted cell may still have several lines" {
   note = "\"torn, stained,\nand, in part, burnt\""
   entry = sample().line().trim()
