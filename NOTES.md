@@ -29,6 +29,7 @@
 11. Every marriage in a list is still there after one of the given-name question's answers.
 12. An entry that was typed more than once is listed once and counted once.
 13. Two different couples on the same page are both still found.
+14. A double quote that's used as a ditto mark never hides a marriage, or gives it another's page.
 
 ## Other rules
 - "Roughly the year" is two years either way. A range of years is exact.
@@ -72,6 +73,9 @@
 - A quoted cell may have several lines. But the register is refused if quotes, such as two ditto
   marks, join a line that looks like an entry to another one or to the header. Such a line has a
   whole row's commas, and three cells that are numbers or just quotes.
+- It's also refused if any quoted cell, even in the header or an ignored column, has a line break (LF
+  or CR) and begins, spaces aside, with a plain comma or a line break. The message gives the row's
+  first line. Any other fault in the file is reported instead, even if it's on a later line.
 - A volume or a page is a number from 1, and a year is from 1 to 9999. Other columns are ignored,
   but no two may have the same name.
 - A typed year that's too short is refused like any bad year, with exit code 2. The century is never

@@ -74,6 +74,9 @@ former surnames of all of them find the marriage, even one that the first line d
   doesn't find hiragana.
 - A register needn't end with a line break. A file that's cut between lines, or inside its last
   cell, can't be noticed, and what's left of it is searched.
+- A register is refused if a quoted cell has a line break and begins, spaces aside, with a comma or a
+  line break, since that's how a bare ditto mark (") swallows the lines after it. So a real note
+  that starts with a blank line is refused too.
 - The check for stray quotes comes before the separators of former surnames. A cell with a line
   break and many commas, beside numbers or empty quoted cells, can look like two joined entries.
   That register is refused with its line numbers, and loads if the cell has semicolons instead.
@@ -138,7 +141,7 @@ The register:
 
 - **No row is skipped.** If the file is accepted, each CSV row is read with its own volume, page,
   year and present surnames. A row isn't always one line: stray quotes can join several, and the
-  check for that misses a line that's short of a cell.
+  check for that is only tested.
 - **An entry that's typed twice is one marriage,** as its first row has it. Rows stay apart if their
   volume, page, year, given names or present surnames differ. Former surnames don't keep them apart.
 - **A repeat's former surnames still find the marriage.** Any search that fits one of an entry's

@@ -20,6 +20,8 @@ type Surname = Text
 // A partner's former surnames share a cell, with any of these between them.
 const former_separators = ascii_set(";,\r\n")
 
+const line_breaks = ascii_set("\r\n")
+
 // One line of the file.
 data Row {
   volume: Number,
@@ -49,7 +51,20 @@ JoinedLines is Shown {
   }
 }
 
-// Returns the marriages in the file's order, or fails at the first line that's wrong.
+// A ditto mark in a row that can otherwise be read. `line` is the row's first.
+pub type Ditto = opens_a_cell(line: Int)
+
+Ditto is Shown {
+  fn text(self) -> Text {
+    match self {
+      :opens_a_cell(line) =>
+        "a quote that may be a ditto mark joins lines, in the row on line {line}"
+    }
+  }
+}
+
+// Returns the marriages in the file's order, or fails at the first line that's wrong. The first
+// Ditto is only reported if nothing else is wrong with the file.
 pub fn parse(text: Str) -> List<Marriage> {
   // The file is never read in part: there's a marriage for each row after the first.
   spec table = csv.table_of(csv.without_bom(text, true), ',')
@@ -65,7 +80,7 @@ pub fn parse(text: Str) -> List<Marriage> {
     if not reader.names.has(name) { fail MissingColumn { name } }
   }
 
-  var marriages = List<Marriage>()
+  var marriages = List<Marriage>(), ditto = ditto_in_cells(reader.names, reader.line)
   while reader.next() {
     invariant reader.separator_byte() == ',' and not reader.is_exact()
     invariant table.size == 1 + marriages.size + csv.table_of(reader.remaining(), ',').size
@@ -78,9 +93,11 @@ pub fn parse(text: Str) -> List<Marriage> {
       partner(row.given_2, row.surname_2, row.former_2),
     ]
 
+    if ditto is none { ditto = ditto_in_cells(reader.row, reader.line) }
     marriages.push(Marriage { volume: row.volume, page: row.page, year: row.year, partners })
   }
 
+  if ditto is some(first) { fail first }
   marriages
 }
 
@@ -103,6 +120,18 @@ fn looks_like_an_entry(line: Str, columns: Size) -> Bool {
 fn is_number_or_ditto(cell: Str) -> Bool {
   bare = cell.replace("\"", "")
   if bare.is_blank() { cell.has('"') } else { bare.trim().to_float() is not none }
+}
+
+// CSV takes a bare ditto mark for an opening quote. The cell then begins with the comma or the line
+// break that followed the mark, and can swallow the lines after it, whatever they look like.
+fn ditto_in_cells(cells: [Text], line: Int) -> Ditto? {
+  if cells.any(cell => may_swallow_a_line(cell)) { :opens_a_cell(line) } else { none }
+}
+
+fn may_swallow_a_line(cell: Str) -> Bool {
+  line_end = cell.find_in(line_breaks) else return false
+  first_line = unicode.trim(cell[..line_end])
+  first_line.is_empty() or first_line.starts_with(",")
 }
 
 spec fn are_decoded_rows(marriages: [Marriage]) -> Bool {

@@ -178,6 +178,12 @@ table Letter | text: Str {
 
 fn Entered.surname(self) -> Text { @letters.map(letter => letter.text).join("") }
 
+// The other rule about stray quotes, from the words of NOTES.md.
+fn begins_like_a_ditto(cell: Str) -> Bool {
+  first = cell.char_list().first_where(c => c is '\n' | '\r' or not c.is_space())
+  (cell.has('\n') or cell.has('\r')) and first is some(',' | '\n' | '\r')
+}
+
 test "every former surname finds its marriage, however they're separated" (entered: EnteredNames) {
   var cell = ""
   for i, name in entered {
@@ -189,6 +195,12 @@ test "every former surname finds its marriage, however they're separated" (enter
     (0, "1,1,1950,Ada,Lind,\"{cell}\",Ben,Kim,\n", "kim"),
     (1, "1,1,1950,Ada,Lind,,Ben,Kim,\"{cell}\"\n", "lind"),
   )
+
+  // The check for stray quotes comes first.
+  if begins_like_a_ditto(cell) {
+    expect parse(header + line) fails Ditto.opens_a_cell(2)
+    return
+  }
 
   marriages = parse(header + line)
   index = Index.new(marriages)
@@ -333,6 +345,44 @@ test "ditto marks never hide a marriage or give it another's page, whatever the 
       expect marriages.map(marriage => Int(marriage.page)) == [1, 2, 3]
     }
   }
+}
+
+table Piece | text: Str {
+  letter    | "x"
+  space     | " "
+  wide      | "\u{3000}"
+  comma     | ","
+  chinese   | "，"
+  semicolon | ";"
+  lf        | "\n"
+  cr        | "\r"
+}
+
+type Pieces = List<Piece> where it.size <= 5
+
+test "a cell is refused just if it has a line break, and begins with one or a comma" (
+  pieces: Pieces,
+) {
+  cell = pieces.map(piece => piece.text).join("")
+  (text, line) = each(
+    ("\n{header.trim()},\"{cell}\"\n", 2),
+    ("{header.trim()},note\n\n1,1,1950,A,B,\"C\nD\",E,F,,\"{cell}\"\n", 3),
+    ("{header}1,1,1950,A,B,\"C\nD\",E,F,\n1,2,1950,\"{cell}\",B,,E,F,\n", 4),
+  )
+
+  expect problem(text)
+    == if begins_like_a_ditto(cell) {
+      "a quote that may be a ditto mark joins lines, in the row on line {line}"
+    } else {
+      "none"
+    }
+}
+
+test "the first such cell is reported, unless something else is wrong anywhere in the file" {
+  text = header + "1,1,1950,\"\nA\",B,,C,D,\n".repeat(2)
+  expect parse(text) fails Ditto.opens_a_cell(2)
+  expect problem("{text}1,x,1950,A,B,,C,D,\n") == "page: must be a whole number, on line 6"
+  expect problem("\"\n\",volume\n") == "the first line has no column named page"
 }
 
 test "a quoted cell may still have several lines" {
