@@ -674,3 +674,73 @@ test "so are those in a note, though the line lacks a cell or its numbers, or fo
     expect_refused(run_command("find r.csv lind li"), ["quote", "line 2"])
   })
 }
+
+test "a shortened given name fits the names that it could stand for" with scenarios {
+  lines = """
+    1,1,1950,A.,Roth,,Ben,Kim,
+    1,2,1950,A,Roth,,Ben,Kim,
+    1,3,1950,Joh.Friedrich,Roth,,Ben,Kim,
+    1,4,1950,Eva M.,Roth,,A.,Kim,
+
+    """
+  input = "roth+ada$ kim\nroth+johann kim\nroth+josef kim\nroth+fried kim\nroth+maria kim+adam\n"
+  replies = """
+    1 marriage between kim… and roth… (given ada$) in any year:
+    Volume  Page  Year  Partners
+         1     1  1950  A. Roth and Ben Kim
+
+    1 marriage between kim… and roth… (given johann…) in any year:
+    Volume  Page  Year  Partners
+         1     3  1950  Joh.Friedrich Roth and Ben Kim
+
+    No marriages between kim… and roth… (given josef…) in any year.
+
+    1 marriage between kim… and roth… (given fried…) in any year:
+    Volume  Page  Year  Partners
+         1     3  1950  Joh.Friedrich Roth and Ben Kim
+
+    1 marriage between kim… (given adam…) and roth… (given maria…) in any year:
+    Volume  Page  Year  Partners
+         1     4  1950  Eva M. Roth and A. Kim
+
+
+    """
+
+  with_tool(() => {
+    expect run_on(lines, "desk r.csv", input: input) == CommandResult { stdout: replies }
+  })
+}
+
+test "an initial is counted in each answer that would leave it" with scenarios {
+  lines = """
+    1,1,1950,A.,Roth,,,Kim,
+    1,2,1950,Ada,Roth,,,Kim,
+    1,3,1950,Anna,Roth,,,Kim,
+    1,4,1950,Eva,Roth,,,Kim,
+
+    """
+  replies = """
+    4 marriages between kim$ and roth$ in any year. That's too many to list.
+    Both names are whole. Ask roughly which year it was, or list them with --all (at the desk, type all).
+    Or ask: which letter comes next in the given name of roth$? That leaves at most 3.
+      +a 3  +e 1
+
+    3 marriages between kim$ and roth$ (given a…) in any year. That's too many to list.
+    Both names are whole. Ask roughly which year it was, or list them with --all (at the desk, type all).
+    Or ask: which letter comes next in the given name of roth$ (given a…)? That leaves at most 2.
+      +a$ 1  +ad 2  +an 2
+    A $ means that the name ends there.
+
+    2 marriages between kim$ and roth$ (given ad…) in any year:
+    Volume  Page  Year  Partners
+         1     1  1950  A. Roth and Kim
+         1     2  1950  Ada Roth and Kim
+
+
+    """
+
+  with_tool(() => {
+    expect run_on(lines, "desk r.csv --limit 2", input: "roth$ kim$\n+a\n+ad\n")
+      == CommandResult { stdout: replies }
+  })
+}
