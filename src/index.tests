@@ -92,3 +92,22 @@ test "with given names too, the index agrees with a plain search" (
     }
   }
 }
+
+type Spelling = List<model.Letter> where 1 <= it.size <= 4
+
+test "whatever finds a word of a given name still does if it's cut short with a full stop" (
+  spelling: Spelling,
+) {
+  alphabet = each(model.Alphabet.all)
+  (before, after) = each(("", ""), ("Eva ", "-Ida"), ("Joh.", " M."))
+  word = spelling.map(letter => letter.name).join("")
+  beginnings = List.filled_by(word.size, i => alphabet.written(word[..i + 1]))
+  for cut in beginnings {
+    // A word that's left with no letters is no word, and one with a dash is two.
+    if model.folded(cut).is_empty() or cut.has('-') { continue }
+    lines = "1,1,1950,{before}{cut}.{after},Roth,,Ben,Kim,\n"
+    for typed in beginnings + [alphabet.written("{word}$")] {
+      expect pages_by_given_name(lines, "roth+{typed}", "kim") == [1]
+    }
+  }
+}

@@ -4,18 +4,18 @@ import ./query { Part, Sought, Years }
 import ./register { Marriage, Partner }
 
 table folded_letter(c: Char) -> Text {
-  'A' or 'Á'                            => "a"
-  'B'                                   => "b"
-  'C'                                   => "c"
-  'P'                                   => "p"
-  'Q'                                   => "q"
-  'Ś'                                   => "s"
-  'ß'                                   => "ss"
-  'Б'                                   => "б"
-  'В'                                   => "в"
-  'ς'                                   => "σ"
-  '\u{301}' or '-' or '’' or ' ' or ',' => ""
-  else                                  => "{c}"
+  'A' or 'Á' => "a"
+  'B'        => "b"
+  'C'        => "c"
+  'P'        => "p"
+  'Q'        => "q"
+  'Ś'        => "s"
+  'ß'        => "ss"
+  'Б'        => "б"
+  'В'        => "в"
+  'ς'        => "σ"
+  '\u{301}' or '-' or '’' or ' ' or ',' or '.' => ""
+  else       => "{c}"
 }
 
 pub fn folded(name: Str) -> Text { name.char_list().map(c => folded_letter(c)).join("") }
@@ -27,8 +27,19 @@ fn starts(name: Str, typed: Str) -> Bool {
 
 // Each word that has letters, and all the words run together if that has any.
 fn given_spellings(partner: Partner) -> List<Text> {
-  words = partner.given_name.split_in(ascii_set(" -,")).map(word => Text(word))
+  words = partner.given_name.split_in(ascii_set(" -,.")).map(word => Text(word))
   (words + [words.join("")]).filter(word => not folded(word).is_empty())
+}
+
+// The words that have letters, and a full stop right after them.
+fn shortened_words(partner: Partner) -> List<Text> {
+  var words = List<Text>(), word = ""
+  for c in partner.given_name.chars {
+    if c == '.' and not folded(word).is_empty() { words.push(word) }
+    if c is ' ' | '-' | ',' | '.' { word = "" } else { word.push_char(c) }
+  }
+
+  words
 }
 
 fn fits(partner: Partner, typed: Str) -> Bool {
@@ -40,7 +51,9 @@ fn fits(partner: Partner, typed: Str) -> Bool {
 
 fn may_be_called(partner: Partner, typed: Str) -> Bool {
   spellings = given_spellings(partner)
-  spellings.is_empty() or spellings.any(spelling => starts(spelling, typed))
+  spellings.is_empty()
+    or spellings.any(spelling => starts(spelling, typed))
+    or shortened_words(partner).any(word => folded(typed).starts_with(folded(word)))
 }
 
 pub fn plain_search(marriages: [Marriage], a: Str, b: Str, years: Years?) -> List<Marriage> {
@@ -129,7 +142,8 @@ fn partner(given_name: Str, surnames: Surnames, alphabet: Alphabet) -> Partner {
 }
 
 // A given name has up to three words, and may be blank.
-pub type Word = List<Letter> where it.size <= 2
+pub type Letters = List<Letter> where it.size <= 2
+pub data Word { letters: Letters, has_full_stop: Bool }
 pub type GivenName = List<Word> where it.size <= 3
 pub data NamedEntry { entry: Entry, given_names: [GivenName; 2], separator: Separator }
 pub type NamedEntries = List<NamedEntry> where it.size <= 12
@@ -138,6 +152,11 @@ pub table Separator | text: Str {
   space             | " "
   hyphen            | "-"
   comma             | ","
+  full_stop         | "."
+}
+
+fn Word.text(self) -> Text {
+  @letters.map(letter => letter.name).join("") + if @has_full_stop { "." } else { "" }
 }
 
 // These have the given names that were drawn. Each gets its own page, so that no two are equal.
@@ -146,7 +165,7 @@ pub fn named_marriages_of(entries: [NamedEntry], alphabet: Alphabet) -> List<Mar
   for i, each in entries {
     marriages[i].page = i + 1
     for side, words in each.given_names {
-      spelled = words.map(word => word.map(letter => letter.name).join(""))
+      spelled = words.map(word => word.text())
       marriages[i].partners[side].given_name = alphabet.written(spelled.join(each.separator.text))
     }
   }
