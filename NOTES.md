@@ -30,6 +30,7 @@
 12. An entry that was typed more than once is listed once and counted once.
 13. Two different couples on the same page are both still found.
 14. A double quote that's used as a ditto mark never hides a marriage, or gives it another's page.
+15. A beginning that fits a word of a given name also fits that word cut short with a full stop.
 
 ## Other rules
 - "Roughly the year" is two years either way. A range of years is exact.
@@ -42,7 +43,12 @@
   recorded given name, or all the words run together. A trailing `+` is ignored, but a second one is
   refused wherever it is, as in `mu+ada+`.
 - White space, hyphens and commas separate a given name's words. Any dash counts as a hyphen, and the
-  Arabic and East Asian commas count too. A full stop or a slash doesn't separate.
+  Arabic and East Asian commas count too. A slash or a middle dot doesn't separate.
+- A plain full stop ends a word of a recorded given name, and marks it as shortened. Such a word also
+  fits every given beginning that starts with its letters. A full stop after a space, or after a word
+  with no letters, shortens nothing. All the words run together are never shortened.
+- A shortened word offers just its recorded letters and `$` to the given-name question. Once all its
+  letters have been typed, it's counted in each answer.
 - A given name with no letters fits every beginning, and `+$` finds only those. It offers no letter
   to the given-name question, but is counted in each answer.
 - The given-name question follows "Both names are whole" or "One more letter may not shorten the

@@ -25,6 +25,9 @@ Build it with `stet build -o tmp/marriages`. Then make up a register, and search
   `+ada sch` if her surname is forgotten. It may begin any word of the given name, or all of them
   run together: `maria`, `anna$` and `annam` fit Anna Maria. A given name that's blank or `?` in the
   register fits every beginning.
+- A word of a recorded given name that ends with a full stop is shortened, so it also fits any
+  beginning that starts with its letters. `+ada` and `+ada$` find A. Roth, and `+johann` and
+  `+fried` find Joh.Friedrich. A word with no full stop, such as A, isn't shortened.
 - The year is optional. `1950` means 1948 to 1952, and a range such as `1945-1955` is exact.
   A year with fewer than four digits is refused, so the year 50 is `0050`.
 - Up to 20 marriages are listed. `--limit N` changes that, and `--all` lists them all.
@@ -72,6 +75,8 @@ former surnames of all of them find the marriage, even one that the first line d
 - A former surname can't have a comma in it. "Vries, de" becomes two, Vries and de.
 - Other spellings of a name don't match. "th" doesn't find Þórðarson, nor "mue" Müller, and katakana
   doesn't find hiragana.
+- A shortened given name only fits names that start with its letters. Wm. doesn't fit William, and
+  N.N. is just two initials, not an unknown name.
 - A register needn't end with a line break. A file that's cut between lines, or inside its last
   cell, can't be noticed, and what's left of it is searched.
 - A register is refused if a quoted cell has a line break and begins, spaces aside, with a comma or a

@@ -199,5 +199,5 @@ test "any given name can be spelled out too" (given_name: Text, pick: u8) {
   }
 
   keys = names.given_keys(given_name)
-  expect keys.is_empty() or keys.has(spelled)
+  expect keys.is_empty() or keys.any(key => key.text == spelled)
 }

@@ -15,12 +15,17 @@ pub spec fn is_sought(partner: Partner, sought: Sought) -> Bool {
   has_surname(partner, sought.surname) and may_have_given_name(partner, sought.given)
 }
 
-// The register can't rule out any beginning of a given name that it doesn't know.
+// The register can't rule out any beginning of a given name that it doesn't know, nor one that
+// goes on from a shortened word.
 pub spec fn may_have_given_name(partner: Partner, beginning: [u8]) -> Bool {
-  beginning.is_empty() or is_unknown(partner) or has_given_name(partner, beginning)
+  beginning.is_empty()
+    or is_unknown(partner)
+    or has_given_name(partner, beginning)
+    or is_shortened_from(partner, beginning)
 }
 
-// This and the other two that fold names are opaque, or the prover can't use them inside an `any`.
+// This and the other three that fold names are opaque, or the prover can't use them inside an
+// `any`.
 pub spec fn is_unknown(partner: Partner) -> Bool {
   opaque
   names.given_keys(partner.given_name).is_empty()
@@ -28,7 +33,15 @@ pub spec fn is_unknown(partner: Partner) -> Bool {
 
 pub spec fn has_given_name(partner: Partner, beginning: [u8]) -> Bool {
   opaque
-  any key in names.given_keys(partner.given_name) { key.bytes.starts_with(beginning) }
+  any key in names.given_keys(partner.given_name) { key.text.bytes.starts_with(beginning) }
+}
+
+// The beginning starts with all the letters of a shortened word.
+pub spec fn is_shortened_from(partner: Partner, beginning: [u8]) -> Bool {
+  opaque
+  any key in names.given_keys(partner.given_name) {
+    key.is_shortened and beginning.starts_with(key.text.bytes[..key.text.size - 1])
+  }
 }
 
 pub spec fn count_fitting(marriages: [Marriage], one: Sought, other: Sought, years: Years?) -> Int {
@@ -102,7 +115,8 @@ pub spec fn count_after(
   marriages.count(marriage => fits_after(marriage, part, asked, letter, other, years))
 }
 
-// The marriage fits, and the register has `letter` next in that name, which an unknown one hasn't.
+// The marriage fits, and the register has `letter` next in that name. An unknown one has none,
+// and a shortened word has only its own letters and its end.
 pub spec fn records(
   marriage: Marriage,
   part: Part,

@@ -4,7 +4,7 @@ import parallel
 import ./dictionary { Branch, Dictionary, Id, begins, longer_begins, next_letter, one_next_letter }
 import ./fit
 import ./grid { Grid, Point, count_inside, has_label_inside }
-import ./names
+import ./names { GivenKey }
 import ./points { Points, has_any }
 import ./query { Part, Query, Sought, Years, is_in }
 import ./register { Marriage, Partner, Year }
@@ -19,8 +19,8 @@ pub type Index {
   pub readonly has_grids: Bool,  // If not, they're empty, and every search has to sift.
   dictionary: Dictionary,
   years: List<YearGrids>,
-  couples: List<[Folded; 2]>,    // The partners of each marriage.
-  given_keys: List<List<Text>>,  // The keys of each given name that's in the register.
+  couples: List<[Folded; 2]>,        // The partners of each marriage.
+  given_keys: List<List<GivenKey>>,  // The keys of each given name that's in the register.
   spellings: ProofOnly<Spellings>,
 }
   // Every surname has its key's id, and the years' grids stand for all the marriages in turn.

@@ -13,14 +13,29 @@ pub fn key(surname: Str) -> Text {
   letters(surname) + end_mark
 }
 
+// The key of a word in a given name. A word that ends with a full stop is shortened, and also fits
+// every beginning that starts with its letters.
+pub data GivenKey { text: Text, is_shortened: Bool = false }
+
+pub fn GivenKey.is_short_for(self, beginning: Str) -> Bool {
+  @is_shortened and beginning.starts_with(@text.trim_suffix(end_mark))
+}
+
 // A given name has a key for each word that has letters, and one for all its words run together.
 // So it has none if it's unknown.
-pub fn given_keys(given_name: Str) -> List<Text> {
-  claim every each in result { is_whole(each) }
+pub fn given_keys(given_name: Str) -> List<GivenKey> {
+  claim every each in result { is_whole(each.text) }
 
-  var spellings = unicode.split_where(given_name, separates_words)
-  if spellings.size > 1 { spellings.push(given_name) }
-  spellings.map(spelling => key(spelling)).into_filtered(each => each != end_mark)
+  var keys = List<GivenKey>()
+  for run in unicode.split_where(given_name, separates_words) {
+    words = run.split('.').list()
+    for i, word in words {
+      keys.push(GivenKey { text: key(word), is_shortened: i < words.size - 1 })
+    }
+  }
+
+  if keys.size > 1 { keys.push(GivenKey { text: key(given_name) }) }
+  keys.into_filtered(each => each.text != end_mark)
 }
 
 // The other commas are Arabic, ideographic and full-width.

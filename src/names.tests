@@ -26,13 +26,25 @@ test beginning {
   ""     => ""
 }
 
-test given_keys {
+// A shortened word's key has a full stop after it.
+fn shown_keys(given_name: Str) -> List<Text> {
+  given_keys(given_name).map(each => each.text + if each.is_shortened { "." } else { "" })
+}
+
+test shown_keys {
   "Adèle"         => ["adele$"]
   "Anna Maria"    => ["anna$", "maria$", "annamaria$"]
   "Hans-Peter"    => ["hans$", "peter$", "hanspeter$"]
-  "Ida,Jr."       => ["ida$", "jr$", "idajr$"]
+  "Ida,Jr."       => ["ida$", "jr$.", "idajr$"]
   "Ada ? -, Eva"  => ["ada$", "eva$", "adaeva$"]
-  "D'Arcy/J.R.;M" => ["darcyjrm$"]
+  "D'Arcy/J;M"    => ["darcyjm$"]
+  "D'Arcy/J.R.;M" => ["darcyj$.", "r$.", "m$", "darcyjrm$"]
+  "A."            => ["a$.", "a$"]
+  "N.N."          => ["n$.", "n$.", "nn$"]
+  "Joh.Friedrich" => ["joh$.", "friedrich$", "johfriedrich$"]
+  "A.-M..."       => ["a$.", "m$.", "am$"]
+  "Ada . ?."      => ["ada$", "ada$"]
+  "..."           => []
   ""              => []
   "?"             => []
   "? - ?"         => []
@@ -46,7 +58,7 @@ test "any white space, hyphen or comma separates a given name's words" {
 test "a given name that's typed in full is a key, unless it has no letters" (given_name: Text) {
   keys = given_keys(given_name)
   typed = beginning(given_name + "$")
-  expect if typed == "$" { keys.is_empty() } else { keys.has(typed) }
+  expect if typed == "$" { keys.is_empty() } else { keys.any(each => each.text == typed) }
 }
 
 test "a surname fits itself, with or without the end mark" (surname: Text) {

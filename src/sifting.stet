@@ -9,7 +9,7 @@ type Folded { surnames: List<Id>, given_name: Size }
 fn folded_couples(
   marriages: [Marriage],
   spellings: Spellings,
-) -> (List<[Folded; 2]>, List<List<Text>>) {
+) -> (List<[Folded; 2]>, List<List<GivenKey>>) {
   claim are_spelled(marriages, spellings) and have_ids(result.0, marriages, spellings)
   claim have_given_keys(result.0, marriages, result.1)
 
@@ -96,8 +96,10 @@ fn Index.is_sought(self, place: u32, side: Side, pattern: Pattern) -> Bool {
   }
 
   given_keys = @given_keys[partner.given_name]
+  given = pattern.sought.given
   partner.surnames.any(id => pattern.surnames.start <= id < pattern.surnames.end)
-    and (given_keys.is_empty() or given_keys.any(key => key.starts_with(pattern.sought.given)))
+    and (given_keys.is_empty()
+      or given_keys.any(key => key.text.starts_with(given) or key.is_short_for(given)))
 }
 
 // Returns the letters that can come next in one of the names of `asked`. `places` is the list of
@@ -140,8 +142,8 @@ pub fn Index.tally_letters(
   choices
 }
 
-// Adds the next letters of whichever partners could be `asked`, and returns whether the name of
-// one of them is unknown.
+// Adds the next letters of whichever partners could be `asked`, and returns whether the rest of
+// that name is unknown for one of them.
 fn Index.couple_letters(
   self,
   place: u32,
@@ -171,14 +173,18 @@ fn Index.couple_letters(
     one_letter_more(self, place, 1, part, asked.sought)
   }
 
-  may_be_first and @is_unknown(place, 0, part) or may_be_second and @is_unknown(place, 1, part)
+  may_be_first and @is_rest_unknown(place, 0, part, asked.sought)
+    or may_be_second and @is_rest_unknown(place, 1, part, asked.sought)
 }
 
-fn Index.is_unknown(self, place: u32, side: Side, part: Part) -> Bool {
+// Any letter could come next, since the given name is unknown or was shortened before that letter.
+fn Index.is_rest_unknown(self, place: u32, side: Side, part: Part, asked: Sought) -> Bool {
   proved require place < @marriages.size
-  claim result == (part is :given_name and fit.is_unknown(@marriages[place].partners[side]))
+  claim result == rest_is_unknown(@marriages[place].partners[side], part, asked)
 
-  part is :given_name and @given_keys[@couples[place][side].given_name].is_empty()
+  if part is :surname { return false }
+  keys = @given_keys[@couples[place][side].given_name]
+  keys.is_empty() or keys.any(key => key.is_short_for(asked.given))
 }
 
 fn Index.partner_letters(
@@ -212,11 +218,11 @@ fn Index.partner_letters(
       invariant every letter: Char {
         letters.has(letter)
           == ((old letters).has(letter) or any k in 0..i {
-            begins(@given_keys[partner.given_name][k], "{asked.given}{letter}")
+            begins(@given_keys[partner.given_name][k].text, "{asked.given}{letter}")
           })
       }
 
-      add_next_letter(key, asked.given, edit letters)
+      add_next_letter(key.text, asked.given, edit letters)
     }
   }
 }

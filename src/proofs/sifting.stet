@@ -13,14 +13,14 @@ spec fn have_ids(couples: [[Folded; 2]], marriages: [Marriage], spellings: Spell
   }
 }
 
-spec fn Folded.has_keys_of(self, partner: Partner, given_keys: [List<Text>]) -> Bool {
+spec fn Folded.has_keys_of(self, partner: Partner, given_keys: [List<GivenKey>]) -> Bool {
   @given_name < given_keys.size and given_keys[@given_name] == names.given_keys(partner.given_name)
 }
 
 spec fn have_given_keys(
   couples: [[Folded; 2]],
   marriages: [Marriage],
-  given_keys: [List<Text>],
+  given_keys: [List<GivenKey>],
 ) -> Bool {
   couples.size == marriages.size and every place, marriage in marriages {
     couples[place][0].has_keys_of(marriage.partners[0], given_keys)
@@ -63,7 +63,11 @@ spec fn lists_up_to(places: [u32], end: Int, marriages: [Marriage], query: Query
 
 // Next letters
 
-// A partner is left by a letter just if they fit now, and have that letter or an unknown name.
+spec fn rest_is_unknown(partner: Partner, part: Part, asked: Sought) -> Bool {
+  part is :given_name and (fit.is_unknown(partner) or fit.is_shortened_from(partner, asked.given))
+}
+
+// A partner is left by a letter just if they fit now, and have that letter or could have any.
 proof fn one_letter_more(index: Index, place: u32, side: Side, part: Part, asked: Sought) {
   require place < index.marriages.size
 
@@ -71,8 +75,7 @@ proof fn one_letter_more(index: Index, place: u32, side: Side, part: Part, asked
   claim every letter: Char {
     fit.is_sought_after(partner, part, asked, letter)
       == (fit.is_sought(partner, asked)
-        and (fit.has_next(partner, part, asked, letter)
-          or part is :given_name and fit.is_unknown(partner)))
+        and (fit.has_next(partner, part, asked, letter) or rest_is_unknown(partner, part, asked)))
   }
 }
 
@@ -144,8 +147,8 @@ proof fn the_list_is_enough(
   }
 }
 
-// A letter never adds a marriage, and leaves each one that records it. Only an unknown given name
-// lets it leave another.
+// A letter never adds a marriage, and leaves each one that records it. Only a given name that's
+// unknown or shortened lets it leave another.
 proof fn letters_narrow(
   index: Index,
   part: Part,
@@ -236,7 +239,7 @@ proof fn name_goes_on(index: Index, place: u32, side: Side, part: Part, asked: S
 
   spec partner = index.marriages[place].partners[side]
   claim if fit.is_sought(partner, asked) {
-    part is :given_name and fit.is_unknown(partner)
+    rest_is_unknown(partner, part, asked)
       or any letter: Char { fit.has_next(partner, part, asked, letter) }
   }
 
@@ -249,14 +252,14 @@ proof fn name_goes_on(index: Index, place: u32, side: Side, part: Part, asked: S
     } by {
       key_goes_on(names.key(surname), asked.surname)
     }
-  } else if fit.is_sought(partner, asked) and not fit.is_unknown(partner) {
+  } else if fit.is_sought(partner, asked) and not rest_is_unknown(partner, part, asked) {
     keys = names.given_keys(partner.given_name)
-    prove asked.given.is_empty() or any key in keys { begins(key, asked.given) }
-    prove if asked.given.is_empty() { begins(keys[0], asked.given) }
-    prove keys.find_where(key => begins(key, asked.given)) is not none
-    if keys.find_where(key => begins(key, asked.given)) is some(k) {
-      prove fit.is_whole(keys[k])
-      prove next_letter(keys[k], asked.given) is some(letter)
+    prove asked.given.is_empty() or any key in keys { begins(key.text, asked.given) }
+    prove if asked.given.is_empty() { begins(keys[0].text, asked.given) }
+    prove keys.find_where(key => begins(key.text, asked.given)) is not none
+    if keys.find_where(key => begins(key.text, asked.given)) is some(k) {
+      prove fit.is_whole(keys[k].text)
+      prove next_letter(keys[k].text, asked.given) is some(letter)
         and fit.has_next(partner, part, asked, letter)
     }
   }
