@@ -744,3 +744,27 @@ test "an initial is counted in each answer that would leave it" with scenarios {
       == CommandResult { stdout: replies }
   })
 }
+
+test "a ditto mark is refused as a surname" with scenarios {
+  lines = "1,1,1950,Ada,Roth,,Ben,Kim,\n1,2,1950,Eva,\"\"\"\",,Carl,Li,\n"
+  with_tool(() => {
+    expect_refused(run_on(lines, "find r.csv roth li"), ["ditto", "surname_1", "line 3"])
+  })
+}
+
+test "but not as a given name or a note, and other quoted cells are still read" with scenarios {
+  lines = "1,1,1950,Ada,Roth,\", Ott\",Ben,Kim,,\"torn,\nand burnt,\n\"\n"
+    + "1,2,1950,\"\"\"\",Roth,\"Ott\nWeiß\",Carl,Kim,,\"\"\"\"\n"
+  reply = """
+    2 marriages between kim… and ott… (given ada…) in any year:
+    Volume  Page  Year  Partners
+         1     1  1950  Ada Roth (formerly Ott) and Ben Kim
+         1     2  1950  " Roth (formerly Ott, Weiß) and Carl Kim
+
+    """
+
+  with_tool(() => {
+    write_file("r.csv", with_notes(lines))
+    expect run_command("find r.csv ott+ada kim") == CommandResult { stdout: reply }
+  })
+}
