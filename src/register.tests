@@ -1,5 +1,6 @@
 import random
 import ./index { Index }
+import ./names
 import ./query { Query }
 import ./search
 
@@ -420,4 +421,55 @@ test "nor can former surnames that do, though with semicolons the same ones are 
   entry = "1,1,1950,Ada,Lind,\"A,B,C,D,E\nF,G,H,I,J,K,\",\"\",Kim,\"\"\n"
   expect problem(header + entry).contains("a quote joins lines 2 to 3")
   expect problem(header + entry.replace("E\nF", "E;F")) == "none"
+}
+
+table Mark | text: Str  | is_ditto: Bool {
+  plain    | "\""       | true
+  opening  | "“"        | true
+  closing  | "”"        | true
+  low      | "„"        | true
+  chinese  | "\u{3003}" | true
+  space    | " "        | false
+  wide     | "\u{3000}" | false
+  letter   | "A"        | false
+  unknown  | "?"        | false
+  single   | "'"        | false
+}
+
+type Marks = List<Mark> where 1 <= it.size <= 4
+
+// The second entry starts on line 4, and has that cell in place of its own.
+fn register_with(column: Str, cell: Str) -> Text {
+  columns = "{header.trim()},note".split(',').list()
+  var cells = "1,2,1950,A,B,C,D,E,F,G".split(',').map(each => Text(each))
+  cells[columns.find(column) else panic("no such column")] = cell
+  "{columns.join(",")}\n1,1,1950,A,B,C,D,E,F,\"G\nH\"\n{csv_line(cells)}"
+}
+
+test "a surname is refused just if it has ditto marks and nothing else, in any place" (
+  marks: Marks,
+) {
+  name = marks.map(mark => mark.text).join("")
+  visible = marks.filter(mark => mark is not :space | :wide)
+  is_ditto = not visible.is_empty() and visible.all(mark => mark.is_ditto)
+  side = each(1, 2)
+  separator = each(Separator.all).text
+  for (column, cell) in [
+    ("surname_{side}", name),
+    ("former_{side}", name),
+    ("former_{side}", "Ott{separator}{name}{separator}Roth"),
+  ] {
+    expect problem(register_with(column, cell))
+      == if is_ditto {
+        "{column}: can't be a ditto mark (write the surname out), on line 4"
+      } else if visible.is_empty() and column.starts_with("surname") {
+        "{column}: can't be blank (write ? if it's unknown), on line 4"
+      } else {
+        "none"
+      }
+  }
+
+  expect problem(register_with("note", name)) == "none"
+  given_name = parse(register_with("given_{side}", name))[1].partners[side - 1].given_name
+  expect names.given_keys(given_name).is_empty() == not marks.has(:letter)
 }
