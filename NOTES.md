@@ -87,7 +87,10 @@
 - A typed year that's too short is refused like any bad year, with exit code 2. The century is never
   guessed. A year in the register may be short, and years are shown without zeros in front.
 - A number is shown plainly, so 007 and 7.0 are both 7. One such as 7.5 or 1,200 is refused.
-- A blank surname is refused. One with no letters, such as ?, is found by `-` or by `$` alone.
+- A present surname, or any one former surname, is refused if it has only the marks " “ ” „ or 〃,
+  spaces aside. The message gives the column and the row's first line. Here too, any other fault is
+  reported instead. Of several dittos of either kind, the first row's is. Such a given name is unknown.
+- A blank surname is refused. Any other with no letters, such as ?, is found by `-` or by `$` alone.
 - Digits in a surname or a given name count as letters. If a search with digits finds nothing, the
   clerk is told where a year goes.
 - A heading has the partners in order of surname beginning, and then of given beginning, none first.

@@ -82,6 +82,8 @@ former surnames of all of them find the marriage, even one that the first line d
 - A register is refused if a quoted cell has a line break and begins, spaces aside, with a comma or a
   line break, since that's how a bare ditto mark (") swallows the lines after it. So a real note
   that starts with a blank line is refused too.
+- A present or former surname that's only the ditto marks " “ ” „ or 〃 is refused, with its column and
+  line. Other dittos, such as "do.", aren't noticed, and are read as names.
 - The check for stray quotes comes before the separators of former surnames. A cell with a line
   break and many commas, beside numbers or empty quoted cells, can look like two joined entries.
   That register is refused with its line numbers, and loads if the cell has semicolons instead.

@@ -52,13 +52,15 @@ JoinedLines is Shown {
 }
 
 // A ditto mark in a row that can otherwise be read. `line` is the row's first.
-pub type Ditto = opens_a_cell(line: Int)
+pub type Ditto = opens_a_cell(line: Int) | is_a_surname(column: Text, line: Int)
 
 Ditto is Shown {
   fn text(self) -> Text {
     match self {
       :opens_a_cell(line) =>
         "a quote that may be a ditto mark joins lines, in the row on line {line}"
+      :is_a_surname(column, line) =>
+        "{column}: can't be a ditto mark (write the surname out), on line {line}"
     }
   }
 }
@@ -93,7 +95,10 @@ pub fn parse(text: Str) -> List<Marriage> {
       partner(row.given_2, row.surname_2, row.former_2),
     ]
 
-    if ditto is none { ditto = ditto_in_cells(reader.row, reader.line) }
+    if ditto is none {
+      ditto = ditto_in_cells(reader.row, reader.line) else ditto_in_surnames(partners, reader.line)
+    }
+
     marriages.push(Marriage { volume: row.volume, page: row.page, year: row.year, partners })
   }
 
@@ -132,6 +137,23 @@ fn may_swallow_a_line(cell: Str) -> Bool {
   line_end = cell.find_in(line_breaks) else return false
   first_line = unicode.trim(cell[..line_end])
   first_line.is_empty() or first_line.starts_with(",")
+}
+
+// A spreadsheet quotes a ditto mark properly, so that it's read as a surname with no letters.
+fn ditto_in_surnames(partners: [Partner; 2], line: Int) -> Ditto? {
+  for i, each in partners {
+    if is_ditto(each.surname) { return :is_a_surname("surname_{i + 1}", line) }
+    if each.former_surnames.any(former => is_ditto(former)) {
+      return :is_a_surname("former_{i + 1}", line)
+    }
+  }
+
+  none
+}
+
+// No surname is blank, so this needn't look for a mark.
+fn is_ditto(surname: Str) -> Bool {
+  surname.chars.all(c => c is '"' | '“' | '”' | '„' | '\u{3003}' or c.is_space())
 }
 
 spec fn are_decoded_rows(marriages: [Marriage]) -> Bool {

@@ -473,3 +473,9 @@ test "a surname is refused just if it has ditto marks and nothing else, in any p
   given_name = parse(register_with("given_{side}", name))[1].partners[side - 1].given_name
   expect names.given_keys(given_name).is_empty() == not marks.has(:letter)
 }
+
+test "the first ditto is reported, even in a repeat, unless something else is wrong in the file" {
+  text = "{header}1,1,1950,A,B,,C,D,\n1,1,1950,A,B,,C,D,„\n1,2,1950,A,“,,C,D,\n"
+  expect parse(text) fails Ditto.is_a_surname("former_2", 3)
+  expect problem("{text}1,x,1950,A,B,,C,D,\n") == "page: must be a whole number, on line 5"
+}
