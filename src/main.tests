@@ -768,3 +768,24 @@ test "but not as a given name or a note, and other quoted cells are still read" 
     expect run_command("find r.csv ott+ada kim") == CommandResult { stdout: reply }
   })
 }
+
+test "Chinese and Arabic commas and semicolons separate former surnames" with scenarios {
+  lines = """
+    1,1,1950,Mei,王,李，张,Ben,Kim,
+    1,2,1950,Lan,王,刘、陈；张,Carl,Kim,
+    1,3,1950,Eva,Lind,Roth، Ott؛张,Dan,Kim,
+
+    """
+  reply = """
+    3 marriages between kim… and 张… in any year:
+    Volume  Page  Year  Partners
+         1     1  1950  Mei 王 (formerly 李, 张) and Ben Kim
+         1     2  1950  Lan 王 (formerly 刘, 陈, 张) and Carl Kim
+         1     3  1950  Eva Lind (formerly Roth, Ott, 张) and Dan Kim
+
+    """
+
+  with_tool(() => {
+    expect run_on(lines, "find r.csv 张 kim") == CommandResult { stdout: reply }
+  })
+}
