@@ -148,12 +148,17 @@ test "so are names with many commas, unless two of their lines look like entries
   }
 }
 
-table Separator | text: Str {
-  semicolon     | ";"
-  comma         | ","
-  lf            | "\n"
-  crlf          | "\r\n"
-  cr            | "\r"
+table Separator    | text: Str {
+  semicolon        | ";"
+  comma            | ","
+  lf               | "\n"
+  crlf             | "\r\n"
+  cr               | "\r"
+  wide_comma       | "，"
+  list_comma       | "、"
+  arabic_comma     | "،"
+  wide_semicolon   | "；"
+  arabic_semicolon | "؛"
 }
 
 table Spacing | text: Str {
@@ -224,7 +229,11 @@ test "any one character is a former surname, unless it's a separator or a space"
   set_time_limit(120s)
   for code in 0..0x4_0000 {
     c = Char.of(u32(code)) else continue
-    if c is ';' | ',' | '\n' | '\r' { continue }
+    if Separator.all.any(separator => separator.text == "{c}") {
+      expect partner("", "", "A{c}B").former_surnames == ["A", "B"]
+      continue
+    }
+
     alone = partner("", "", "{c}").former_surnames
     expect if c.is_space() { alone.is_empty() } else { alone == ["{c}"] }
     expect partner("", "", "A{c}B").former_surnames == ["A{c}B"]
