@@ -20,7 +20,7 @@
 6. The volume and page that are shown are the ones in the register. A register that can't be read
    in full is refused, and never searched in part.
 7. Every former surname in a cell finds its marriage, however short it is, and whether a semicolon,
-   a comma or a line break separates it from the others.
+   a comma or a line break separates it from the others. That includes ， 、 ، ； and ؛.
 8. Changing one of those separators to another never changes an answer, unless the check for stray
    quotes then refuses the register. That check comes first.
 9. A year typed with fewer than four digits is never searched for.

@@ -53,8 +53,8 @@ At the desk, one word that begins with `+` answers it. That's the whole given be
 as `+a` and then `+ad`, or `+ada$` at once.
 
 A register is a CSV file in UTF-8, with these columns in any order. Semicolons, commas or line
-breaks separate a partner's former surnames, in any mix. As always in CSV, a cell with a comma or a
-line break needs quotes around it.
+breaks separate a partner's former surnames, in any mix, and so do the Chinese and Arabic ， 、 ، ；
+and ؛. As always in CSV, a cell with a plain comma or a line break needs quotes around it.
 
     volume,page,year,given_1,surname_1,former_1,given_2,surname_2,former_2
     12,340,1951,Ada,Müller,Roth;de Vries,Ben,O'Brien,

@@ -17,9 +17,6 @@ pub data Marriage { volume: Number, page: Number, year: Year, partners: [Partner
 type Surname = Text
   where not unicode.trim(it).is_empty(), "can't be blank (write ? if it's unknown)"
 
-// A partner's former surnames share a cell, with any of these between them.
-const former_separators = ascii_set(";,\r\n")
-
 const line_breaks = ascii_set("\r\n")
 
 // One line of the file.
@@ -174,12 +171,18 @@ spec fn is_from(marriage: Marriage, row: Row) -> Bool {
 
 fn partner(given_name: Str, surname: Str, former_cell: Str) -> Partner {
   var former_surnames = List<Text>()
-  for part in former_cell.split_in(former_separators) {
+  for part in unicode.split_where(former_cell, separates_surnames) {
     former = unicode.trim(part)
     if not former.is_empty() { former_surnames.push(former) }
   }
 
   Partner { given_name: unicode.trim(given_name), surname: unicode.trim(surname), former_surnames }
+}
+
+// A partner's former surnames share a cell, with any of these between them. The other commas and
+// semicolons are Chinese and Arabic.
+fn separates_surnames(c: Char) -> Bool {
+  c is ';' | ',' | '\r' | '\n' | '，' | '、' | '،' | '；' | '؛'
 }
 
 pub fn header_line() -> Text { csv_line(csv.column_names<Row>()) }

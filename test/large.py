@@ -45,7 +45,7 @@ def keys(*names):
 
 def partner(given, surname, former):
     """An invented given name is a single word, and is never unknown."""
-    return keys(surname, *re.split("[;,\r\n]", former)), keys(given)
+    return keys(surname, *re.split("[;,\r\n，、،；؛]", former)), keys(given)
 
 
 def read_register(path):
