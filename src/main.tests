@@ -789,3 +789,21 @@ test "Chinese and Arabic commas and semicolons separate former surnames" with sc
     expect run_on(lines, "find r.csv 张 kim") == CommandResult { stdout: reply }
   })
 }
+
+test "a former surname that's written twice stays with its own partner" with scenarios {
+  lines = "1,1,1950,,Müller,Roth,,Müller,Lind\n1,1,1950,,Müller,Roth;Lind;Lind,,Müller,\n"
+  replies = """
+    1 marriage between lind… and lind… in any year:
+    Volume  Page  Year  Partners
+         1     1  1950  Müller (formerly Roth) and Müller (formerly Lind)
+
+    No marriages between roth… and roth… in any year.
+
+
+    """
+
+  with_tool(() => {
+    expect run_on(lines, "desk r.csv", input: "lind lind\nroth roth\n")
+      == CommandResult { stdout: replies }
+  })
+}
