@@ -1,3 +1,4 @@
+import arrays
 import ./index { Index }
 import ./model
 import ./query { Query }
@@ -120,6 +121,38 @@ test "if nothing says that both of them had another surname, only one is given a
 test "if either way round would do, it's the way that the repeat is written" {
   expect namesakes_are_found(["Roth|Weiß", "Ott|Berg"], "roth", "berg")
   expect not namesakes_are_found(["Roth|Weiß", "Ott|Berg"], "roth", "ott")
+}
+
+type Cell = List<model.Letter> where it.size <= 3
+type Cells = List<[Cell; 2]> where 2 <= it.size <= 4
+
+// Returns each partner's former surnames, from an entry whose partners have the same name.
+fn namesakes_formers(cells: [[List<model.Letter>; 2]]) -> List<Set<Text>> {
+  lines = cells.map(pair => {
+    [one, other] = arrays.map(pair, cell => cell.map(letter => letter.name).join(";"))
+    "1,1,1950,Sam,Li,{one},Sam,Li,{other}\n"
+  })
+
+  marriage = merge(read_lines(lines.join("")))[0]
+  marriage.partners.map(each => Set.of(each.former_surnames + each.unlisted_surnames))
+}
+
+test "writing any former surname twice in its cell never changes who has which" (drawn: Cells) {
+  cells: List<[List<model.Letter>; 2]> = drawn.map(pair => [pair[0], pair[1]])
+  for line, pair in cells {
+    for side, cell in pair {
+      for letter in cell {
+        var doubled = copy cells
+        doubled[line][side].push(letter)
+        expect namesakes_formers(doubled) == namesakes_formers(cells)
+      }
+    }
+  }
+}
+
+test "a list still shows a former surname as often as the first line has it" {
+  lines = read_lines("1,1,1950,Sam,Li,Ott;Ott,Sam,Li,\n1,1,1950,Sam,Li,Ott,Sam,Li,\n")
+  expect merge(lines)[0].partners[0].former_surnames == ["Ott", "Ott"]
 }
 
 test "typing a line again, either way round, changes nothing" (line: Line, swaps: List<Bool>) {
