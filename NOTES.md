@@ -31,6 +31,8 @@
 13. Two different couples on the same page are both still found.
 14. A double quote that's used as a ditto mark never hides a marriage, or gives it another's page.
 15. A beginning that fits a word of a given name also fits that word cut short with a full stop.
+16. Which marriages are found never depends on which separator is between former surnames, or on one
+    being written twice in its cell, so long as the register is accepted.
 
 ## Other rules
 - "Roughly the year" is two years either way. A range of years is exact.

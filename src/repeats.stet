@@ -230,6 +230,12 @@ fn Gathered.add(edit self, partner: Partner) {
   }
 }
 
+// A surname counts once, however often it's written in the partner's cell.
 fn Gathered.size_with(self, partner: Partner) -> Int {
-  @all.size + partner.former_surnames.count(former => not @all.has(former))
+  var missing = Set<Str>()
+  for former in partner.former_surnames {
+    if not @all.has(former) { missing.add(former) }
+  }
+
+  @all.size + missing.size
 }
