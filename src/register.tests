@@ -319,7 +319,7 @@ type Oddity = ditto | broken_cell | blank_cell | missing_cell | ends_in_cr | end
 data OddCell { line: u8, column: u8, oddity: Oddity }
 type OddCells = List<OddCell> where it.size <= 3
 
-// Line 0 is the header, and each entry's page is its line. Two lines have a ditto in one column.
+// Line 0 is the header, and each entry's page is its line. Some lines have a ditto in one column.
 fn dittoed_register(ditto: Str, dittoed: [Int], column: Int, odd_cells: [OddCell]) -> Text {
   var text = ""
   for i in 0..=3 {
@@ -348,7 +348,8 @@ test "ditto marks never hide a marriage or give it another's page, whatever the 
   odd_cells: OddCells,
   spacing: Spacing,
 ) {
-  for dittoed in [[0, 1], [0, 3], [1, 2], [1, 3], [2, 3]] {
+  choices: List<List<Int>> = [[], [0, 1], [0, 3], [1, 2], [1, 3], [2, 3]]
+  for dittoed in choices {
     for column in 0..=10 {
       text = dittoed_register("\"{spacing.text}", dittoed, column, odd_cells)
       marriages = parse(text) catch _ { continue }
