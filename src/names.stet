@@ -18,7 +18,7 @@ pub fn key(surname: Str) -> Text {
 pub data GivenKey { text: Text, is_shortened: Bool = false }
 
 pub fn GivenKey.is_short_for(self, beginning: Str) -> Bool {
-  @is_shortened and beginning.starts_with(@text.trim_suffix(end_mark))
+  @is_shortened and beginning.bytes.starts_with(@text.bytes[..@text.size - end_mark.size])
 }
 
 // A given name has a key for each word that has letters, and one for all its words run together.

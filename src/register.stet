@@ -17,8 +17,6 @@ pub data Marriage { volume: Number, page: Number, year: Year, partners: [Partner
 type Surname = Text
   where not unicode.trim(it).is_empty(), "can't be blank (write ? if it's unknown)"
 
-const line_breaks = ascii_set("\r\n")
-
 // One line of the file.
 data Row {
   volume: Number,
@@ -106,7 +104,7 @@ pub fn parse(text: Str) -> List<Marriage> {
 // Two stray quotes, such as ditto marks, can be valid CSV for a cell that holds all that's between
 // them. A real note may have several lines too, so this counts the lines that look like entries.
 fn refuse_joined_lines(lines: [Str], first: Size, cells: [Text], columns: Size, allowed: Size) {
-  last = first + cells.sum(cell => cell.count("\n"))
+  last = first + cells.sum(cell => cell.bytes.count(byte => byte == '\n'))
   if last == first { return }
 
   entries = lines[first - 1..last].count(line => looks_like_an_entry(line, columns))
@@ -131,9 +129,12 @@ fn ditto_in_cells(cells: [Text], line: Int) -> Ditto? {
 }
 
 fn may_swallow_a_line(cell: Str) -> Bool {
-  line_end = cell.find_in(line_breaks) else return false
-  first_line = unicode.trim(cell[..line_end])
-  first_line.is_empty() or first_line.starts_with(",")
+  for c in cell.chars {
+    if c is '\r' | '\n' { return true }
+    if not c.is_space() { return c == ',' and (cell.has('\r') or cell.has('\n')) }
+  }
+
+  false
 }
 
 // A spreadsheet quotes a ditto mark properly, so that it's read as a surname with no letters.
@@ -170,13 +171,20 @@ spec fn is_from(marriage: Marriage, row: Row) -> Bool {
 }
 
 fn partner(given_name: Str, surname: Str, former_cell: Str) -> Partner {
-  var former_surnames = List<Text>()
-  for part in unicode.split_where(former_cell, separates_surnames) {
-    former = unicode.trim(part)
-    if not former.is_empty() { former_surnames.push(former) }
+  former_surnames = surnames_in(former_cell)
+  Partner { given_name: unicode.trim(given_name), surname: unicode.trim(surname), former_surnames }
+}
+
+fn surnames_in(cell: Str) -> List<Text> {
+  if cell.is_empty() { return [] }  // Most are, and splitting one would allocate.
+
+  var surnames = List<Text>()
+  for part in unicode.split_where(cell, separates_surnames) {
+    surname = unicode.trim(part)
+    if not surname.is_empty() { surnames.push(surname) }
   }
 
-  Partner { given_name: unicode.trim(given_name), surname: unicode.trim(surname), former_surnames }
+  surnames
 }
 
 // A partner's former surnames share a cell, with any of these between them. The other commas and

@@ -232,10 +232,8 @@ fn Gathered.add(edit self, partner: Partner) {
 
 // A surname counts once, however often it's written in the partner's cell.
 fn Gathered.size_with(self, partner: Partner) -> Int {
-  var missing = Set<Str>()
-  for former in partner.former_surnames {
-    if not @all.has(former) { missing.add(former) }
-  }
-
-  @all.size + missing.size
+  formers = partner.former_surnames
+  missing = formers.count(former => not @all.has(former))
+  if missing < 2 { return @all.size + missing }  // That's usual, and saves making a set.
+  @all.size + Set.of(formers).count(former => not @all.has(former))
 }

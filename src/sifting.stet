@@ -83,7 +83,8 @@ fn Index.is_couple(self, place: u32, one: Pattern, other: Pattern) -> Bool {
 // Which of a marriage's two partners is meant.
 type Side = Int where 0 <= it <= 1
 
-fn Index.is_sought(self, place: u32, side: Side, pattern: Pattern) -> Bool {
+// A call would cost about as much as the work, and this runs up to four times for each marriage.
+inline fn Index.is_sought(self, place: u32, side: Side, pattern: Pattern) -> Bool {
   proved require place < @marriages.size and @is_right(pattern)
   claim result == fit.is_sought(@marriages[place].partners[side], pattern.sought)
 
