@@ -1,7 +1,7 @@
 // What it means for a marriage to fit a search, as rules 1, 2 and 10 of NOTES.md put it. The claims
 // hold the index to this. The program never runs it, and it shares only `names.key` and
 // `names.given_keys` with the code.
-import ./names
+import ./names { GivenKey }
 import ./query { Part, Sought, Years }
 import ./register { Marriage, Partner }
 
@@ -36,12 +36,18 @@ pub spec fn has_given_name(partner: Partner, beginning: [u8]) -> Bool {
   any key in names.given_keys(partner.given_name) { key.text.bytes.starts_with(beginning) }
 }
 
-// The beginning starts with all the letters of a shortened word.
 pub spec fn is_shortened_from(partner: Partner, beginning: [u8]) -> Bool {
   opaque
-  any key in names.given_keys(partner.given_name) {
-    key.is_shortened and beginning.starts_with(key.text.bytes[..key.text.size - 1])
-  }
+  any key in names.given_keys(partner.given_name) { is_short_for(key, beginning) }
+}
+
+// The word is shortened, and the beginning starts with its letters: all of its key but the end
+// mark.
+pub spec fn is_short_for(key: GivenKey, beginning: [u8]) -> Bool {
+  opaque
+  key.is_shortened
+    and key.text.size > 0
+    and beginning.starts_with(key.text.bytes[..key.text.size - 1])
 }
 
 pub spec fn count_fitting(marriages: [Marriage], one: Sought, other: Sought, years: Years?) -> Int {

@@ -4,6 +4,7 @@
 // "li" fits both Li and Lind, and "li$" fits only Li.
 import text_search
 import unicode
+import ./fit
 
 pub const end_mark = "$"
 
@@ -18,6 +19,8 @@ pub fn key(surname: Str) -> Text {
 pub data GivenKey { text: Text, is_shortened: Bool = false }
 
 pub fn GivenKey.is_short_for(self, beginning: Str) -> Bool {
+  claim result == fit.is_short_for(self, beginning)
+
   @is_shortened and beginning.bytes.starts_with(@text.bytes[..@text.size - end_mark.size])
 }
 

@@ -98,6 +98,8 @@ inline fn Index.is_sought(self, place: u32, side: Side, pattern: Pattern) -> Boo
 
   given_keys = @given_keys[partner.given_name]
   given = pattern.sought.given
+  prove given_keys.any(key => key.text.starts_with(given)) == fit.has_given_name(person, given)
+  prove given_keys.any(key => fit.is_short_for(key, given)) == fit.is_shortened_from(person, given)
   partner.surnames.any(id => pattern.surnames.start <= id < pattern.surnames.end)
     and (given_keys.is_empty()
       or given_keys.any(key => key.text.starts_with(given) or key.is_short_for(given)))

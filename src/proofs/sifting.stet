@@ -67,6 +67,20 @@ spec fn rest_is_unknown(partner: Partner, part: Part, asked: Sought) -> Bool {
   part is :given_name and (fit.is_unknown(partner) or fit.is_shortened_from(partner, asked.given))
 }
 
+// One more letter only reaches the end of a shortened word if it's that word's own last letter.
+proof fn shortened_word_goes_on(key: GivenKey, beginning: Text, letter: Char) {
+  require fit.is_whole(key.text)
+  claim if fit.is_short_for(key, beginning) { fit.is_short_for(key, "{beginning}{letter}") }
+  claim if fit.is_short_for(key, "{beginning}{letter}") {
+    fit.is_short_for(key, beginning) or begins(key.text, "{beginning}{letter}")
+  }
+
+  if fit.is_short_for(key, "{beginning}{letter}") and not fit.is_short_for(key, beginning) {
+    prove begins(key.text, beginning)
+    if next_letter(key.text, beginning) is some(next) { prove next == letter }
+  }
+}
+
 // A partner is left by a letter just if they fit now, and have that letter or could have any.
 proof fn one_letter_more(index: Index, place: u32, side: Side, part: Part, asked: Sought) {
   require place < index.marriages.size
@@ -76,6 +90,15 @@ proof fn one_letter_more(index: Index, place: u32, side: Side, part: Part, asked
     fit.is_sought_after(partner, part, asked, letter)
       == (fit.is_sought(partner, asked)
         and (fit.has_next(partner, part, asked, letter) or rest_is_unknown(partner, part, asked)))
+  } by {
+    prove every key in names.given_keys(partner.given_name) {
+      (if fit.is_short_for(key, asked.given) { fit.is_short_for(key, "{asked.given}{letter}") })
+        and if fit.is_short_for(key, "{asked.given}{letter}") {
+          fit.is_short_for(key, asked.given) or begins(key.text, "{asked.given}{letter}")
+        }
+    } by {
+      shortened_word_goes_on(key, asked.given, letter)
+    }
   }
 }
 
