@@ -236,3 +236,18 @@ pub proof fn a_given_name_stays_with_its_surname(
 
   claim not fits(marriage, one, other, years) and not fits(marriage, other, one, years)
 }
+
+// The register has `word` cut short. Whatever would have fitted the word still fits the partner.
+pub proof fn cutting_a_word_short_loses_nobody(
+  partner: Partner,
+  cut: GivenKey,
+  word: GivenKey,
+  beginning: [u8],
+) {
+  require names.given_keys(partner.given_name).has(cut), cut.is_shortened, is_whole(cut.text)
+  require word.text.size >= cut.text.size
+  require word.text.bytes.starts_with(cut.text.bytes[..cut.text.size - 1])
+  claim if word.text.bytes.starts_with(beginning) or is_short_for(word, beginning) {
+    may_have_given_name(partner, beginning)
+  }
+}
