@@ -4,6 +4,7 @@ import collections
 import csv
 import functools
 import os
+import pathlib
 import re
 import subprocess
 import unicodedata
@@ -144,6 +145,25 @@ def check_one_page():
     assert by_one_partner.startswith("No marriages"), by_one_partner
 
 
+def check_initials_and_dittos():
+    """A quarter of a million given names are an initial, and then the very last line has a ditto."""
+    text = "volume,page,year,given_1,surname_1,former_1,given_2,surname_2,former_2\n" + "".join(
+        f"1,{i + 1},1950,{('A.', 'Ada', 'Anna', 'Eva')[i % 4]},Roth,李，张,,Kim,\n"
+        for i in range(1_000_000)
+    )
+    path = pathlib.Path("initials.csv")
+    path.write_text(text, encoding="utf-8")
+    reply = desk(path, "张$+a kim$\n").splitlines()
+    assert reply[0].startswith("750,000 marriages"), reply
+    assert reply[3] == "  +a$ 250,000  +ad 500,000  +an 500,000", reply
+
+    for last_line, word in [('2,1,1950,,〃,,,Li,', "ditto"), ('2,1,1950,",\n",Li,,,Li,', "quote")]:
+        path.write_text(text + last_line, encoding="utf-8")
+        run = subprocess.run([PROGRAM, "find", path, "-", "-"], capture_output=True, text=True)
+        assert (run.returncode, run.stdout) == (2, ""), run
+        assert word in run.stderr and "line 1000002" in run.stderr, run
+
+
 def main():
     with open("register.csv", "wb") as file:
         subprocess.run([PROGRAM, "invent", "1000000"], stdout=file, check=True)
@@ -164,6 +184,7 @@ def main():
     write_with_repeats("repeats.csv")
     assert desk("repeats.csv", typed) == printed
     check_one_page()
+    check_initials_and_dittos()
 
 
 main()
