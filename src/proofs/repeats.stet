@@ -135,6 +135,8 @@ pub proof fn whatever_fits_a_line_fits_its_marriage(
   claim if fit.fits(lines[place], one, other, years) { fit.fits(marriage, one, other, years) }
 
   ([a, b], [c, d]) = (marriage.partners, lines[place].partners)
+
+  // Either of the marriage's partners may stand for either of the line's.
   keeps_fitting(a, c, one, other)
   keeps_fitting(a, d, one, other)
   keeps_fitting(b, c, one, other)
