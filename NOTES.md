@@ -1,12 +1,12 @@
 # Notes
 
 ## Open questions
-- Lines that repeat an entry needn't agree on former surnames, and the ticket only says which line is
-  shown. Rules 1 and 7 still hold, so those of every line find the marriage. The clerk may then see a
-  marriage listed without the former surname that found it. Should a list show that one too?
-- If both partners have the very same given name and surname, a repeat doesn't say which is which, so
-  its former surnames are placed by a guess (see below). Each line is still found by its own names.
-  But a wrong guess can miss, or wrongly find, a search for former surnames from two different lines.
+- Rule 14 is only kept for a ditto mark that's alone in its cell, in a row with no cell too many. The
+  ticket asks for just one new refusal, and these two get past it. Should they be refused too?
+  - A bare ditto that has more after it, as in `" Maria` or `";Roth`, looks like any quoted name. If a
+    later ditto closes it, and one of the joined lines doesn't look like an entry, a line is swallowed.
+  - Two bare dittos on one line are read as one cell. That's refused as a short row, unless an
+    unquoted comma makes up the number, as in `1,2,1950,",",Ott, Weiß,Otto,Nowak,`.
 
 ## Rules that must always hold
 1. If one partner's surname starts with one beginning, the other's starts with the other, and the
@@ -72,10 +72,12 @@
   either order. A partner is the same if the given name and the present surname are written exactly
   alike, apart from spaces around them. A list shows the first of those lines, in that line's place.
 - A partner has the former surnames of all those lines, for a search and for both questions. So one
-  partner's from one line and the other's from another find the marriage together.
+  partner's from one line and the other's from another find the marriage together. A list may then
+  show a marriage without the former surname that found it.
 - If both partners have the same name, a repeat is taken whichever way round adds fewer former
   surnames to the earlier lines', as they're spelled. If that's a tie, it's the way that makes fewer
-  pairs of the two partners' surnames, and then the way that it's written.
+  pairs of the two partners' surnames, and then the way that it's written. A surname that's written
+  twice in a cell counts once, though a list shows it twice.
 - A register needn't end with a line break, since spreadsheets write such files. So rule 6 can't
   cover a file that's cut between lines, or inside its last cell.
 - A quoted cell may have several lines. But the register is refused if quotes, such as two ditto

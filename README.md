@@ -81,7 +81,8 @@ former surnames of all of them find the marriage, even one that the first line d
   cell, can't be noticed, and what's left of it is searched.
 - A register is refused if a quoted cell has a line break and begins, spaces aside, with a comma or a
   line break, since that's how a bare ditto mark (") swallows the lines after it. So a real note
-  that starts with a blank line is refused too.
+  that starts with a blank line is refused too. A bare ditto can still go unnoticed if there's more
+  after it in its cell, as in `" Maria`, or if its row has a cell too many (see NOTES.md).
 - A present or former surname that's only the ditto marks " “ ” „ or 〃 is refused, with its column and
   line. Other dittos, such as "do.", aren't noticed, and are read as names.
 - The check for stray quotes comes before the separators of former surnames. A cell with a line
@@ -123,6 +124,8 @@ Searching:
 - **A given name counts only for its own partner,** and adding one never adds a marriage. What's
   typed before a `+` is the surname's beginning, and what's after it is the given name's. A name
   with a second `+` is refused.
+- **A shortened word loses nobody.** Any beginning that fits a word also fits a partner who has that
+  word's first letters as a shortened word. Which words count as shortened is only tested.
 - **Each marriage is listed once and counted once.** A list is held back exactly when the count is
   over the search's limit.
 - **Swapping the two names** never changes the answer.
@@ -136,7 +139,8 @@ When there are too many to list:
   of them. Asking about the other surname wouldn't have a smaller worst case.
 - **So is the given-name question.** It's asked just when no surname question is sure to shorten the
   list, and a partner has a letter to offer. It offers the next letters of the given names in the
-  list, and each count includes the marriages where that name is unknown.
+  list. Each count is just what that answer leaves, including the marriages where that name is
+  unknown, or is shortened before that letter.
 
 At the desk:
 
@@ -170,16 +174,16 @@ says what it means for a marriage to fit, and the longer proofs are in src/proof
 ## What's only tested
 
 - How case, accents and punctuation are dropped from names ("folding"), and so that a letter which
-  the desk offers means the same when it's typed. Also how a given name is split into words, and
-  which ones count as unknown.
+  the desk offers means the same when it's typed. Also how a given name is split into words, which
+  of those are shortened, and which names count as unknown.
 - That each partner's given name and former surnames are read from that partner's own cells, without
   the spaces around them.
 - How a cell becomes a number or a list of former surnames, and which registers are refused,
-  including those with stray quotes.
+  including those with stray quotes or ditto marks.
 - That `find` and the desk search with the names, year and limit that were typed. That includes
   which lines the desk takes for a letter, a `+` word or `all`, and what a lone `+` does.
-- The guess for partners with the same name, and that a list doesn't show the former surnames that
-  only a repeat has.
+- The guess for partners with the same name, and that writing a former surname twice doesn't change
+  it. Also that a list doesn't show the former surnames that only a repeat has.
 - The table's layout and its names, and the rest of what's printed: the heading with its count, "No
   marriages", and a question with its counts. Also the exit codes, and that the desk prints its
   replies.

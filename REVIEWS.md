@@ -149,3 +149,8 @@ with no warning, for a marriage that's in the file.
 15. **Should the desk say how to type an exact year?** After `li$ li$ 1950` it says "Ask for the exact
     year". But `1950` alone is refused, and after the names it's the same rough search again. Neither
     that advice nor the desk's instructions mention `1950-1950`.
+
+## 2027-01-07, after the ticket "Five ways that a recorded marriage isn't found"
+
+The three bugs above are fixed. So are gaps 1, 2, 3 and 10, the initials of gap 4, and the full stop
+of gap 13. The owner has decided that the other gaps stay as they're built.
