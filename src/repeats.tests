@@ -1,4 +1,3 @@
-import arrays
 import ./index { Index }
 import ./model
 import ./query { Query }
@@ -129,8 +128,8 @@ type Cells = List<[Cell; 2]> where 2 <= it.size <= 4
 // Returns each partner's former surnames, from an entry whose partners have the same name.
 fn namesakes_formers(cells: [[List<model.Letter>; 2]]) -> List<Set<Text>> {
   lines = cells.map(pair => {
-    [one, other] = arrays.map(pair, cell => cell.map(letter => letter.name).join(";"))
-    "1,1,1950,Sam,Li,{one},Sam,Li,{other}\n"
+    written = pair.map(cell => cell.map(letter => letter.name).join(";"))
+    "1,1,1950,Sam,Li,{written[0]},Sam,Li,{written[1]}\n"
   })
 
   marriage = merge(read_lines(lines.join("")))[0]
