@@ -28,8 +28,9 @@ Build it with `stet build -o tmp/marriages`. Then make up a register, and search
 - A word of a recorded given name that ends with a full stop is shortened, so it also fits any
   beginning that starts with its letters. `+ada` and `+ada$` find A. Roth, and `+johann` and
   `+fried` find Joh.Friedrich. A word with no full stop, such as A, isn't shortened.
-- The year is optional. `1950` means 1948 to 1952, and a range such as `1945-1955` is exact.
-  A year with fewer than four digits is refused, so the year 50 is `0050`.
+- The year is optional. `1950` means 1948 to 1952, and a range such as `1945-1955` is exact, so
+  an exact year is typed `1950-1950`. A year with fewer than four digits is refused, so the year 50
+  is `0050`.
 - Up to 20 marriages are listed. `--limit N` changes that, and `--all` lists them all.
 - It exits with 1 if `find` finds nothing, and with 2 for a mistake in the input.
 
@@ -66,28 +67,52 @@ former surnames of all of them find the marriage, even one that the first line d
 
 ## Limits
 
+Names:
+
+- A surname is matched from its very start. "berg" doesn't find van der Berg, nor "jones"
+  Smith-Jones, nor "weiss" "née Weiß", nor "mu" `?` or M?ller.
+- Other spellings of a name don't match. "th" doesn't find Þórðarson, nor "mue" Müller, and katakana
+  doesn't find hiragana.
+- `+marie-luise` doesn't find Anna Marie-Luise, since it's neither one of her words nor all of them.
+  A middle dot doesn't separate given names.
+- A shortened given name only fits names that start with its letters. Wm. doesn't fit William, and
+  N.N. is just two initials, not an unknown name.
+
+Typing:
+
+- The full-width ＋ and ＄ are dropped as punctuation, so they don't work as `+` and `$`.
+- At the desk, a space separates names, so `de vries` is two. Type `devries` for one.
+- At the desk, an arrow key adds a letter to the name that's being typed.
+
+The register:
+
+- A short year, such as 50, gets no warning. It's the year 50, so a search around 1950 misses it.
+- A former surname can't have a comma in it. "Vries, de" becomes two, Vries and de.
+- A register needn't end with a line break. A file that's cut between lines, or inside its last
+  cell, can't be noticed, and what's left of it is searched.
 - Lines only repeat an entry if each partner's given name and present surname are written exactly
   alike, apart from spaces around them. Müller, Muller and MÜLLER stay separate marriages, and so do
-  a blank given name and `?`.
+  a blank given name and `?`. Two lines that differ only in how ü is encoded are listed twice.
 - If both partners have the very same name, a repeat's former surnames are matched to them by a
   guess, which NOTES.md gives. A search for former surnames from two different lines can then be
   answered wrongly.
-- A former surname can't have a comma in it. "Vries, de" becomes two, Vries and de.
-- Other spellings of a name don't match. "th" doesn't find Þórðarson, nor "mue" Müller, and katakana
-  doesn't find hiragana.
-- A shortened given name only fits names that start with its letters. Wm. doesn't fit William, and
-  N.N. is just two initials, not an unknown name.
-- A register needn't end with a line break. A file that's cut between lines, or inside its last
-  cell, can't be noticed, and what's left of it is searched.
-- A register is refused if a quoted cell has a line break and begins, spaces aside, with a comma or a
-  line break, since that's how a bare ditto mark (") swallows the lines after it. So a real note
-  that starts with a blank line is refused too. A bare ditto can still go unnoticed if there's more
-  after it in its cell, as in `" Maria`, or if its row has a cell too many (see NOTES.md).
-- A present or former surname that's only the ditto marks " “ ” „ or 〃 is refused, with its column and
-  line. Other dittos, such as "do.", aren't noticed, and are read as names.
-- The check for stray quotes comes before the separators of former surnames. A cell with a line
-  break and many commas, beside numbers or empty quoted cells, can look like two joined entries.
-  That register is refused with its line numbers, and loads if the cell has semicolons instead.
+
+Ditto marks, of which CSV takes a bare `"` for the start of a quoted cell:
+
+- A register is refused if quotes join a line that looks like an entry to another, or to the header.
+  A real cell with a line break and many commas, beside numbers or empty quoted cells, can look like
+  that too. It loads if the cell has semicolons instead.
+- A register is also refused if a quoted cell has a line break and begins, spaces aside, with a plain
+  comma or a line break, since that's how a bare ditto swallows the lines after it. So a real note
+  that starts with a blank line is refused too.
+- A bare ditto with more after it, as in `" Maria` or `";Roth`, looks like any quoted name. If a
+  later ditto closes it, and one of the joined lines doesn't look like an entry, a line is swallowed
+  with no warning.
+- A bare ditto and the next quote on its line are read as one cell. That's refused as a short row,
+  unless other commas make up the number, as in `1,2,1950,",",Ott, Weiß,Otto,Nowak,`. That row is
+  misread with no warning.
+- A present or former surname that's only the ditto marks " “ ” „ or 〃, spaces aside, is refused with
+  its column and line. Other dittos, such as "do.", aren't noticed, and are read as names.
 
 ## How it works
 

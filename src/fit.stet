@@ -1,4 +1,4 @@
-// What it means for a marriage to fit a search, as rules 1, 2 and 10 of NOTES.md put it. The claims
+// What it means for a marriage to fit a search, as rules 1 to 3 of NOTES.md put it. The claims
 // hold the index to this. The program never runs it, and it shares only `names.key` and
 // `names.given_keys` with the code.
 import ./names { GivenKey }

@@ -73,7 +73,7 @@ fn without_separators(name: Str) -> Text {
   kept
 }
 
-// The rule about stray quotes, from the words of NOTES.md, for a row of ten cells.
+// The rule about stray quotes, from the words of README.md and NOTES.md, for a row of ten cells.
 fn joins_two_entries(row: Str) -> Bool {
   entries = row.lines().count(line => {
     numbers_or_quotes = line.split(',').filter(cell => {
@@ -184,7 +184,7 @@ table Letter | text: Str {
 
 fn Entered.surname(self) -> Text { @letters.map(letter => letter.text).join("") }
 
-// The other rule about stray quotes, from the words of NOTES.md.
+// The other rule about stray quotes, from the words of README.md.
 fn begins_like_a_ditto(cell: Str) -> Bool {
   first = cell.char_list().first_where(c => c is '\n' | '\r' or not c.is_space())
   (cell.has('\n') or cell.has('\r')) and first is some(',' | '\n' | '\r')

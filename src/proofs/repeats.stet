@@ -1,4 +1,4 @@
-// What it means for a line to repeat another, in the words of NOTES.md, and why merging is right.
+// What it means for a line to repeat another, in the words of README.md, and why merging is right.
 part of repeats
 
 spec fn have_same_name(a: Partner, b: Partner) -> Bool {
