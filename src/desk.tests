@@ -1,3 +1,4 @@
+import ./fixtures { index_of }
 import ./model
 import ./register { Marriage, Partner }
 import ./search { Question }
@@ -9,11 +10,9 @@ const entries = """
   1,4,1990,G,Lind,,H,Kim,
   """
 
-fn sample(rows: Str = entries) -> Index { Index.new(register.parse(register.header_line() + rows)) }
-
 // Returns the first line of the reply to the last of the lines, which have commas between them.
 fn after(lines: Str, rows: Str = entries) -> Text {
-  index = sample(rows)
+  index = index_of(rows)
   var desk = Desk.new(1), reply = ""
   for line in lines.split(',') {
     reply = desk.reply(index, line) catch e { "{e}" }
@@ -69,7 +68,7 @@ test "a line that makes no sense is refused" {
   expect after("li k soon").contains("isn't a year")
 
   var desk = Desk.new(1)
-  expect desk.reply(sample(), [0xfc, ' ', 'k']) fails Mistake.not_utf8
+  expect desk.reply(index_of(entries), [0xfc, ' ', 'k']) fails Mistake.not_utf8
 }
 
 // Plays a visitor who has one marriage in mind, but starts by remembering nothing of the names.

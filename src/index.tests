@@ -1,8 +1,8 @@
+import ./fixtures { index_of }
 import ./model
-import ./register
 
 fn pages(lines: Str, one: Str, other: Str) -> List<Int> {
-  index = Index.new(register.parse(register.header_line() + lines))
+  index = index_of(lines)
   query = Query.new(one, other, none)
   found = index.list(query).map(place => Int(index.marriages[place].page))
   expect index.count(query) == found.size
@@ -52,7 +52,7 @@ test "the index agrees with a plain search" (entries: model.Entries) {
 }
 
 fn pages_by_given_name(lines: Str, one: Str, other: Str) -> List<Int> {
-  index = Index.new(register.parse(register.header_line() + lines))
+  index = index_of(lines)
   index.sift(Query.new(one, other, none)).map(place => Int(index.marriages[place].page))
 }
 

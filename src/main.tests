@@ -1,5 +1,6 @@
 // These tests run the real main on a simulated machine.
 import server/scenarios { CommandResult, becomes_true, run_command, start_command, write_file }
+import ./fixtures { header, header_with_note }
 import ./register { Year }
 
 const sample = """
@@ -122,7 +123,7 @@ test "a reader that goes away ends the tool with 141" with scenarios {
 
 // Runs a command on a register r.csv that has these lines below its header.
 fn run_on(lines: Str, command: Str, input: Str = "") -> CommandResult {
-  write_file("r.csv", register.header_line() + lines)
+  write_file("r.csv", header + lines)
   run_command(command, input: input)
 }
 
@@ -658,8 +659,6 @@ test "ditto marks that swallow a line are refused" with scenarios {
   })
 }
 
-fn with_notes(lines: Str) -> Text { "{register.header_line().trim()},note\n{lines}" }
-
 test "so are those in a note, though the line lacks a cell or its numbers, or follows a CR"
     with scenarios {
   lines = each(
@@ -670,7 +669,7 @@ test "so are those in a note, though the line lacks a cell or its numbers, or fo
   )
 
   with_tool(() => {
-    write_file("r.csv", with_notes(lines))
+    write_file("r.csv", header_with_note + lines)
     expect_refused(run_command("find r.csv lind li"), ["quote", "line 2"])
   })
 }
@@ -764,7 +763,7 @@ test "but not as a given name or a note, and other quoted cells are still read" 
     """
 
   with_tool(() => {
-    write_file("r.csv", with_notes(lines))
+    write_file("r.csv", header_with_note + lines)
     expect run_command("find r.csv ott+ada kim") == CommandResult { stdout: reply }
   })
 }

@@ -1,10 +1,9 @@
 import random
+import ./fixtures { header, header_with_note, read_lines }
 import ./index { Index }
 import ./names
 import ./query { Query }
 import ./search
-
-const header = "volume,page,year,given_1,surname_1,former_1,given_2,surname_2,former_2\n"
 
 fn sample() -> Marriage {
   partners = [
@@ -23,7 +22,7 @@ fn problem(text: Str) -> Text {
 test "a line is written and read back" {
   expect header_line() == header
   expect sample().line() == "12,340,1951,Ada,Müller,Roth;de Vries,\"Ben, Jr.\",O'Brien,\n"
-  expect parse(header + sample().line()) == [sample()]
+  expect read_lines(sample().line()) == [sample()]
   expect parse(header).is_empty()
 }
 
@@ -111,7 +110,7 @@ fn expect_read_as_written(marriages: [Marriage], seed: Int) {
     )
   })
 
-  columns = "{header.trim()},note".split(',').map(name => Text(name))
+  columns = header_with_note.trim().split(',').map(name => Text(name))
   text = quoted_line(columns, order) + rows.join("")
   if rows.any(row => joins_two_entries(row)) {
     expect parse(text) fails JoinedLines { .. }
@@ -204,11 +203,11 @@ test "every former surname finds its marriage, however they're separated" (enter
 
   // The check for stray quotes comes first.
   if begins_like_a_ditto(cell) {
-    expect parse(header + line) fails Ditto.opens_a_cell(2)
+    expect read_lines(line) fails Ditto.opens_a_cell(2)
     return
   }
 
-  marriages = parse(header + line)
+  marriages = read_lines(line)
   index = Index.new(marriages)
   surnames = entered.map(name => name.surname()).filter(surname => not surname.is_empty())
   for surname in surnames {
@@ -377,7 +376,7 @@ test "a cell is refused just if it has a line break, and begins with one or a co
   cell = pieces.map(piece => piece.text).join("")
   (text, line) = each(
     ("\n{header.trim()},\"{cell}\"\n", 2),
-    ("{header.trim()},note\n\n1,1,1950,A,B,\"C\nD\",E,F,,\"{cell}\"\n", 3),
+    ("{header_with_note}\n1,1,1950,A,B,\"C\nD\",E,F,,\"{cell}\"\n", 3),
     ("{header}1,1,1950,A,B,\"C\nD\",E,F,\n1,2,1950,\"{cell}\",B,,E,F,\n", 4),
   )
 
@@ -400,12 +399,12 @@ test "a quoted cell may still have several lines" {
   note = "\"torn, stained,\nand, in part, burnt\""
   entry = sample().line().trim()
   expect parse("note,{header}{note},{entry}\n") == [sample()]
-  expect parse("{header.trim()},note\n{entry},{note}\n") == [sample()]
+  expect parse("{header_with_note}{entry},{note}\n") == [sample()]
 }
 
 test "so may a note with many commas, or one among many columns of numbers" {
   entry = sample().line().trim()
-  expect parse("{header.trim()},note\n{entry},\"torn\n{"and, ".repeat(20)}\"\n") == [sample()]
+  expect parse("{header_with_note}{entry},\"torn\n{"and, ".repeat(20)}\"\n") == [sample()]
   expect parse("{header.trim()},note{",".repeat(12)}\n{entry},\"a\nb\"{",7".repeat(12)}\n")
     == [sample()]
 }
@@ -450,7 +449,7 @@ type Marks = List<Mark> where 1 <= it.size <= 4
 
 // The second entry starts on line 4, and has that cell in place of its own.
 fn register_with(column: Str, cell: Str) -> Text {
-  columns = "{header.trim()},note".split(',').list()
+  columns = header_with_note.trim().split(',').list()
   var cells = "1,2,1950,A,B,C,D,E,F,G".split(',').map(each => Text(each))
   cells[columns.find(column) else panic("no such column")] = cell
   "{columns.join(",")}\n1,1,1950,A,B,C,D,E,F,\"G\nH\"\n{csv_line(cells)}"

@@ -1,7 +1,7 @@
+import ./fixtures { read_lines }
 import ./index { Index }
 import ./model
 import ./query { Query }
-import ./register
 import ./search
 
 // There's so little to choose from that lines often repeat. The first two have the same hash.
@@ -40,8 +40,6 @@ fn as_listed(take marriage: Marriage) -> Marriage {
   for edit partner in marriage.partners { partner.unlisted_surnames = [] }
   marriage
 }
-
-fn read_lines(text: Str) -> List<Marriage> { register.parse(register.header_line() + text) }
 
 const beginnings: List<Text> = ["", "a$", "aa", "b", "ba", "bb", "bc", "ba+a", "bb+b"]
 

@@ -1,3 +1,4 @@
+import ./fixtures { index_of }
 import ./query { parse_years }
 import ./register { Marriage, Year }
 
@@ -9,7 +10,7 @@ const entries = """
   """
 
 fn reported(one: Str, other: Str, years: Str?, limit: Size, rows: Str = entries) -> Text {
-  index = Index.new(register.parse(register.header_line() + rows))
+  index = index_of(rows)
   query = Query.new(one, other, if years is some(typed) { parse_years(typed) } else { none })
   text(index, query, search.answer(index, query, limit))
 }

@@ -1,11 +1,12 @@
+import ./fixtures { index_of }
 import ./model
 import ./query { Years }
 import ./register { Marriage, Partner }
 
 // Each couple is two surnames with a space between them.
-fn index_of(couples: [Str]) -> Index {
+fn index_of_couples(couples: [Str]) -> Index {
   lines = couples.map(couple => "1,1,1950,A,{couple.replace(" ", ",,B,")},\n")
-  Index.new(register.parse(register.header_line() + lines.join("")))
+  index_of(lines.join(""))
 }
 
 fn question_for(index: Index, one: Str, other: Str) -> Question? {
@@ -14,7 +15,7 @@ fn question_for(index: Index, one: Str, other: Str) -> Question? {
 }
 
 test "a list is only too long when it's over the limit" {
-  index = index_of(["Li Kim", "Li Kim", "Li Kim"])
+  index = index_of_couples(["Li Kim", "Li Kim", "Li Kim"])
   query = Query.new("l", "k", none)
   expect answer(index, query, 3) == :listed([0, 1, 2])
   expect answer(index, query, none) == :listed([0, 1, 2])
@@ -23,7 +24,7 @@ test "a list is only too long when it's over the limit" {
 
 test "the smallest worst case wins, and not the most answers" {
   // After "a" there are three answers, which leave 4, 1 and 1. After "z" they leave 3 and 3.
-  index = index_of(["Ab Za", "Ab Za", "Ab Za", "Ab Zb", "Ac Zb", "Ad Zb"])
+  index = index_of_couples(["Ab Za", "Ab Za", "Ab Za", "Ab Zb", "Ac Zb", "Ad Zb"])
   choices = [Choice { letter: 'a', count: 3 }, Choice { letter: 'b', count: 3 }]
   expect question_for(index, "a", "z") == Question {
     part: :surname,
@@ -34,16 +35,16 @@ test "the smallest worst case wins, and not the most answers" {
 }
 
 test "a tie goes to the beginning that's first in the alphabet" {
-  expect question_for(index_of(["Za Aa", "Zb Ab"]), "z", "a")?.asked.surname == "a"
+  expect question_for(index_of_couples(["Za Aa", "Zb Ab"]), "z", "a")?.asked.surname == "a"
 }
 
 test "that the name ends there is an answer" {
   choices = [Choice { letter: '$', count: 1 }, Choice { letter: 'n', count: 1 }]
-  expect question_for(index_of(["Li Kim", "Lin Kim"]), "li", "ki")?.choices == choices
+  expect question_for(index_of_couples(["Li Kim", "Lin Kim"]), "li", "ki")?.choices == choices
 }
 
 test "nothing is asked about a whole name" {
-  index = index_of(["Li Kim", "Li Kim"])
+  index = index_of_couples(["Li Kim", "Li Kim"])
   expect question_for(index, "kim$", "l")?.asked.surname == "l"
   expect question_for(index, "kim$", "li$") is none
 }
