@@ -123,7 +123,11 @@ fn expect_found_by_answering(
 
 type Limit = Int where 0 <= it <= 3
 
-test "truthful answers lead to any marriage" (drawn: model.Entries, limit: Limit, pick: u8) {
+test "truthful answers about surnames lead to any marriage" (
+  drawn: model.Entries,
+  limit: Limit,
+  pick: u8,
+) {
   set_time_limit(120s)
   marriages = model.marriages_of(drawn, each(model.Alphabet.all))
   for wanted in marriages {
@@ -160,7 +164,10 @@ fn expect_kept_by_answering(marriages: [Marriage], wanted: Marriage, pick: Size)
     == left.map(each => "{each.page}")
 }
 
-test "so do answers about given names" (drawn: model.NamedEntries, pick: u8) {
+test "truthful answers about given names lead to any marriage" (
+  drawn: model.NamedEntries,
+  pick: u8,
+) {
   set_time_limit(120s)
   marriages = model.named_marriages_of(drawn, each(model.Alphabet.all))
   for wanted in marriages { expect_kept_by_answering(marriages, wanted, pick) }
@@ -183,11 +190,11 @@ test "any surname can be spelled out at the desk" (surname: Text) {
   expect_can_be_spelled_out(surname)
 }
 
-test "so can one in which dropping an accent lets two letters join" {
+test "a surname can be spelled out, though dropping an accent lets two of its letters join" {
   expect_can_be_spelled_out(each("\u{1100}\u{301}\u{1161}", "ক\u{9c7}\u{301}\u{9be}"))
 }
 
-test "any given name can be spelled out too" (given_name: Text, pick: u8) {
+test "any given name can be spelled out at the desk" (given_name: Text, pick: u8) {
   partners = [Partner { given_name, surname: "Li" }, Partner { given_name: "", surname: "Kim" }]
   index = Index.new([Marriage { volume: 1, page: 1, year: 1950, partners }])
   var desk = Desk.new(0), spelled = ""

@@ -10,7 +10,7 @@ type Words = List<Word> where it.size <= 12
 
 fn spelled(word: [Letter]) -> Text { word.map(letter => "{letter.char}").join("") }
 
-test "the entries, worked by hand" {
+test "a dictionary's entries match those worked out by hand" {
   dictionary = Dictionary.new(["lind$", "meyer$", "li$", "link$", "li$"])
   expect dictionary.entries == ["", "li", "li$", "lin", "lind$", "link$", "meyer$"]
   expect dictionary.parents == [0, 0, 1, 1, 3, 3, 0]

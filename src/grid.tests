@@ -11,7 +11,7 @@ fn expect_plain_answers(grid: Grid, points: [Point], xs: Span, ys: Span) {
 
 fn between(a: Size, b: Size) -> Span { Span { start: min(a, b), end: max(a, b) } }
 
-test "the levels, worked by hand" {
+test "a grid's levels match those worked out by hand" {
   points = [3, 0, 2, 1].map(y => Point { x: 7, y: u32(y), label: u32(10 + y) })
   grid = Grid.new(points)
 
@@ -20,11 +20,15 @@ test "the levels, worked by hand" {
   expect grid.labels == [10, 12, 11, 13]
 }
 
-test "any points and any rectangle" (points: List<Point>, xs: Span, ys: Span) {
+test "a grid counts and lists any points in any rectangle" (
+  points: List<Point>,
+  xs: Span,
+  ys: Span,
+) {
   expect_plain_answers(Grid.new(points), points, xs, ys)
 }
 
-test "many bands at once, some empty and some above every point" (
+test "many bands are counted at once, some empty and some above every point" (
   places: List<(Bool, u8)>,
   cuts: List<u16>,
 ) {
@@ -39,7 +43,9 @@ test "many bands at once, some empty and some above every point" (
 
 type Small = u32 where it <= 4
 
-test "every rectangle of a small, crowded grid" (places: List<(Small, Small)>) {
+test "every rectangle of a small, crowded grid is counted and listed" (
+  places: List<(Small, Small)>,
+) {
   points = List.filled_by(places.size, i => Point { x: places[i].0, y: places[i].1, label: u32(i) })
   grid = Grid.new(points)
   for left in 0..=5 {
@@ -53,7 +59,7 @@ test "every rectangle of a small, crowded grid" (places: List<(Small, Small)>) {
   }
 }
 
-test "a grid whose levels fill many blocks" {
+test "points are counted and listed in a grid whose levels fill many blocks" {
   side = each(1, 2, 255, 256, 257, 70_000)
   var rng = random.new(side)
   points = List.filled_by(2000, i => {
@@ -68,7 +74,7 @@ test "a grid whose levels fill many blocks" {
   }
 }
 
-test "the far corner of the largest grid" {
+test "a point in the far corner of the largest grid is counted and listed" {
   last = u32.max_value()
   points = [Point { x: last, y: last, label: 1 }, Point { x: 0, y: 0, label: 2 }]
   span = each(between(0, 1 << 32), between(last, 1 << 32), between(0, last), between(1, last))

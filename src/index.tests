@@ -71,7 +71,7 @@ test "a given beginning fits any word or all the words, and a name that's unknow
   expect pages_by_given_name(lines, "roth+{each("ria", "ann$", "mariaa", "$")}", "kim") == [2, 3]
 }
 
-test "with given names too, the index agrees with a plain search" (
+test "with given names, the index agrees with a plain search" (
   entries: model.NamedEntries,
   which: model.YearsIndex,
 ) {

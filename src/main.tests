@@ -142,7 +142,7 @@ test "a former surname after a comma is found" with scenarios {
   })
 }
 
-test "so is one after a line break, or any mix of separators" with scenarios {
+test "a former surname is found after a line break, or any mix of separators" with scenarios {
   lines = "2,1,1951,Carl,Kim,,Eva,Lind,\"Roth\nWeiß\"\n"
     + "2,2,1951,Dan,Kim,,Ina,Lind,\"Ott,Roth; ,\r\nWeber ,Weiß,\"\n"
     + "2,3,1951,Ed,Kim,,Jo,Lind,Roth;Weiß\n"
@@ -160,7 +160,8 @@ test "so is one after a line break, or any mix of separators" with scenarios {
   })
 }
 
-test "nothing else separates surnames, and only former ones are split" with scenarios {
+test "a present surname is never split, nor a former one at a slash, hyphen or space"
+    with scenarios {
   lines = """
     4,1,1950,"Ada, Wilma","Roth, Weiß",,Ben,Kim,
     4,2,1950,Eva,Lind,Roth/Weiß;Ott-Weiß;von Weiß,Carl,Kim,
@@ -212,7 +213,7 @@ test "find refuses a short year" with scenarios {
   })
 }
 
-test "so does the desk, and its question stays open" with scenarios {
+test "the desk refuses a short year, and its question stays open" with scenarios {
   lines = roth_and_weiss + "1,2,1951,Eva,Weber,,Carl,Kim,\n"
   replies = """
     2 marriages between kim… and we… from 1948 to 1952. That's too many to list.
@@ -397,7 +398,7 @@ test "a partner with nothing typed is the other partner in both questions" with 
   })
 }
 
-test "at the desk, + answers the given-name question and a letter the other" with scenarios {
+test "at the desk, + answers about a given name, and a letter about a surname" with scenarios {
   lines = """
     5,1,1950,Ada,Roth,,Ben,Kim,
     5,2,1950,Adam,Roth,,Ben,Kim,
@@ -442,7 +443,8 @@ test "at the desk, + answers the given-name question and a letter the other" wit
   })
 }
 
-test "with no given-name question, + is refused and the other stays open" with scenarios {
+test "with no given-name question, + is refused and the surname question stays open"
+    with scenarios {
   replies = """
     3 marriages between li… and li… (given ada…) in any year. That's too many to list.
     Ask: which letter comes next in the surname of li…? That leaves at most 2.
@@ -535,7 +537,7 @@ test "names that aren't written exactly alike are different marriages" with scen
   })
 }
 
-test "so is the same couple in another volume, page or year" with scenarios {
+test "the same couple in another volume, page or year is another marriage" with scenarios {
   lines = """
     4,1,1950,Ada,Roth,,Ben,Kim,
     4,2,1950,Ada,Roth,,Ben,Kim,
@@ -559,7 +561,7 @@ test "so is the same couple in another volume, page or year" with scenarios {
   })
 }
 
-test "zeros, spaces, former surnames and other columns needn't agree" with scenarios {
+test "a repeat's zeros, spaces, former surnames and other columns may differ" with scenarios {
   file = """
     volume,page,year,given_1,surname_1,former_1,given_2,surname_2,former_2,card
     7,12,1950,Ada,Lind,Weiß,Ben,Kim,,L 301
@@ -659,7 +661,7 @@ test "ditto marks that swallow a line are refused" with scenarios {
   })
 }
 
-test "so are those in a note, though the line lacks a cell or its numbers, or follows a CR"
+test "dittos in notes are refused, even if the swallowed line is incomplete or follows a CR"
     with scenarios {
   lines = each(
     "1,1,1950,Ada,Roth,,Ben,Kim,,\"\n1,2,1950,Eva,Lind,,Carl,Li,\"\n",
@@ -751,7 +753,7 @@ test "a ditto mark is refused as a surname" with scenarios {
   })
 }
 
-test "but not as a given name or a note, and other quoted cells are still read" with scenarios {
+test "a quoted ditto is read as a given name or a note, as other quoted cells are" with scenarios {
   lines = "1,1,1950,Ada,Roth,\", Ott\",Ben,Kim,,\"torn,\nand burnt,\n\"\n"
     + "1,2,1950,\"\"\"\",Roth,\"Ott\nWeiß\",Carl,Kim,,\"\"\"\"\n"
   reply = """

@@ -89,7 +89,7 @@ const awkward =
   "aİßΣŉи가はنन-\u{200d}\u{301}\u{306}\u{345}\u{5b8}\u{653}\u{93c}\u{94d}\u{9be}\u{9c7}"
     + "\u{1100}\u{1161}\u{11a8}\u{3099}\u{ff9e}"
 
-test "so can every beginning of a key, whichever letters meet in it" {
+test "every beginning of a key can be typed as it's shown, whichever letters meet in it" {
   set_time_limit(120s)
   for a in awkward.chars {
     for b in awkward.chars {

@@ -55,6 +55,9 @@ test "every couple with up to three of the surnames each is counted once" {
 type KeyIndex = Int where 0 <= it < 7
 type Surnames = List<KeyIndex> where 1 <= it.size <= 9
 
-test "so is one with more surnames, repeated and in any order" (first: Surnames, second: Surnames) {
+test "a couple with many surnames, repeated and in any order, is counted once" (
+  first: Surnames,
+  second: Surnames,
+) {
   expect_counted_once(Dictionary.new(keys), first.map(i => keys[i]), second.map(i => keys[i]))
 }

@@ -12,7 +12,7 @@ test "what isn't a year or a range is refused" {
   expect parse_years(typed) fails BadYears { .. }
 }
 
-test "so is the year 0, or a range that runs backward, with all four digits" {
+test "the year 0, or a range that runs backward, is refused even with all four digits" {
   expect parse_years(each("0000", "0000-1950", "1950-0055")) fails BadYears { .. }
 }
 

@@ -26,7 +26,7 @@ test "a line is written and read back" {
   expect parse(header).is_empty()
 }
 
-test "a spreadsheet's file, with other columns and stray spaces" {
+test "a spreadsheet's file is read, with other columns and stray spaces" {
   text = "\u{feff}note,year,page,volume,given_2,surname_2,former_2,given_1,surname_1,former_1\r\n"
     + "torn,1951,340,12,\"Ben, Jr.\",O'Brien, , Ada , Müller ,Roth; de Vries;\r\n\r\n"
   expect parse(text) == [sample()]
@@ -132,7 +132,7 @@ test "any entries are read as written, with the columns in any order" (
 }
 
 // Drawn names seldom come near the rule, so these have two lines that are on either side of it.
-test "so are names with many commas, unless two of their lines look like entries" (seed: Int) {
+test "a name with many commas is read, unless two of its lines look like entries" (seed: Int) {
   set_time_limit(120s)
   cell = each("7", " 1.5 ", "\"", "")
   for commas in 0..=10 {
@@ -388,21 +388,21 @@ test "a cell is refused just if it has a line break, and begins with one or a co
     }
 }
 
-test "the first such cell is reported, unless something else is wrong anywhere in the file" {
+test "the first cell that a ditto may open is reported, unless something else is wrong in the file" {
   text = header + "1,1,1950,\"\nA\",B,,C,D,\n".repeat(2)
   expect parse(text) fails Ditto.opens_a_cell(2)
   expect problem("{text}1,x,1950,A,B,,C,D,\n") == "page: must be a whole number, on line 6"
   expect problem("\"\n\",volume\n") == "the first line has no column named page"
 }
 
-test "a quoted cell may still have several lines" {
+test "a quoted cell may have several lines" {
   note = "\"torn, stained,\nand, in part, burnt\""
   entry = sample().line().trim()
   expect parse("note,{header}{note},{entry}\n") == [sample()]
   expect parse("{header_with_note}{entry},{note}\n") == [sample()]
 }
 
-test "so may a note with many commas, or one among many columns of numbers" {
+test "a note of several lines may have many commas, or be among many columns of numbers" {
   entry = sample().line().trim()
   expect parse("{header_with_note}{entry},\"torn\n{"and, ".repeat(20)}\"\n") == [sample()]
   expect parse("{header.trim()},note{",".repeat(12)}\n{entry},\"a\nb\"{",7".repeat(12)}\n")
@@ -426,7 +426,7 @@ test "names that make two lines look like entries can't be told from stray quote
   expect problem(header + entry).contains("a quote joins lines 2 to 3")
 }
 
-test "nor can former surnames that do, though with semicolons the same ones are read" {
+test "former surnames that look like two entries are refused, but are read with a semicolon" {
   entry = "1,1,1950,Ada,Lind,\"A,B,C,D,E\nF,G,H,I,J,K,\",\"\",Kim,\"\"\n"
   expect problem(header + entry).contains("a quote joins lines 2 to 3")
   expect problem(header + entry.replace("E\nF", "E;F")) == "none"

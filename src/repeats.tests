@@ -109,13 +109,13 @@ test "partners with the same name are told apart by their former surnames" {
   expect not namesakes_are_found(formers, "weiss", "weiss")
 }
 
-test "if nothing says that both of them had another surname, only one is given any" {
+test "if nothing says that both namesakes had another surname, only one is given any" {
   formers = ["Roth|", each("|Weiß", "Weiß|"), "|Roth"]
   expect namesakes_are_found(formers, each("roth", "weiss"), "li")
   expect not namesakes_are_found(formers, "roth", each("roth", "weiss"))
 }
 
-test "if either way round would do, it's the way that the repeat is written" {
+test "if either way round would do for namesakes, a repeat is taken as it's written" {
   expect namesakes_are_found(["Roth|Weiß", "Ott|Berg"], "roth", "berg")
   expect not namesakes_are_found(["Roth|Weiß", "Ott|Berg"], "roth", "ott")
 }
@@ -147,7 +147,7 @@ test "writing any former surname twice in its cell never changes who has which" 
   }
 }
 
-test "a list still shows a former surname as often as the first line has it" {
+test "a list shows a former surname as often as the first line has it" {
   lines = read_lines("1,1,1950,Sam,Li,Ott;Ott,Sam,Li,\n1,1,1950,Sam,Li,Ott,Sam,Li,\n")
   expect merge(lines)[0].partners[0].former_surnames == ["Ott", "Ott"]
 }
@@ -169,7 +169,7 @@ test "the grids are only given up if many repeats have new surnames for both par
   expect search.answer(index, Query.new("f{count - 1}", cell, none), none) == :listed([0])
 }
 
-test "a register without repeats keeps them, however many surnames it has" {
+test "a register without repeats keeps its grids, however many surnames it has" {
   cell = List.filled_by(50, i => "F{i}").join(";")
   expect Index.new(merge(read_lines("1,1,1950,A,Li,{cell},B,Kim,{cell}\n"))).has_grids
 }

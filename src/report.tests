@@ -127,7 +127,7 @@ test "however a year is written, and whichever name it displaces, there's a warn
   expect reported(typed, name, years, 3).lines().last() == year_warning
 }
 
-test "so there is for a year that's typed as a given name" {
+test "there's a warning for a year that's typed as a given name" {
   expect reported(each("li+1950", "+1950"), each("kim", "zorn"), none, 3).lines().last()
     == year_warning
 }

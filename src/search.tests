@@ -51,14 +51,20 @@ test "nothing is asked about a whole name" {
 
 fn worst(choices: [(Char, Int)]) -> Int? { choices.map(choice => choice.1).max() }
 
-test "the question agrees with a plain search" (entries: model.Entries, which: model.YearsIndex) {
+test "by surnames alone, the questions agree with a plain search" (
+  entries: model.Entries,
+  which: model.YearsIndex,
+) {
   set_time_limit(120s)
   alphabet = each(model.Alphabet.all)
   marriages = model.marriages_of(entries, alphabet)
   expect_plain_answers(marriages, alphabet.beginnings(), model.year_choices()[which])
 }
 
-test "so does it with given names" (entries: model.NamedEntries, which: model.YearsIndex) {
+test "with given names, the questions agree with a plain search" (
+  entries: model.NamedEntries,
+  which: model.YearsIndex,
+) {
   set_time_limit(120s)
   alphabet = each(model.Alphabet.all)
   marriages = model.named_marriages_of(entries, alphabet)
@@ -66,7 +72,10 @@ test "so does it with given names" (entries: model.NamedEntries, which: model.Ye
 }
 
 // One marriage has so many surnames from its repeats that the others are left without grids too.
-test "and without the grids" (entries: model.Entries, which: model.YearsIndex) {
+test "without the grids, the questions agree with a plain search" (
+  entries: model.Entries,
+  which: model.YearsIndex,
+) {
   set_time_limit(120s)
   var marriages = model.marriages_of(entries, :ascii)
   unlisted_surnames = List.filled_by(40, i => "B{"C".repeat(i % 3)}")
