@@ -3,6 +3,8 @@ import server/scenarios { CommandResult, becomes_true, run_command, start_comman
 import ./fixtures { header, header_with_note }
 import ./register { Year }
 
+// Helpers
+
 const sample = """
   volume,page,year,given_1,surname_1,former_1,given_2,surname_2,former_2
   7,15,1961,Eva,Schulz,,"Ida, Jr.",Schulz,Murphy;Roth
@@ -10,6 +12,33 @@ const sample = """
   3,205,1950,Carl,Li,,Dora,Kim,
 
   """
+
+const roth_and_weiss = "1,1,1950,Ada,Lind,\"Roth, Weiß\",Ben,Kim,\n"
+
+fn with_tool(scene: fn()) {
+  scenarios.run(main, autostart: false, files: [("r", sample)], scene)
+}
+
+// Runs a command on a register r.csv that has these lines below its header.
+fn run_on(lines: Str, command: Str, input: Str = "") -> CommandResult {
+  write_file("r.csv", header + lines)
+  run_command(command, input: input)
+}
+
+fn refusal(message: Str) -> CommandResult {
+  CommandResult { exit_code: 2, stderr: "marriages: {message}\n" }
+}
+
+fn bad_year(typed: Str) -> CommandResult {
+  refusal("\"{typed}\" isn't a year such as 1950, or a range such as 1945-1955")
+}
+
+fn expect_refused(outcome: CommandResult, words: [Str]) {
+  expect outcome.exit_code == 2 and outcome.stdout.is_empty()
+  for word in words { expect outcome.stderr.contains(word) }
+}
+
+// The commands
 
 const both_listed = """
   2 marriages between mu… and sch… in any year:
@@ -32,14 +61,6 @@ const question = """
     mul 1  mur 1
 
   """
-
-fn with_tool(scene: fn()) {
-  scenarios.run(main, autostart: false, files: [("r", sample)], scene)
-}
-
-fn refusal(message: Str) -> CommandResult {
-  CommandResult { exit_code: 2, stderr: "marriages: {message}\n" }
-}
 
 test "find lists volumes and pages, whichever name is first" with scenarios {
   with_tool(() => {
@@ -121,13 +142,7 @@ test "a reader that goes away ends the tool with 141" with scenarios {
   })
 }
 
-// Runs a command on a register r.csv that has these lines below its header.
-fn run_on(lines: Str, command: Str, input: Str = "") -> CommandResult {
-  write_file("r.csv", header + lines)
-  run_command(command, input: input)
-}
-
-const roth_and_weiss = "1,1,1950,Ada,Lind,\"Roth, Weiß\",Ben,Kim,\n"
+// Former surnames
 
 test "a former surname after a comma is found" with scenarios {
   listed = """
@@ -157,6 +172,27 @@ test "a former surname is found after a line break, or any mix of separators" wi
 
   with_tool(() => {
     expect run_on(lines, "find r.csv kim we 1950") == CommandResult { stdout: listed }
+  })
+}
+
+test "Chinese and Arabic commas and semicolons separate former surnames" with scenarios {
+  lines = """
+    1,1,1950,Mei,王,李，张,Ben,Kim,
+    1,2,1950,Lan,王,刘、陈；张,Carl,Kim,
+    1,3,1950,Eva,Lind,Roth، Ott؛张,Dan,Kim,
+
+    """
+  reply = """
+    3 marriages between kim… and 张… in any year:
+    Volume  Page  Year  Partners
+         1     1  1950  Mei 王 (formerly 李, 张) and Ben Kim
+         1     2  1950  Lan 王 (formerly 刘, 陈, 张) and Carl Kim
+         1     3  1950  Eva Lind (formerly Roth, Ott, 张) and Dan Kim
+
+    """
+
+  with_tool(() => {
+    expect run_on(lines, "find r.csv 张 kim") == CommandResult { stdout: reply }
   })
 }
 
@@ -202,9 +238,7 @@ test "a former surname of one letter is found" with scenarios {
   })
 }
 
-fn bad_year(typed: Str) -> CommandResult {
-  refusal("\"{typed}\" isn't a year such as 1950, or a range such as 1945-1955")
-}
+// Years
 
 test "find refuses a short year" with scenarios {
   with_tool(() => {
@@ -268,6 +302,8 @@ test "a marriage's year finds it if it's typed in full, and is otherwise refused
     }
   })
 }
+
+// Given names
 
 const two_adas = """
   1,1,1950,Ada,Müller,,Ben,Schmidt,
@@ -342,6 +378,42 @@ test "a given beginning fits any word, all the words or an unknown name" with sc
   })
 }
 
+test "a shortened given name fits the names that it could stand for" with scenarios {
+  lines = """
+    1,1,1950,A.,Roth,,Ben,Kim,
+    1,2,1950,A,Roth,,Ben,Kim,
+    1,3,1950,Joh.Friedrich,Roth,,Ben,Kim,
+    1,4,1950,Eva M.,Roth,,A.,Kim,
+
+    """
+  input = "roth+ada$ kim\nroth+johann kim\nroth+josef kim\nroth+fried kim\nroth+maria kim+adam\n"
+  replies = """
+    1 marriage between kim… and roth… (given ada$) in any year:
+    Volume  Page  Year  Partners
+         1     1  1950  A. Roth and Ben Kim
+
+    1 marriage between kim… and roth… (given johann…) in any year:
+    Volume  Page  Year  Partners
+         1     3  1950  Joh.Friedrich Roth and Ben Kim
+
+    No marriages between kim… and roth… (given josef…) in any year.
+
+    1 marriage between kim… and roth… (given fried…) in any year:
+    Volume  Page  Year  Partners
+         1     3  1950  Joh.Friedrich Roth and Ben Kim
+
+    1 marriage between kim… (given adam…) and roth… (given maria…) in any year:
+    Volume  Page  Year  Partners
+         1     4  1950  Eva M. Roth and A. Kim
+
+
+    """
+
+  with_tool(() => {
+    expect run_on(lines, "desk r.csv", input: input) == CommandResult { stdout: replies }
+  })
+}
+
 test "a name with a second + is refused" with scenarios {
   refused =
     refusal("\"mu+anna+maria\" has a second +, but a name takes one given name, as in mu+ada")
@@ -350,6 +422,16 @@ test "a name with a second + is refused" with scenarios {
     expect run_on(two_adas, "desk r.csv", input: "sch mu+anna+maria 1950\n") == refused
   })
 }
+
+// The given-name question
+
+const lis_and_linds = """
+  4,1,1950,Ada,Li,,Ben,Li,
+  4,2,1950,Carl,Lind,,Ada,Li,
+  4,3,1950,Ada,Lind,,Adam,Lisk,
+  4,4,1950,Eva,Li,,Ben,Lind,
+
+  """
 
 test "with both surnames whole, the clerk can ask about a given name" with scenarios {
   lines = """
@@ -374,13 +456,39 @@ test "with both surnames whole, the clerk can ask about a given name" with scena
   })
 }
 
-const lis_and_linds = """
-  4,1,1950,Ada,Li,,Ben,Li,
-  4,2,1950,Carl,Lind,,Ada,Li,
-  4,3,1950,Ada,Lind,,Adam,Lisk,
-  4,4,1950,Eva,Li,,Ben,Lind,
+test "an initial is counted in each answer that would leave it" with scenarios {
+  lines = """
+    1,1,1950,A.,Roth,,,Kim,
+    1,2,1950,Ada,Roth,,,Kim,
+    1,3,1950,Anna,Roth,,,Kim,
+    1,4,1950,Eva,Roth,,,Kim,
 
-  """
+    """
+  replies = """
+    4 marriages between kim$ and roth$ in any year. That's too many to list.
+    Both names are whole. Ask roughly which year it was, or list them with --all (at the desk, type all).
+    Or ask: which letter comes next in the given name of roth$? That leaves at most 3.
+      +a 3  +e 1
+
+    3 marriages between kim$ and roth$ (given a…) in any year. That's too many to list.
+    Both names are whole. Ask roughly which year it was, or list them with --all (at the desk, type all).
+    Or ask: which letter comes next in the given name of roth$ (given a…)? That leaves at most 2.
+      +a$ 1  +ad 2  +an 2
+    A $ means that the name ends there.
+
+    2 marriages between kim$ and roth$ (given ad…) in any year:
+    Volume  Page  Year  Partners
+         1     1  1950  A. Roth and Kim
+         1     2  1950  Ada Roth and Kim
+
+
+    """
+
+  with_tool(() => {
+    expect run_on(lines, "desk r.csv --limit 2", input: "roth$ kim$\n+a\n+ad\n")
+      == CommandResult { stdout: replies }
+  })
+}
 
 test "a partner with nothing typed is the other partner in both questions" with scenarios {
   reply = """
@@ -464,6 +572,8 @@ test "with no given-name question, + is refused and the surname question stays o
       == CommandResult { ..refusal(desk.Mistake.no_given_question.message), stdout: replies }
   })
 }
+
+// Repeated entries
 
 test "an entry that's typed three times is listed once" with scenarios {
   lines = """
@@ -648,10 +758,25 @@ test "a former surname that only a repeat has finds the marriage, for its own pa
   })
 }
 
-fn expect_refused(outcome: CommandResult, words: [Str]) {
-  expect outcome.exit_code == 2 and outcome.stdout.is_empty()
-  for word in words { expect outcome.stderr.contains(word) }
+test "a former surname that's written twice stays with its own partner" with scenarios {
+  lines = "1,1,1950,,Müller,Roth,,Müller,Lind\n1,1,1950,,Müller,Roth;Lind;Lind,,Müller,\n"
+  replies = """
+    1 marriage between lind… and lind… in any year:
+    Volume  Page  Year  Partners
+         1     1  1950  Müller (formerly Roth) and Müller (formerly Lind)
+
+    No marriages between roth… and roth… in any year.
+
+
+    """
+
+  with_tool(() => {
+    expect run_on(lines, "desk r.csv", input: "lind lind\nroth roth\n")
+      == CommandResult { stdout: replies }
+  })
 }
+
+// Ditto marks
 
 test "ditto marks that swallow a line are refused" with scenarios {
   lines = "1,2,1950,\",Berg,,Otto,Nowak,\n1,3,1950,\",Lind,\"Weiß\nVries\",Carl,Li,\n"
@@ -676,76 +801,6 @@ test "dittos in notes are refused, even if the swallowed line is incomplete or f
   })
 }
 
-test "a shortened given name fits the names that it could stand for" with scenarios {
-  lines = """
-    1,1,1950,A.,Roth,,Ben,Kim,
-    1,2,1950,A,Roth,,Ben,Kim,
-    1,3,1950,Joh.Friedrich,Roth,,Ben,Kim,
-    1,4,1950,Eva M.,Roth,,A.,Kim,
-
-    """
-  input = "roth+ada$ kim\nroth+johann kim\nroth+josef kim\nroth+fried kim\nroth+maria kim+adam\n"
-  replies = """
-    1 marriage between kim… and roth… (given ada$) in any year:
-    Volume  Page  Year  Partners
-         1     1  1950  A. Roth and Ben Kim
-
-    1 marriage between kim… and roth… (given johann…) in any year:
-    Volume  Page  Year  Partners
-         1     3  1950  Joh.Friedrich Roth and Ben Kim
-
-    No marriages between kim… and roth… (given josef…) in any year.
-
-    1 marriage between kim… and roth… (given fried…) in any year:
-    Volume  Page  Year  Partners
-         1     3  1950  Joh.Friedrich Roth and Ben Kim
-
-    1 marriage between kim… (given adam…) and roth… (given maria…) in any year:
-    Volume  Page  Year  Partners
-         1     4  1950  Eva M. Roth and A. Kim
-
-
-    """
-
-  with_tool(() => {
-    expect run_on(lines, "desk r.csv", input: input) == CommandResult { stdout: replies }
-  })
-}
-
-test "an initial is counted in each answer that would leave it" with scenarios {
-  lines = """
-    1,1,1950,A.,Roth,,,Kim,
-    1,2,1950,Ada,Roth,,,Kim,
-    1,3,1950,Anna,Roth,,,Kim,
-    1,4,1950,Eva,Roth,,,Kim,
-
-    """
-  replies = """
-    4 marriages between kim$ and roth$ in any year. That's too many to list.
-    Both names are whole. Ask roughly which year it was, or list them with --all (at the desk, type all).
-    Or ask: which letter comes next in the given name of roth$? That leaves at most 3.
-      +a 3  +e 1
-
-    3 marriages between kim$ and roth$ (given a…) in any year. That's too many to list.
-    Both names are whole. Ask roughly which year it was, or list them with --all (at the desk, type all).
-    Or ask: which letter comes next in the given name of roth$ (given a…)? That leaves at most 2.
-      +a$ 1  +ad 2  +an 2
-    A $ means that the name ends there.
-
-    2 marriages between kim$ and roth$ (given ad…) in any year:
-    Volume  Page  Year  Partners
-         1     1  1950  A. Roth and Kim
-         1     2  1950  Ada Roth and Kim
-
-
-    """
-
-  with_tool(() => {
-    expect run_on(lines, "desk r.csv --limit 2", input: "roth$ kim$\n+a\n+ad\n")
-      == CommandResult { stdout: replies }
-  })
-}
-
 test "a ditto mark is refused as a surname" with scenarios {
   lines = "1,1,1950,Ada,Roth,,Ben,Kim,\n1,2,1950,Eva,\"\"\"\",,Carl,Li,\n"
   with_tool(() => {
@@ -767,44 +822,5 @@ test "a quoted ditto is read as a given name or a note, as other quoted cells ar
   with_tool(() => {
     write_file("r.csv", header_with_note + lines)
     expect run_command("find r.csv ott+ada kim") == CommandResult { stdout: reply }
-  })
-}
-
-test "Chinese and Arabic commas and semicolons separate former surnames" with scenarios {
-  lines = """
-    1,1,1950,Mei,王,李，张,Ben,Kim,
-    1,2,1950,Lan,王,刘、陈；张,Carl,Kim,
-    1,3,1950,Eva,Lind,Roth، Ott؛张,Dan,Kim,
-
-    """
-  reply = """
-    3 marriages between kim… and 张… in any year:
-    Volume  Page  Year  Partners
-         1     1  1950  Mei 王 (formerly 李, 张) and Ben Kim
-         1     2  1950  Lan 王 (formerly 刘, 陈, 张) and Carl Kim
-         1     3  1950  Eva Lind (formerly Roth, Ott, 张) and Dan Kim
-
-    """
-
-  with_tool(() => {
-    expect run_on(lines, "find r.csv 张 kim") == CommandResult { stdout: reply }
-  })
-}
-
-test "a former surname that's written twice stays with its own partner" with scenarios {
-  lines = "1,1,1950,,Müller,Roth,,Müller,Lind\n1,1,1950,,Müller,Roth;Lind;Lind,,Müller,\n"
-  replies = """
-    1 marriage between lind… and lind… in any year:
-    Volume  Page  Year  Partners
-         1     1  1950  Müller (formerly Roth) and Müller (formerly Lind)
-
-    No marriages between roth… and roth… in any year.
-
-
-    """
-
-  with_tool(() => {
-    expect run_on(lines, "desk r.csv", input: "lind lind\nroth roth\n")
-      == CommandResult { stdout: replies }
   })
 }
