@@ -91,6 +91,26 @@ test "the limit is 20 unless it's given" with scenarios {
   })
 }
 
+test "find reads a spreadsheet's file, and lists a marriage once however many names fit"
+    with scenarios {
+  file = "\u{feff}note,year,page,volume,given_2,surname_2,former_2,given_1,surname_1,former_1\r\n"
+    + "torn,1951,3,1,Ben,Martin,Maier,Ada,Martin,Marx;Mann\r\n"
+    + ",1950,9,2,Carl,Mohr,,Eva,Mai,\r\n"
+    + ",1950,10,2,Dan,Kim,,Ina,Mai,Mohr"
+  reply = """
+    2 marriages between m… and ma… in any year:
+    Volume  Page  Year  Partners
+         2     9  1950  Eva Mai and Carl Mohr
+         1     3  1951  Ada Martin (formerly Marx, Mann) and Ben Martin (formerly Maier)
+
+    """
+
+  with_tool(() => {
+    write_file("r.csv", file)
+    expect run_command("find r.csv m ma --limit 1 --all") == CommandResult { stdout: reply }
+  })
+}
+
 test "find refuses what it can't read, and prints no results" with scenarios {
   with_tool(() => {
     write_file("damaged", sample + "3,206,195O,Emil,Munk,,Vera,Schell,\n")
@@ -131,6 +151,20 @@ test "invent prints a register" with scenarios {
     expect run_command("invent 30 --seed 2").stdout != invented.stdout
     expect run_command("invent 0").stdout == register.header_line()
     expect run_command("invent -1").exit_code == 2
+  })
+}
+
+test "invent always prints the same register for a seed" with scenarios {
+  lines = """
+    1,1,1900,Eva,Talberg,,Ida,Cohen,
+    1,1,1931,Jonas,Brananez,,Mei,Brananez,Schneider
+    1,2,1962,José,García,,Sofia,Valwood,
+    1,2,1993,Leila,Schmidt,,Paul,Schongren,
+
+    """
+
+  with_tool(() => {
+    expect run_command("invent 4 --seed 7") == CommandResult { stdout: header + lines }
   })
 }
 
@@ -264,6 +298,19 @@ test "the desk refuses a short year, and its question stays open" with scenarios
   with_tool(() => {
     expect run_on(lines, "desk r.csv --limit 1", input: "we kim 1950\nroth kim 48-52\ni\n")
       == CommandResult { ..bad_year("48-52"), stdout: replies }
+  })
+}
+
+test "a year after just one name is taken as a name, with a warning" with scenarios {
+  lines = "1,1,1950,Ada,Roth,,Ben,Kim,\n"
+  reply = """
+    No marriages between 1950… and roth… in any year.
+    The digits were taken as a name. Give the year after two names, with - for one that's forgotten.
+
+    """
+
+  with_tool(() => {
+    expect run_on(lines, "find r.csv roth 1950") == CommandResult { exit_code: 1, stdout: reply }
   })
 }
 
@@ -486,6 +533,32 @@ test "an initial is counted in each answer that would leave it" with scenarios {
 
   with_tool(() => {
     expect run_on(lines, "desk r.csv --limit 2", input: "roth$ kim$\n+a\n+ad\n")
+      == CommandResult { stdout: replies }
+  })
+}
+
+test "if every given name is unknown, nothing is asked, and ALL lists the marriages"
+    with scenarios {
+  lines = """
+    1,1,1950,,Li,,?,Kim,
+    1,2,1950,?,Kim,,,Li,
+    1,3,1951,Ada,Li,,Ben,Kim,
+
+    """
+  replies = """
+    2 marriages between kim$ and li$ in 1950. That's too many to list.
+    Both names are whole. You can list them with --all (at the desk, type all).
+
+    2 marriages between kim$ and li$ in 1950:
+    Volume  Page  Year  Partners
+         1     1  1950  Li and ? Kim
+         1     2  1950  ? Kim and Li
+
+
+    """
+
+  with_tool(() => {
+    expect run_on(lines, "desk r.csv --limit 1", input: "li$ kim$ 1950-1950\nALL\n")
       == CommandResult { stdout: replies }
   })
 }
@@ -758,6 +831,29 @@ test "a former surname that only a repeat has finds the marriage, for its own pa
   })
 }
 
+test "the desk pairs two partners' former surnames from a repeat, but not one partner's"
+    with scenarios {
+  lines = """
+    1,1,1950,Ada,Lind,Weiß,Ben,Kim,
+    1,1,1950,Ben,Kim,Ott,Ada,Lind,Roth
+
+    """
+  replies = """
+    1 marriage between ott… and roth… in any year:
+    Volume  Page  Year  Partners
+         1     1  1950  Ada Lind (formerly Weiß) and Ben Kim
+
+    No marriages between roth… and weiss… in any year.
+
+
+    """
+
+  with_tool(() => {
+    expect run_on(lines, "desk r.csv", input: "roth ott\nweiss roth\n")
+      == CommandResult { stdout: replies }
+  })
+}
+
 test "a former surname that's written twice stays with its own partner" with scenarios {
   lines = "1,1,1950,,Müller,Roth,,Müller,Lind\n1,1,1950,,Müller,Roth;Lind;Lind,,Müller,\n"
   replies = """
@@ -772,6 +868,37 @@ test "a former surname that's written twice stays with its own partner" with sce
 
   with_tool(() => {
     expect run_on(lines, "desk r.csv", input: "lind lind\nroth roth\n")
+      == CommandResult { stdout: replies }
+  })
+}
+
+test "the desk asks and narrows, though repeats add too many surnames for the grids"
+    with scenarios {
+  lines = """
+    1,1,1950,Ada,Roth,Fa,Ben,Kim,Ga
+    1,1,1950,Ada,Roth,Fb,Ben,Kim,Gb
+    1,1,1950,Ada,Roth,Fc,Ben,Kim,Gc
+    1,1,1950,Ada,Roth,Fd,Ben,Kim,Gd
+    1,1,1950,Ada,Roth,Fe,Ben,Kim,Ge
+    1,1,1950,Ada,Roth,Ff,Ben,Kim,Gf
+    1,2,1950,Eva,Fa,,Carl,Ga,
+    1,3,1950,Ina,Fa,,Dan,Gb,
+
+    """
+  replies = """
+    3 marriages between f… and g… in any year. That's too many to list.
+    Ask: which letter comes after "g"? That leaves at most 2.
+      ga 2  gb 2  gc 1  gd 1  ge 1  gf 1
+
+    1 marriage between f… and ge… in any year:
+    Volume  Page  Year  Partners
+         1     1  1950  Ada Roth (formerly Fa) and Ben Kim (formerly Ga)
+
+
+    """
+
+  with_tool(() => {
+    expect run_on(lines, "desk r.csv --limit 1", input: "g f\ne\n")
       == CommandResult { stdout: replies }
   })
 }
@@ -805,6 +932,37 @@ test "a ditto mark is refused as a surname" with scenarios {
   lines = "1,1,1950,Ada,Roth,,Ben,Kim,\n1,2,1950,Eva,\"\"\"\",,Carl,Li,\n"
   with_tool(() => {
     expect_refused(run_on(lines, "find r.csv roth li"), ["ditto", "surname_1", "line 3"])
+  })
+}
+
+test "joined entries are reported ahead of an earlier ditto surname and a later bad line"
+    with scenarios {
+  lines = """
+    1,1,1950,Ada,\u{3003},,Ben,Kim,
+    1,2,1950," Maria,Roth,,Ben,Kim,
+    1,3,1950,",Lind,,Carl,Li,
+    1,x,1950,Eva,Ott,,Dan,Li,
+
+    """
+
+  with_tool(() => {
+    expect run_on(lines, "find r.csv roth kim")
+      == refusal("a quote joins lines 3 to 4, which look like separate rows")
+  })
+}
+
+test "a bad line is reported ahead of an earlier bare ditto and ditto surname" with scenarios {
+  lines = """
+    1,1,1950,"
+    Ada",Roth,,Ben,Kim,
+    1,2,1950,Eva,\u{3003},,Carl,Li,
+    1,x,1950,Ina,Ott,,Dan,Li,
+
+    """
+
+  with_tool(() => {
+    expect run_on(lines, "find r.csv roth kim")
+      == refusal("page: must be a whole number, on line 5")
   })
 }
 
