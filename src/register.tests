@@ -1,4 +1,5 @@
 import random
+import ./dittos { Ditto, JoinedLines }
 import ./fixtures { header, header_with_note, read_lines }
 import ./index { Index }
 import ./names
