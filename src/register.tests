@@ -20,6 +20,8 @@ fn problem(text: Str) -> Text {
   "none"
 }
 
+// Columns and numbers
+
 test "a line is written and read back" {
   expect header_line() == header
   expect sample().line() == "12,340,1951,Ada,Müller,Roth;de Vries,\"Ben, Jr.\",O'Brien,\n"
@@ -53,6 +55,34 @@ test "one bad line refuses the whole register" {
 
   expect problem("{header}{sample().line()}{line}\n") == "{message}, on line 3"
 }
+
+fn volume_in(cell: Str) -> Int? {
+  marriages = parse("{header}\"{cell}\",1,1950,A,B,,C,D,\n") catch _ { return none }
+  marriages[0].volume
+}
+
+// A number is never rounded, cut short or guessed at.
+test volume_in {
+  "007"                 => 7
+  " 12 "                => 12
+  "12.0"                => 12
+  "9007199254740993"    => 9_007_199_254_740_993
+  "9223372036854775808" => none
+  "12.5"                => none
+  "12a"                 => none
+  "12 13"               => none
+  "1,200"               => none
+  "1.200"               => none
+  "1.000"               => none
+  "1e3"                 => none
+  "-12"                 => none
+}
+
+test "a column that's named twice is refused, since either could be meant" {
+  expect problem("{header.trim()},page\n1,2,1950,A,B,,C,D,,3\n").contains("line 1")
+}
+
+// Any names, in any order of columns
 
 fn quoted_line(cells: [Text], order: [Int]) -> Text {
   order.map(i => "\"{cells[i].replace("\"", "\"\"")}\"").join(",") + "\r\n"
@@ -148,6 +178,8 @@ test "a name with many commas is read, unless two of its lines look like entries
   }
 }
 
+// Former surnames
+
 table Separator    | text: Str {
   semicolon        | ";"
   comma            | ","
@@ -240,96 +272,39 @@ test "any one character is a former surname, unless it's a separator or a space"
   }
 }
 
-fn volume_in(cell: Str) -> Int? {
-  marriages = parse("{header}\"{cell}\",1,1950,A,B,,C,D,\n") catch _ { return none }
-  marriages[0].volume
-}
-
-// A number is never rounded, cut short or guessed at.
-test volume_in {
-  "007"                 => 7
-  " 12 "                => 12
-  "12.0"                => 12
-  "9007199254740993"    => 9_007_199_254_740_993
-  "9223372036854775808" => none
-  "12.5"                => none
-  "12a"                 => none
-  "12 13"               => none
-  "1,200"               => none
-  "1.200"               => none
-  "1.000"               => none
-  "1e3"                 => none
-  "-12"                 => none
-}
-
-test "a column that's named twice is refused, since either could be meant" {
-  expect problem("{header.trim()},page\n1,2,1950,A,B,,C,D,,3\n").contains("line 1")
-}
+// Stray quotes
 
 test "two ditto marks don't make one marriage of two lines" {
   lines = "1,1,1950,\",Roth,,Ben,Kim,\n1,2,1950,\",Lind,,Carl,Li,\n"
   expect problem(header + lines) == "a quote joins lines 2 to 3, which look like separate rows"
 }
 
-// A line of the file and a column, and how a quote got into that cell.
-data Slip { line: u8, column: u8, quote: Quote }
-type Quote = alone | before | after
-type Slips = List<Slip> where it.size <= 4
+type Damage =
+  | ditto
+  | quote_before
+  | quote_after
+  | broken_cell
+  | blank_cell
+  | missing_cell
+  | ends_in_cr
+  | ends_in_crlf
 
-// Each entry's page is its place in the file. There's an ignored column at each end.
-fn slipped_register(entries: Size, slips: [Slip], line_end: Str) -> Text {
-  var lines = List.filled_by(entries + 1, i => {
-    line = if i == 0 { "note,{header.trim()},remark" } else { "n,1,{i},1950,A,B,C,D,E,F,r" }
-    line.split(',').map(cell => Text(cell))
-  })
+// A line of the file and a column, which both wrap around, and what went wrong there.
+data Slip { line: u8, column: u8, damage: Damage }
 
-  for slip in slips {
-    edit cells = lines[Int(slip.line) % lines.size]
-    edit cell = cells[Int(slip.column) % cells.size]
-    cell = match slip.quote {
-      :alone => "\""
-      :before => "\"{cell}"
-      :after => "{cell}\""
-    }
-  }
-
-  lines.map(cells => cells.join(",") + line_end).join("")
-}
-
-fn expect_no_line_is_lost(slips: [Slip]) {
-  marriages = parse(slipped_register(3, slips, each("\n", "\r\n"))) catch _ {
-    expect not slips.is_empty()
-    return
-  }
-
-  expect marriages.map(marriage => Int(marriage.page)) == [1, 2, 3]
-}
-
-test "stray quotes never lose a line, in whichever column they meet" (
-  first: Slip,
-  second: Slip,
-  others: Slips,
-) {
-  expect_no_line_is_lost([first, Slip { ..second, column: first.column }])
-  expect_no_line_is_lost(others)
-}
-
-// What else can be odd about a line, in a register that has ditto marks.
-type Oddity = ditto | broken_cell | blank_cell | missing_cell | ends_in_cr | ends_in_crlf
-data OddCell { line: u8, column: u8, oddity: Oddity }
-type OddCells = List<OddCell> where it.size <= 3
-
-// Line 0 is the header, and each entry's page is its line. Some lines have a ditto in one column.
-fn dittoed_register(ditto: Str, dittoed: [Int], column: Int, odd_cells: [OddCell]) -> Text {
+// Line 0 is the header, and each of three entries has its line as its page. There's an ignored
+// column at each end.
+fn damaged_register(slips: [Slip], ditto: Str = "\"", usual_line_end: Str = "\n") -> Text {
   var text = ""
   for i in 0..=3 {
     line = if i == 0 { "note,{header.trim()},remark" } else { "n,1,{i},1950,A,B,C,D,E,F,r" }
-    var cells = line.split(',').map(cell => Text(cell)), line_end = "\n"
-    if dittoed.has(i) { cells[column] = ditto }
-    for odd in odd_cells.filter(each => Int(each.line) % 4 == i) {
-      at = Int(odd.column) % cells.size
-      match odd.oddity {
+    var cells = line.split(',').map(cell => Text(cell)), line_end = Text(usual_line_end)
+    for slip in slips.filter(each => Int(each.line) % 4 == i) {
+      at = Int(slip.column) % cells.size
+      match slip.damage {
         :ditto => cells[at] = ditto
+        :quote_before => cells[at] = "\"{cells[at]}"
+        :quote_after => cells[at] = "{cells[at]}\""
         :broken_cell => cells[at] = "\"G\nH\""
         :blank_cell => cells[at] = ""
         :missing_cell => _ = cells.remove(at)
@@ -344,14 +319,40 @@ fn dittoed_register(ditto: Str, dittoed: [Int], column: Int, odd_cells: [OddCell
   text
 }
 
+type StrayQuote = Slip where it.damage is :ditto | :quote_before | :quote_after
+type StrayQuotes = List<StrayQuote> where it.size <= 4
+
+fn expect_no_line_is_lost(slips: [Slip]) {
+  marriages = parse(damaged_register(slips, usual_line_end: each("\n", "\r\n"))) catch _ {
+    expect not slips.is_empty()
+    return
+  }
+
+  expect marriages.map(marriage => Int(marriage.page)) == [1, 2, 3]
+}
+
+test "stray quotes never lose a line, in whichever column they meet" (
+  first: StrayQuote,
+  second: StrayQuote,
+  others: StrayQuotes,
+) {
+  expect_no_line_is_lost([first, Slip { ..second, column: first.column }])
+  expect_no_line_is_lost(others)
+}
+
+// A quote with more in its cell can swallow a line that's damaged too, as README.md's limits say.
+type Oddity = Slip where it.damage is not :quote_before | :quote_after
+type Oddities = List<Oddity> where it.size <= 3
+
 test "ditto marks never hide a marriage or give it another's page, whatever the lines are like" (
-  odd_cells: OddCells,
+  oddities: Oddities,
   spacing: Spacing,
 ) {
-  choices: List<List<Int>> = [[], [0, 1], [0, 3], [1, 2], [1, 3], [2, 3]]
-  for dittoed in choices {
+  choices: List<List<u8>> = [[], [0, 1], [0, 3], [1, 2], [1, 3], [2, 3]]
+  for lines in choices {
     for column in 0..=10 {
-      text = dittoed_register("\"{spacing.text}", dittoed, column, odd_cells)
+      dittos = lines.map(line => Slip { line, column: u8(column), damage: :ditto })
+      text = damaged_register(dittos + oddities, ditto: "\"{spacing.text}")
       marriages = parse(text) catch _ { continue }
       expect marriages.map(marriage => Int(marriage.page)) == [1, 2, 3]
     }
@@ -432,6 +433,8 @@ test "former surnames that look like two entries are refused, but are read with 
   expect problem(header + entry).contains("a quote joins lines 2 to 3")
   expect problem(header + entry.replace("E\nF", "E;F")) == "none"
 }
+
+// Ditto marks as surnames
 
 table Mark | text: Str  | is_ditto: Bool {
   plain    | "\""       | true
