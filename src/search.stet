@@ -37,38 +37,58 @@ pub fn answer(index: Index, query: Query, limit: Size?) -> Answer {
       == (fit.is_whole(query.first.surname) and fit.is_whole(query.second.surname))
   }
 
-  if query.has_given_name() or not index.has_grids { return answer_from_list(index, query, limit) }
-
-  count = index.count(query)
+  matches = Matches.new(index, query)
+  count = matches.count()
   if limit is some(most) and count > most {
-    surname = best_counted(index, query)
+    surname = matches.best_about(:surname, index, query)
     if must_shorten(surname, count) { return :too_many(count, Questions { surname }) }
-    given_name = best_tallied(index, index.sift(query), :given_name, query)
+    given_name = matches.best_about(:given_name, index, query)
     return :too_many(count, Questions { surname, given_name })
   }
 
-  :listed(index.list(query))
+  :listed(matches.into_list(index, query))
 }
 
-// The grids can't count by given names, or are empty, so all the counts come from the list.
-fn answer_from_list(index: Index, query: Query, limit: Size?) -> Answer {
-  spec marriages = index.marriages
-  spec fitting = fit.count_fitting(marriages, query.first, query.second, query.years)
-  claim (result is :too_many(_, _)) == (limit is some(most) and fitting > most)
-  claim match result {
-    :listed(places) => is_the_list(places, marriages, query.first, query.second, query.years)
-    :too_many(shown, questions) => shown == fitting and questions.are_right(shown, marriages, query)
-  }
+// The marriages that fit a query. The grids can count them without making a list.
+type Matches = in_grids(count: Size) | in_list(places: List<u32>)
 
-  places = index.sift(query)
-  if limit is some(most) and places.size > most {
-    surname = best_tallied(index, places, :surname, query)
-    if must_shorten(surname, places.size) { return :too_many(places.size, Questions { surname }) }
-    given_name = best_tallied(index, places, :given_name, query)
-    return :too_many(places.size, Questions { surname, given_name })
-  }
+// The grids know no given names, and some registers have no grids.
+fn Matches.new(index: Index, query: Query) -> Matches {
+  claim result.are_for(index, query)
 
-  :listed(places)
+  if index.has_grids and not query.has_given_name() {
+    :in_grids(index.count(query))
+  } else {
+    :in_list(index.sift(query))
+  }
+}
+
+fn Matches.count(self) -> Size {
+  match self {
+    :in_grids(count) => count
+    :in_list(places) => places.size
+  }
+}
+
+fn Matches.into_list(take self, index: Index, query: Query) -> List<u32> {
+  proved require @are_for(index, query)
+  claim is_the_list(result, index.marriages, query.first, query.second, query.years)
+
+  match take self {
+    :in_grids(_) => index.list(query)
+    :in_list(places) => places
+  }
+}
+
+fn Matches.best_about(self, part: Part, index: Index, query: Query) -> Question? {
+  proved require @are_for(index, query) and @count() > 0
+  claim is_best(result, index.marriages, part, query)
+
+  match self {
+    :in_grids(_) if part is :surname => best_from_grids(index, query)
+    :in_grids(_) => best_from_list(index, index.sift(query), part, query)
+    :in_list(places) => best_from_list(index, places, part, query)
+  }
 }
 
 // There's a question, and every answer to it leaves fewer marriages than there are now.
@@ -76,21 +96,21 @@ pub fn must_shorten(question: Question?, count: Size) -> Bool {
   question is some(asked) and asked.worst_case() < count
 }
 
-// Asks about a surname, with counts from the grids.
-fn best_counted(index: Index, query: Query) -> Question? {
+// The grids can only ask about a surname.
+fn best_from_grids(index: Index, query: Query) -> Question? {
   require index.has_grids, not query.has_given_name()
   proved require fit.count_fitting(index.marriages, query.first, query.second, query.years) > 0
   claim is_best(result, index.marriages, :surname, query)
 
-  first = counted_question(index, query.first, query.second, query.years)
-  second = counted_question(index, query.second, query.first, query.years)
+  first = question_from_grids(index, query.first, query.second, query.years)
+  second = question_from_grids(index, query.second, query.first, query.years)
   both = [first, second]
   best = best_question(both)
   proof the_better_is_best(best, both[0], both[1], index.marriages, query)
   best
 }
 
-fn counted_question(index: Index, asked: Sought, other: Sought, years: Years?) -> Question {
+fn question_from_grids(index: Index, asked: Sought, other: Sought, years: Years?) -> Question {
   require index.has_grids, asked.given.is_empty(), other.given.is_empty()
   proved require fit.count_fitting(index.marriages, asked, other, years) > 0
   claim result.part == :surname and result.asked == asked and result.other == other
@@ -99,21 +119,20 @@ fn counted_question(index: Index, asked: Sought, other: Sought, years: Years?) -
   Question { part: :surname, asked, other, choices: index.next_letters(asked, other, years) }
 }
 
-// Asks about either name, with counts from the list.
-fn best_tallied(index: Index, places: [u32], part: Part, query: Query) -> Question? {
+fn best_from_list(index: Index, places: [u32], part: Part, query: Query) -> Question? {
   proved require places.size > 0
   proved require is_the_list(places, index.marriages, query.first, query.second, query.years)
   claim is_best(result, index.marriages, part, query)
 
   (first, second) = parallel.both_complete(
-    () => tallied_question(index, places, part, query.first, query.second, query.years),
-    () => tallied_question(index, places, part, query.second, query.first, query.years),
+    () => question_from_list(index, places, part, query.first, query.second, query.years),
+    () => question_from_list(index, places, part, query.second, query.first, query.years),
   )
 
   best_question([first, second])
 }
 
-fn tallied_question(
+fn question_from_list(
   index: Index,
   places: [u32],
   part: Part,

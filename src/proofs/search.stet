@@ -1,6 +1,17 @@
 // What makes a question the best one, and why the better of two is.
 part of search
 
+// They're just the marriages that fit, and are only left in the grids if those can answer the
+// query.
+spec fn Matches.are_for(self, index: Index, query: Query) -> Bool {
+  match self {
+    :in_grids(count) => index.has_grids
+      and not query.has_given_name()
+      and count == fit.count_fitting(index.marriages, query.first, query.second, query.years)
+    :in_list(places) => is_the_list(places, index.marriages, query.first, query.second, query.years)
+  }
+}
+
 spec fn Questions.are_right(self, count: Size, marriages: [Marriage], query: Query) -> Bool {
   is_best(@surname, marriages, :surname, query)
     and if @surname is some(question)
