@@ -2,7 +2,7 @@
 // hold the index to this. The program never runs it, and it shares only `names.key` and
 // `names.given_keys` with the code.
 import ./names { GivenKey }
-import ./query { Part, Sought, Years }
+import ./query { Choice, Part, Sought, Years }
 import ./register { Marriage, Partner }
 
 pub spec fn fits(marriage: Marriage, one: Sought, other: Sought, years: Years?) -> Bool {
@@ -52,6 +52,22 @@ pub spec fn is_short_for(key: GivenKey, beginning: [u8]) -> Bool {
 
 pub spec fn count_fitting(marriages: [Marriage], one: Sought, other: Sought, years: Years?) -> Int {
   marriages.count(marriage => fits(marriage, one, other, years))
+}
+
+// The list has every marriage that fits and no other, once each and in order.
+pub spec fn is_the_list(
+  places: [u32],
+  marriages: [Marriage],
+  one: Sought,
+  other: Sought,
+  years: Years?,
+) -> Bool {
+  (every i in 0..places.size, j in 0..i { places[j] < places[i] })
+    and (every place in places { place < marriages.size })
+    and (every place, marriage in marriages {
+      (any listed in places { listed == place }) == fits(marriage, one, other, years)
+    })
+    and places.size == count_fitting(marriages, one, other, years)
 }
 
 // This leaves out the given names, as the grids do. The beginnings are already folded.
@@ -157,6 +173,44 @@ pub spec fn is_an_answer(
     :surname => count_after(marriages, part, asked, letter, other, years) > 0
     :given_name => any marriage in marriages {
       records(marriage, part, asked, letter, other, years)
+    }
+  }
+}
+
+// The choices are the letters that have to be offered, each with how many marriages it would leave.
+pub spec fn are_all_answers(
+  choices: [Choice],
+  marriages: [Marriage],
+  part: Part,
+  asked: Sought,
+  other: Sought,
+  years: Years?,
+) -> Bool {
+  (every choice in choices {
+    is_an_answer(marriages, part, asked, choice.letter, other, years)
+      and choice.count == count_after(marriages, part, asked, choice.letter, other, years)
+  })
+    and every letter: Char {
+      if is_an_answer(marriages, part, asked, letter, other, years) {
+        any choice in choices { choice.letter == letter }
+      }
+    }
+}
+
+// Each marriage that fits is still there after one of the choices.
+pub spec fn lose_nobody(
+  choices: [Choice],
+  marriages: [Marriage],
+  part: Part,
+  asked: Sought,
+  other: Sought,
+  years: Years?,
+) -> Bool {
+  every marriage in marriages {
+    if fits(marriage, asked, other, years) {
+      any choice in choices {
+        fits_after(marriage, part, asked, choice.letter, other, years)
+      }
     }
   }
 }

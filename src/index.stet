@@ -2,11 +2,11 @@
 // surnames. Given names are left to sifting.stet.
 import parallel
 import ./dictionary { Branch, Dictionary, Id, begins, longer_begins, next_letter, one_next_letter }
-import ./fit
+import ./fit { are_all_answers, is_the_list, lose_nobody }
 import ./grid { Grid, Point, count_inside, has_label_inside }
 import ./names { GivenKey }
 import ./points { Points, has_any }
-import ./query { Part, Query, Sought, Years, is_in }
+import ./query { Choice, Part, Query, Sought, Years, is_in }
 import ./register { Marriage, Partner, Year }
 import ./span { Span }
 import ./tally { Tally }
@@ -250,22 +250,6 @@ fn Index.count_bands(self, xs: Span, edges: [Size], years: Years?) -> List<Size>
   counts
 }
 
-// The list has every marriage that fits and no other, once each and in order.
-pub spec fn is_the_list(
-  places: [u32],
-  marriages: [Marriage],
-  one: Sought,
-  other: Sought,
-  years: Years?,
-) -> Bool {
-  (every i in 0..places.size, j in 0..i { places[j] < places[i] })
-    and (every place in places { place < marriages.size })
-    and (every place, marriage in marriages {
-      (any listed in places { listed == place }) == fit.fits(marriage, one, other, years)
-    })
-    and places.size == fit.count_fitting(marriages, one, other, years)
-}
-
 // Returns the places in `marriages` of those that fit, without visiting any others.
 pub fn Index.list(self, query: Query) -> List<u32> {
   require @has_grids, not query.has_given_name()
@@ -302,47 +286,6 @@ pub fn Index.list(self, query: Query) -> List<u32> {
   }
 
   places
-}
-
-// A letter that can come next in a name, and how many marriages would then fit.
-pub data Choice { letter: Char, count: Size }
-
-// The choices are the letters that have to be offered, each with how many marriages it would leave.
-pub spec fn are_all_answers(
-  choices: [Choice],
-  marriages: [Marriage],
-  part: Part,
-  asked: Sought,
-  other: Sought,
-  years: Years?,
-) -> Bool {
-  (every choice in choices {
-    fit.is_an_answer(marriages, part, asked, choice.letter, other, years)
-      and choice.count == fit.count_after(marriages, part, asked, choice.letter, other, years)
-  })
-    and every letter: Char {
-      if fit.is_an_answer(marriages, part, asked, letter, other, years) {
-        any choice in choices { choice.letter == letter }
-      }
-    }
-}
-
-// Each marriage that fits is still there after one of the choices.
-pub spec fn lose_nobody(
-  choices: [Choice],
-  marriages: [Marriage],
-  part: Part,
-  asked: Sought,
-  other: Sought,
-  years: Years?,
-) -> Bool {
-  every marriage in marriages {
-    if fit.fits(marriage, asked, other, years) {
-      any choice in choices {
-        fit.fits_after(marriage, part, asked, choice.letter, other, years)
-      }
-    }
-  }
 }
 
 // Returns the letters that can come next in the surname of `asked`, without visiting any marriages.

@@ -12,6 +12,9 @@ pub data Sought { surname: Text, given: Text = "" }
 // Which of a partner's names a question is about.
 pub type Part = surname | given_name
 
+// A letter that can come next in a name, and how many marriages would then fit.
+pub data Choice { letter: Char, count: Size }
+
 pub fn Sought.beginning(self, part: Part) -> Str {
   match part {
     :surname => @surname

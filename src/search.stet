@@ -1,8 +1,8 @@
 // Answers a query with a list of marriages, or with the best question for narrowing a long one.
 import parallel
-import ./fit
-import ./index { Choice, Index, are_all_answers, is_the_list, lose_nobody }
-import ./query { Part, Query, Sought, Years }
+import ./fit { are_all_answers, is_the_list, lose_nobody }
+import ./index { Index }
+import ./query { Choice, Part, Query, Sought, Years }
 import ./register { Marriage }
 
 part proofs/search

@@ -1,5 +1,5 @@
 // Counts how many marriages each next letter would leave, in one pass over a list.
-import ./index { Choice }
+import ./query { Choice }
 
 pub type Tally {
   counts: Map<Char, Size>,  // For each letter that's recorded, leaving out the unknown.
