@@ -1,45 +1,6 @@
 // What the grids can't answer, such as what depends on given names. This visits marriages in turn.
 part of index
 
-// A partner's names, as ids in the dictionary and a place in the index's `given_keys`. Folding them
-// again for each search would take seconds.
-type Folded { surnames: List<Id>, given_name: Size }
-
-// Returns each marriage's partners, and the keys of each given name.
-fn folded_couples(
-  marriages: [Marriage],
-  spellings: Spellings,
-) -> (List<[Folded; 2]>, List<List<GivenKey>>) {
-  claim are_spelled(marriages, spellings) and have_ids(result.0, marriages, spellings)
-  claim have_given_keys(result.0, marriages, result.1)
-
-  given_names = distinct_given_names(marriages)
-  given_keys = parallel.map(given_names.keys(), given_name => names.given_keys(given_name))
-  couples = parallel.map(marriages, marriage => [
-    Folded.new(marriage.partners[0], spellings, given_names),
-    Folded.new(marriage.partners[1], spellings, given_names),
-  ])
-
-  (couples, given_keys)
-}
-
-fn Folded.new(partner: Partner, spellings: Spellings, given_names: Set<Text>) -> Folded {
-  claim is_spelled(partner, spellings) and are_ids_of(result.surnames, partner, spellings)
-  claim given_names.keys().get(result.given_name) == partner.given_name
-
-  given_name = given_names.position(partner.given_name) else panic("a given name was left out")
-  Folded { surnames: ids(partner, spellings), given_name }
-}
-
-fn distinct_given_names(marriages: [Marriage]) -> Set<Text> {
-  var given_names = Set<Text>()
-  for marriage in marriages {
-    for partner in marriage.partners { given_names.add(partner.given_name) }
-  }
-
-  given_names
-}
-
 // A partner that's sought, and the ids that fit the surname's beginning. Comparing ids saves
 // fetching each surname from the dictionary.
 type Pattern { sought: read Sought, surnames: Span }
