@@ -3,7 +3,7 @@ part of index
 
 // Counts the marriages that fit, without visiting them. That can only be done by surnames.
 pub fn Index.count(self, query: Query) -> Size {
-  require @has_grids, not query.has_given_name()
+  require @has_grids(), not query.has_given_name()
 
   // Each marriage that fits is counted once, and no other is.
   claim result == fit.count_fitting(@marriages, query.first, query.second, query.years)
@@ -14,9 +14,11 @@ pub fn Index.count(self, query: Query) -> Size {
   @count_bands(xs, [ys.start, ys.end], query.years)[0]
 }
 
+fn Index.year_grids(self) -> [YearGrids] { @grids else panic("the grids weren't built") }
+
 // The minus points only cancel properly in a band that's the span of some beginning.
 fn Index.count_bands(self, xs: Span, edges: [Size], years: Years?) -> List<Size> {
-  proved require @has_grids and @dictionary.is_subtree(xs)
+  proved require @has_grids() and @dictionary.is_subtree(xs)
   proved require every i in 1..edges.size {
     edges[i - 1] <= edges[i] and @dictionary.is_subtree(band_at(edges, i - 1))
   }
@@ -27,7 +29,7 @@ fn Index.count_bands(self, xs: Span, edges: [Size], years: Years?) -> List<Size>
   }
 
   var counts = List<Size>.filled(edges.size - 1, 0)
-  for i, grids in @years {
+  for i, grids in @year_grids() {
     invariant every band, count in counts {
       count == @count_found(@start_of(i), xs, band_at(edges, band), years)
     }
@@ -35,7 +37,7 @@ fn Index.count_bands(self, xs: Span, edges: [Size], years: Years?) -> List<Size>
     prove every band in 0..counts.size {
       @count_found(@start_of(i + 1), xs, band_at(edges, band), years)
         == counts[band]
-          + if fit.is_during(grids.year, years) {
+          + if fit.is_during(@years[i].year, years) {
             count_inside(grids.plus.points(), xs, edges[band], edges[band + 1])
               - count_inside(grids.minus.points(), xs, edges[band], edges[band + 1])
           } else {
@@ -45,7 +47,7 @@ fn Index.count_bands(self, xs: Span, edges: [Size], years: Years?) -> List<Size>
       one_more_year(self, i, xs, band_at(edges, band), years)
     }
 
-    if not is_in(grids.year, years) { continue }
+    if not is_in(@years[i].year, years) { continue }
     plus = grids.plus.count_bands(xs, edges)
     minus = grids.minus.count_bands(xs, edges)
     for band in 0..counts.size { counts[band] += plus[band] - minus[band] }
@@ -56,7 +58,7 @@ fn Index.count_bands(self, xs: Span, edges: [Size], years: Years?) -> List<Size>
 
 // Returns the places in `marriages` of those that fit, without visiting any others.
 pub fn Index.list(self, query: Query) -> List<u32> {
-  require @has_grids, not query.has_given_name()
+  require @has_grids(), not query.has_given_name()
 
   // A marriage is listed if it fits, and only then.
   claim every place in result { place < @marriages.size }
@@ -71,14 +73,14 @@ pub fn Index.list(self, query: Query) -> List<u32> {
   xs = @dictionary.starting_with(query.first.surname)
   ys = @dictionary.starting_with(query.second.surname)
   var places = List<u32>()
-  for i, grids in @years {
+  for i, grids in @year_grids() {
     invariant every place: u32 {
       places.has(place)
         == (place < @start_of(i) and @is_found(@marriages[place], xs, ys, query.years))
     }
 
     proof one_more_year(self, i, xs, ys, query.years)
-    if is_in(grids.year, query.years) { grids.plus.list(xs, ys, edit places) }
+    if is_in(@years[i].year, query.years) { grids.plus.list(xs, ys, edit places) }
   }
 
   places.sort()
@@ -94,7 +96,7 @@ pub fn Index.list(self, query: Query) -> List<u32> {
 
 // Returns the letters that can come next in the surname of `asked`, without visiting any marriages.
 pub fn Index.next_letters(self, asked: Sought, other: Sought, years: Years?) -> List<Choice> {
-  require @has_grids, asked.given.is_empty(), other.given.is_empty()
+  require @has_grids(), asked.given.is_empty(), other.given.is_empty()
   claim if fit.is_whole(asked.surname) {
     result.is_empty()
   } else {
@@ -125,7 +127,7 @@ fn Index.count_branches(
   other: Str,
   years: Years?,
 ) -> List<Size> {
-  proved require @has_grids
+  proved require @has_grids()
   proved require every branch in branches {
     @dictionary.is_span_of(branch.ids, "{_beginning}{branch.letter}")
   }

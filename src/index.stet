@@ -16,28 +16,37 @@ part grid_search, sifting, proofs/index, proofs/grid_search, proofs/sifting
 pub type Index {
   // By year, volume and page. A point's label is a place here.
   pub readonly marriages: List<Marriage>,
-  pub readonly has_grids: Bool,  // If not, they're empty, and every search has to sift.
   dictionary: Dictionary,
-  years: List<YearGrids>,
+  years: List<YearSpan>,
+  grids: List<YearGrids>?,           // For each of the years. With none, every search has to sift.
   couples: List<[Folded; 2]>,        // The partners of each marriage.
   given_keys: List<List<GivenKey>>,  // The keys of each given name that's in the register.
   spellings: ProofOnly<Spellings>,
 }
-  // Every surname has its key's id, and the years' grids stand for all the marriages in turn.
+  // Every surname has its key's id, and every partner has their own folded names.
   claim are_right(@spellings, @dictionary) and are_spelled(@marriages, @spellings)
   claim have_ids(@couples, @marriages, @spellings)
   claim have_given_keys(@couples, @marriages, @given_keys)
-  claim every grids in @years { grids.has_one_year(@marriages) }
-  claim if @has_grids {
-    every grids in @years { grids.is_right(@marriages, @dictionary, @spellings) }
-  }
-  claim every i, grids in @years {
-    grids.span.start == if i == 0 { 0 } else { @years[i - 1].span.end }
+
+  // The years cover all the marriages in turn.
+  claim every each in @years { each.has_one_year(@marriages) }
+  claim every i, each in @years {
+    each.span.start == if i == 0 { 0 } else { @years[i - 1].span.end }
   }
   claim @marriages.size == if @years.last() is some(last) { last.span.end } else { 0 }
-  claim @marriages.size <= 1 << 32 and every grids in @years { grids.span.end <= @marriages.size }
+  claim @marriages.size <= 1 << 32 and every each in @years { each.span.end <= @marriages.size }
 
-type YearGrids { year: Year, plus: Grid, minus: Grid, span: Span }
+  // Each year's grids stand for its marriages.
+  claim if @grids is some(all) {
+    all.size == @years.size and every i, grids in all {
+      grids.is_right(@years[i].span, @marriages, @dictionary, @spellings)
+    }
+  }
+
+// The places of one year's marriages.
+type YearSpan { year: Year, span: Span }
+
+type YearGrids { plus: Grid, minus: Grid }
 
 // A partner's names, as ids in the dictionary and a place in the index's `given_keys`. Folding them
 // again for each search would take seconds.
@@ -47,6 +56,8 @@ type Folded { surnames: List<Id>, given_name: Size }
 type Spellings = Map<Text, Id>
 
 pub fn Index.new(take marriages: List<Marriage>) -> Index {
+  require marriages.size <= 1 << 32  // A place is a u32.
+
   // No marriage is lost, repeated or changed, so each keeps its volume and page.
   claim is_permutation(result.marriages, marriages)
 
@@ -73,29 +84,25 @@ pub fn Index.new(take marriages: List<Marriage>) -> Index {
 
   (couples, given_keys) = folded_couples(marriages, spellings)
   spans = year_spans(marriages)
-  has_grids = not would_flood_grids(marriages)
-  years = parallel.map(spans, span => if has_grids {
-    YearGrids.new(marriages, couples, span, dictionary, spellings)
+  years = spans.map(span => YearSpan { year: marriages[span.start].year, span })
+  grids = if would_flood_grids(marriages) {
+    none
   } else {
-    YearGrids.empty(marriages[span.start].year, span)
-  })
-
-  prove every i, grids in years {
-    grids.span == spans[i]
-      and grids.has_one_year(marriages)
-      and if has_grids { grids.is_right(marriages, dictionary, spellings) }
+    parallel.map(spans, span => YearGrids.new(marriages, couples, span, dictionary, spellings))
   }
 
   Index {
     marriages,
-    has_grids,
     dictionary,
     years,
+    grids,
     couples,
     given_keys,
     spellings: proof_only(spellings),
   }
 }
+
+pub fn Index.has_grids(self) -> Bool { @grids is not none }
 
 // A couple has points for each pair of their surnames, so n repeats with new ones for both partners
 // make n × n pairs. The grids are only built if those stay in proportion to the file.
@@ -195,19 +202,13 @@ fn YearGrids.new(
 ) -> YearGrids {
   require span.start < span.end <= marriages.size
   proved require have_ids(couples, marriages, spellings)
-  claim result.span == span and span.end <= 1 << 32
-  claim if every place in span.start..span.end {
-    marriages[place].year == marriages[span.start].year
-  } {
-    result.is_right(marriages, dictionary, spellings)
-  }
+  claim result.is_right(span, marriages, dictionary, spellings)
 
   var points = Points {}
   for place in span.start..span.end {
     invariant stand_for(
       points.plus, points.minus, marriages, span.start, place, dictionary, spellings,
     )
-    invariant place == span.start or place <= 1 << 32
 
     [first, second] = couples[place]
     proof {
@@ -226,12 +227,5 @@ fn YearGrids.new(
     order_is_ignored(minus.points(), added.minus)
   }
 
-  YearGrids { year: marriages[span.start].year, plus, minus, span }
-}
-
-fn YearGrids.empty(year: Year, span: Span) -> YearGrids {
-  require span.end <= 1 << 32  // A place is a u32.
-  claim result.year == year and result.span == span
-
-  YearGrids { year, plus: Grid.new([]), minus: Grid.new([]), span }
+  YearGrids { plus, minus }
 }

@@ -165,11 +165,11 @@ test "the grids are only given up if many repeats have new surnames for both par
     .filled_by(count, i => "1,1,1950,A,Li,F{i},B,Kim,{if cell.is_empty() { "" } else { "G{i}" }}\n")
     .join("")
   index = Index.new(merge(read_lines(text)))
-  expect index.has_grids == has_grids
+  expect index.has_grids() == has_grids
   expect search.answer(index, Query.new("f{count - 1}", cell, none), none) == :listed([0])
 }
 
 test "a register without repeats keeps its grids, however many surnames it has" {
   cell = List.filled_by(50, i => "F{i}").join(";")
-  expect Index.new(merge(read_lines("1,1,1950,A,Li,{cell},B,Kim,{cell}\n"))).has_grids
+  expect Index.new(merge(read_lines("1,1,1950,A,Li,{cell},B,Kim,{cell}\n"))).has_grids()
 }

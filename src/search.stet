@@ -56,7 +56,7 @@ type Matches = in_grids(count: Size) | in_list(places: List<u32>)
 fn Matches.new(index: Index, query: Query) -> Matches {
   claim result.are_for(index, query)
 
-  if index.has_grids and not query.has_given_name() {
+  if index.has_grids() and not query.has_given_name() {
     :in_grids(index.count(query))
   } else {
     :in_list(index.sift(query))
@@ -98,7 +98,7 @@ pub fn must_shorten(question: Question?, count: Size) -> Bool {
 
 // The grids can only ask about a surname.
 fn best_from_grids(index: Index, query: Query) -> Question? {
-  require index.has_grids, not query.has_given_name()
+  require index.has_grids(), not query.has_given_name()
   proved require fit.count_fitting(index.marriages, query.first, query.second, query.years) > 0
   claim is_best(result, index.marriages, :surname, query)
 
@@ -111,7 +111,7 @@ fn best_from_grids(index: Index, query: Query) -> Question? {
 }
 
 fn question_from_grids(index: Index, asked: Sought, other: Sought, years: Years?) -> Question {
-  require index.has_grids, asked.given.is_empty(), other.given.is_empty()
+  require index.has_grids(), asked.given.is_empty(), other.given.is_empty()
   proved require fit.count_fitting(index.marriages, asked, other, years) > 0
   claim result.part == :surname and result.asked == asked and result.other == other
   claim result.is_right(index.marriages, years)

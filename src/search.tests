@@ -81,7 +81,7 @@ test "without the grids, the questions agree with a plain search" (
   unlisted_surnames = List.filled_by(40, i => "B{"C".repeat(i % 3)}")
   partner = Partner { given_name: "C", surname: "A", unlisted_surnames }
   marriages.push(Marriage { volume: 1, page: 1, year: 1951, partners: [partner, partner] })
-  expect not Index.new(marriages).has_grids
+  expect not Index.new(marriages).has_grids()
   expect_plain_answers(marriages, model.Alphabet.ascii.beginnings(), model.year_choices()[which])
 }
 

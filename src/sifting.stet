@@ -18,11 +18,11 @@ pub fn Index.sift(self, query: Query) -> List<u32> {
 
   (one, other) = (@pattern(query.first), @pattern(query.second))
   var places = List<u32>()
-  for i, grids in @years {
+  for i, each in @years {
     invariant lists_up_to(places, @start_of(i), @marriages, query)
 
-    if not is_in(grids.year, query.years) { continue }
-    for place in grids.span.start..grids.span.end {
+    if not is_in(each.year, query.years) { continue }
+    for place in each.span.start..each.span.end {
       invariant lists_up_to(places, place, @marriages, query)
 
       if @is_couple(u32(place), one, other) { places.push(u32(place)) }

@@ -12,15 +12,16 @@ spec fn Index.count_found(self, end: Int, xs: Span, ys: Span, years: Years?) -> 
 }
 
 proof fn one_more_year(index: Index, i: Int, xs: Span, ys: Span, years: Years?) {
-  require index.has_grids,
+  require index.has_grids(),
     0 <= i < index.years.size,
     index.dictionary.is_subtree(xs),
     index.dictionary.is_subtree(ys)
 
-  spec grids = index.years[i]
+  spec grids = index.year_grids()[i]
+  spec year = index.years[i].year
   claim index.count_found(index.start_of(i + 1), xs, ys, years)
     == index.count_found(index.start_of(i), xs, ys, years)
-      + if fit.is_during(grids.year, years) {
+      + if fit.is_during(year, years) {
         count_inside(grids.plus.points(), xs, ys.start, ys.end)
           - count_inside(grids.minus.points(), xs, ys.start, ys.end)
       } else {
@@ -28,18 +29,19 @@ proof fn one_more_year(index: Index, i: Int, xs: Span, ys: Span, years: Years?) 
       }
 
   claim every place: u32 {
-    (fit.is_during(grids.year, years) and has_label_inside(grids.plus.points(), xs, ys, place))
+    (fit.is_during(year, years) and has_label_inside(grids.plus.points(), xs, ys, place))
       == (index.start_of(i) <= place < index.start_of(i + 1)
         and index.is_found(index.marriages[place], xs, ys, years))
   }
 
   claim index.start_of(i) <= index.start_of(i + 1)
 
-  unfold grids.is_right(index.marriages, index.dictionary, index.spellings)
-  of_year = index.marriages[grids.span.start..grids.span.end]
-  prove index.marriages[..grids.span.end] == index.marriages[..grids.span.start] + of_year
+  span = index.years[i].span
+  unfold grids.is_right(span, index.marriages, index.dictionary, index.spellings)
+  of_year = index.marriages[span.start..span.end]
+  prove index.marriages[..span.end] == index.marriages[..span.start] + of_year
   prove of_year.count(marriage => index.is_found(marriage, xs, ys, years))
-    == if fit.is_during(grids.year, years) {
+    == if fit.is_during(year, years) {
       of_year.count(marriage => is_inside(marriage, xs, ys, index.spellings))
     } else {
       0

@@ -95,23 +95,16 @@ spec fn stand_for(
 
 spec fn YearGrids.is_right(
   self,
+  span: Span,
   marriages: [Marriage],
   dictionary: Dictionary,
   spellings: Spellings,
 ) -> Bool {
   opaque
-  stand_for(
-    @plus.points(),
-    @minus.points(),
-    marriages,
-    @span.start,
-    @span.end,
-    dictionary,
-    spellings,
-  ) and @has_one_year(marriages)
+  stand_for(@plus.points(), @minus.points(), marriages, span.start, span.end, dictionary, spellings)
 }
 
-spec fn YearGrids.has_one_year(self, marriages: [Marriage]) -> Bool {
+spec fn YearSpan.has_one_year(self, marriages: [Marriage]) -> Bool {
   @span.end <= marriages.size
     and every place in @span.start..@span.end { marriages[place].year == @year }
 }

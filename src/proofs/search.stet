@@ -5,7 +5,7 @@ part of search
 // query.
 spec fn Matches.are_for(self, index: Index, query: Query) -> Bool {
   match self {
-    :in_grids(count) => index.has_grids
+    :in_grids(count) => index.has_grids()
       and not query.has_given_name()
       and count == fit.count_fitting(index.marriages, query.first, query.second, query.years)
     :in_list(places) => is_the_list(places, index.marriages, query.first, query.second, query.years)
