@@ -13,6 +13,11 @@ import ./tally { Tally }
 
 part grid_search, sifting, proofs/index, proofs/grid_search, proofs/sifting
 
+// The slack that `would_flood_grids` allows. With none, the grids would be given up as soon as one
+// repeat added a surname to someone whose spouse has two. It only trades memory for speed, and
+// changes no answer.
+const flood_factor = 2
+
 pub type Index {
   // By year, volume and page. A point's label is a place here.
   pub readonly marriages: List<Marriage>,
@@ -105,26 +110,26 @@ pub fn Index.new(take marriages: List<Marriage>) -> Index {
 pub fn Index.has_grids(self) -> Bool { @grids is not none }
 
 // A couple has points for each pair of their surnames, so n repeats with new ones for both partners
-// make n × n pairs. The grids are only built if those stay in proportion to the file.
+// make n × n pairs, which could use up the memory. What's in proportion to the file is the pairs of
+// each entry's first line, and one more for each surname that its repeats add.
 fn would_flood_grids(marriages: [Marriage]) -> Bool {
-  var pairs = 0, written = 0
+  var pairs = 0, in_proportion = 0
   for marriage in marriages {
     [a, b] = marriage.partners
     (listed_a, listed_b) = (1 + a.former_surnames.size, 1 + b.former_surnames.size)
-    pairs += (listed_a + a.unlisted_surnames.size) * (listed_b + b.unlisted_surnames.size)
-    written += listed_a * listed_b + a.unlisted_surnames.size + b.unlisted_surnames.size
+    (added_a, added_b) = (a.unlisted_surnames.size, b.unlisted_surnames.size)
+    pairs += (listed_a + added_a) * (listed_b + added_b)
+    in_proportion += listed_a * listed_b + added_a + added_b
   }
 
-  pairs > 2 * written
+  pairs > flood_factor * in_proportion
 }
 
 fn distinct_surnames(marriages: [Marriage]) -> List<Text> {
   var surnames = Set<Text>()
   for marriage in marriages {
     for partner in marriage.partners {
-      surnames.add(partner.surname)
-      for former in partner.former_surnames { surnames.add(former) }
-      for former in partner.unlisted_surnames { surnames.add(former) }
+      partner.each_surname(surname => { surnames.add(surname) })
     }
   }
 
@@ -161,10 +166,8 @@ fn ids(partner: Partner, spellings: Spellings) -> List<Id> {
   claim is_spelled(partner, spellings)
   claim are_ids_of(result, partner, spellings)
 
-  var found: List<Id> = [spellings[partner.surname]]
-  for former in partner.former_surnames { found.push(spellings[former]) }
-  for former in partner.unlisted_surnames { found.push(spellings[former]) }
-
+  var found = List<Id>()
+  partner.each_surname(surname => found.push(spellings[surname]))
   found
 }
 

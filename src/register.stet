@@ -13,6 +13,13 @@ pub data Partner {
   unlisted_surnames: List<Text> = [],  // More former ones, which are searched but never shown.
 }
 
+// Visits every surname that a search can find: the present one, the former and then the unlisted.
+pub fn Partner.each_surname(self, visit: fn(Text)) {
+  visit(@surname)
+  for former in @former_surnames { visit(former) }
+  for unlisted in @unlisted_surnames { visit(unlisted) }
+}
+
 pub data Marriage { volume: Number, page: Number, year: Year, partners: [Partner; 2] }
 
 type Surname = Text
