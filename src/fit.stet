@@ -1,5 +1,9 @@
-// What it means for a marriage to fit a search, as rules 1 to 3 of NOTES.md put it. The claims
-// hold the index to this. The program never runs it, and it shares only `names.key` and
+// What a right answer is, for rules 1 to 6 of NOTES.md. It says when a marriage fits a search, by
+// surnames, years and given names, which may be unknown or have shortened words. It also says what
+// a list has to hold, and which letters a question has to offer, with what counts. Which question
+// is the best is left to proofs/search.stet.
+//
+// The claims hold the index to this. The program never runs it, and it shares only `names.key` and
 // `names.given_keys` with the code.
 import ./names { GivenKey }
 import ./query { Choice, Part, Sought, Years }
@@ -213,20 +217,6 @@ pub spec fn lose_nobody(
       }
     }
   }
-}
-
-pub proof fn swapping_changes_nothing(
-  marriages: [Marriage],
-  one: [u8],
-  other: [u8],
-  years: Years?,
-) {
-  claim every marriage in marriages {
-    surnames_fit(marriage, one, other, years) == surnames_fit(marriage, other, one, years)
-  }
-
-  claim count_by_surnames(marriages, one, other, years)
-    == count_by_surnames(marriages, other, one, years)
 }
 
 pub proof fn swapping_partners_changes_nothing(

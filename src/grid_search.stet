@@ -59,16 +59,7 @@ fn Index.count_bands(self, xs: Span, edges: [Size], years: Years?) -> List<Size>
 // Returns the places in `marriages` of those that fit, without visiting any others.
 pub fn Index.list(self, query: Query) -> List<u32> {
   require @has_grids(), not query.has_given_name()
-
-  // A marriage is listed if it fits, and only then.
-  claim every place in result { place < @marriages.size }
-  claim every place, marriage in @marriages {
-    result.has(u32(place)) == fit.fits(marriage, query.first, query.second, query.years)
-  }
-
-  // No marriage is listed twice, so the list is as long as `count` says.
-  claim every i in 0..result.size, j in 0..i { result[j] < result[i] }
-  claim result.size == fit.count_fitting(@marriages, query.first, query.second, query.years)
+  claim is_the_list(result, @marriages, query.first, query.second, query.years)
 
   xs = @dictionary.starting_with(query.first.surname)
   ys = @dictionary.starting_with(query.second.surname)

@@ -29,7 +29,7 @@ pub type Index {
   spellings: ProofOnly<Spellings>,
 }
   // Every surname has its key's id, and every partner has their own folded names.
-  claim are_right(@spellings, @dictionary) and are_spelled(@marriages, @spellings)
+  claim spellings_match_keys(@spellings, @dictionary) and are_spelled(@marriages, @spellings)
   claim have_ids(@couples, @marriages, @spellings)
   claim have_given_keys(@couples, @marriages, @given_keys)
 
@@ -82,7 +82,7 @@ pub fn Index.new(take marriages: List<Marriage>) -> Index {
   dictionary = Dictionary.new(keys)
   var spellings = Spellings()
   for i, surname in surnames {
-    invariant are_right(spellings, dictionary)
+    invariant spellings_match_keys(spellings, dictionary)
 
     spellings[surname] = dictionary.id(keys[i])
   }

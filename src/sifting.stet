@@ -6,7 +6,7 @@ part of index
 type Pattern { sought: read Sought, surnames: Span }
 
 fn Index.pattern(self, sought: Sought) -> Pattern {
-  claim identical(result.sought, sought) and @is_right(result)
+  claim identical(result.sought, sought) and result.has_ids_from(@dictionary)
 
   Pattern { sought, surnames: @dictionary.starting_with(sought.surname) }
 }
@@ -34,7 +34,9 @@ pub fn Index.sift(self, query: Query) -> List<u32> {
 }
 
 fn Index.is_couple(self, place: u32, one: Pattern, other: Pattern) -> Bool {
-  proved require place < @marriages.size and @is_right(one) and @is_right(other)
+  proved require place < @marriages.size
+    and one.has_ids_from(@dictionary)
+    and other.has_ids_from(@dictionary)
   claim result == fit.fits(@marriages[place], one.sought, other.sought, none)
 
   @is_sought(place, 0, one) and @is_sought(place, 1, other)
@@ -46,7 +48,7 @@ type Side = Int where 0 <= it <= 1
 
 // A call would cost about as much as the work, and this runs up to four times for each marriage.
 inline fn Index.is_sought(self, place: u32, side: Side, pattern: Pattern) -> Bool {
-  proved require place < @marriages.size and @is_right(pattern)
+  proved require place < @marriages.size and pattern.has_ids_from(@dictionary)
   claim result == fit.is_sought(@marriages[place].partners[side], pattern.sought)
 
   partner = @couples[place][side]
@@ -116,7 +118,9 @@ fn Index.couple_letters(
   other: Pattern,
   edit letters: List<Char>,
 ) -> Bool {
-  proved require place < @marriages.size and @is_right(asked) and @is_right(other)
+  proved require place < @marriages.size
+    and asked.has_ids_from(@dictionary)
+    and other.has_ids_from(@dictionary)
   proved require letters.is_empty()
   spec marriage = @marriages[place]
   claim every letter: Char {
@@ -144,7 +148,7 @@ fn Index.couple_letters(
 // Any letter could come next, since the given name is unknown or was shortened before that letter.
 fn Index.is_rest_unknown(self, place: u32, side: Side, part: Part, asked: Sought) -> Bool {
   proved require place < @marriages.size
-  claim result == rest_is_unknown(@marriages[place].partners[side], part, asked)
+  claim result == fits_any_next_letter(@marriages[place].partners[side], part, asked)
 
   if part is :surname { return false }
   keys = @given_keys[@couples[place][side].given_name]

@@ -1,7 +1,7 @@
 // What a built index holds, and the lemmas that both ways of searching it use.
 part of index
 
-spec fn are_right(spellings: Spellings, dictionary: Dictionary) -> Bool {
+spec fn spellings_match_keys(spellings: Spellings, dictionary: Dictionary) -> Bool {
   every surname, id in spellings {
     dictionary.entry(id) == names.key(surname).bytes and fit.is_whole(names.key(surname))
   }

@@ -13,8 +13,8 @@ proof fn couples_stand_for_partners(index: Index, place: u32, side: Side) {
   claim is_spelled(partner, index.spellings)
 }
 
-spec fn Index.is_right(self, pattern: Pattern) -> Bool {
-  @dictionary.is_span_of(pattern.surnames, pattern.sought.surname)
+spec fn Pattern.has_ids_from(self, dictionary: Dictionary) -> Bool {
+  dictionary.is_span_of(@surnames, @sought.surname)
 }
 
 // The places are those before `end` whose marriages fit, in order.
@@ -30,7 +30,7 @@ spec fn lists_up_to(places: [u32], end: Int, marriages: [Marriage], query: Query
 
 // Next letters
 
-spec fn rest_is_unknown(partner: Partner, part: Part, asked: Sought) -> Bool {
+spec fn fits_any_next_letter(partner: Partner, part: Part, asked: Sought) -> Bool {
   part is :given_name and (fit.is_unknown(partner) or fit.is_shortened_from(partner, asked.given))
 }
 
@@ -56,7 +56,8 @@ proof fn one_letter_more(index: Index, place: u32, side: Side, part: Part, asked
   claim every letter: Char {
     fit.is_sought_after(partner, part, asked, letter)
       == (fit.is_sought(partner, asked)
-        and (fit.has_next(partner, part, asked, letter) or rest_is_unknown(partner, part, asked)))
+        and (fit.has_next(partner, part, asked, letter)
+          or fits_any_next_letter(partner, part, asked)))
   } by {
     prove every key in names.given_keys(partner.given_name) {
       (if fit.is_short_for(key, asked.given) { fit.is_short_for(key, "{asked.given}{letter}") })
@@ -229,7 +230,7 @@ proof fn name_goes_on(index: Index, place: u32, side: Side, part: Part, asked: S
 
   spec partner = index.marriages[place].partners[side]
   claim if fit.is_sought(partner, asked) {
-    rest_is_unknown(partner, part, asked)
+    fits_any_next_letter(partner, part, asked)
       or any letter: Char { fit.has_next(partner, part, asked, letter) }
   }
 
@@ -242,7 +243,7 @@ proof fn name_goes_on(index: Index, place: u32, side: Side, part: Part, asked: S
     } by {
       key_goes_on(names.key(surname), asked.surname)
     }
-  } else if fit.is_sought(partner, asked) and not rest_is_unknown(partner, part, asked) {
+  } else if fit.is_sought(partner, asked) and not fits_any_next_letter(partner, part, asked) {
     keys = names.given_keys(partner.given_name)
     prove asked.given.is_empty() or any key in keys { begins(key.text, asked.given) }
     prove if asked.given.is_empty() { begins(keys[0].text, asked.given) }
