@@ -31,7 +31,7 @@ pub fn merge(take lines: List<Marriage>) -> List<Marriage> {
   // No line's former surname is lost, or goes to a partner with another name.
   claim every marriage in result { has_right_surnames(marriage, written) }
 
-  firsts = first_lines(lines)
+  firsts = first_places(lines)
   add_unlisted_surnames(edit lines, firsts)
   spec completed = lines
 
@@ -52,33 +52,37 @@ pub fn merge(take lines: List<Marriage>) -> List<Marriage> {
   lines
 }
 
-// Returns where each line's entry is first written. A map of all the entries would be slow, so this
-// goes by their hashes, and only keeps those whose hash was taken by another.
-fn first_lines(lines: [Marriage]) -> List<Size> {
+// Returns the place where each line's entry is first written. A map of all the entries would be
+// slow, so this goes by their hashes, and only keeps those whose hash was taken by another.
+fn first_places(lines: [Marriage]) -> List<Size> {
   claim are_firsts(result, lines)
 
-  guesses = first_places(parallel.map(lines, line => hash(entry(line))))
-  are_right = parallel.filled_by(lines.size, i => {
-    guesses[i] == i or entry(lines[guesses[i]]) == entry(lines[i])
+  by_hash = first_places_by_hash(parallel.map(lines, line => hash(entry(line))))
+  is_same_entry = parallel.filled_by(lines.size, i => {
+    by_hash[i] == i or entry(lines[by_hash[i]]) == entry(lines[i])
   })
 
-  var others = Map<Entry, Size>(), firsts = List<Size>()
+  var collided = Map<Entry, Size>(), firsts = List<Size>()
   for i, line in lines {
     invariant firsts.size == i
-    invariant every key, j in others { j < i and entry(lines[j]) == key }
+    invariant every key, j in collided { j < i and entry(lines[j]) == key }
     invariant every j, first in firsts {
       first <= j
         and entry(lines[first]) == entry(lines[j])
-        and if are_right[j] { first == guesses[j] } else { others.get(entry(lines[j])) == first }
+        and if is_same_entry[j] {
+          first == by_hash[j]
+        } else {
+          collided.get(entry(lines[j])) == first
+        }
     }
 
-    firsts.push(if are_right[i] { guesses[i] } else { others.get_or_insert(entry(line), i) })
+    firsts.push(if is_same_entry[i] { by_hash[i] } else { collided.get_or_insert(entry(line), i) })
   }
 
   firsts
 }
 
-fn first_places(hashes: [u64]) -> List<Size> {
+fn first_places_by_hash(hashes: [u64]) -> List<Size> {
   claim result.size == hashes.size
   claim every i, place in result { place <= i }
   claim every i in 0..hashes.size, j in 0..i {
@@ -184,34 +188,38 @@ fn more_surnames(lines: [Marriage], first: Size, repeats: [Size]) -> (List<Text>
   proved require are_repeats_of(repeats, first, lines)
   claim are_right_to_add(result.0, result.1, lines[first], lines)
 
-  [a, b] = lines[first].partners
-  var one = Gathered.new(a), other = Gathered.new(b)
-  for k, i in repeats {
-    invariant one.is_of(a) and other.is_of(b)
-    invariant every j in repeats[..k] { takes_in(lines[first], one.added, other.added, lines[j]) }
-    invariant every surname in one.added { is_recorded(surname, lines[first], 0, lines) }
-    invariant every surname in other.added { is_recorded(surname, lines[first], 1, lines) }
+  partners = lines[first].partners
+  var left = Gathered.new(partners[0]), right = Gathered.new(partners[1])
+  for k, place in repeats {
+    invariant left.is_of(partners[0]) and right.is_of(partners[1])
+    invariant every j in repeats[..k] { takes_in(lines[first], left.added, right.added, lines[j]) }
+    invariant every surname in left.added { is_recorded(surname, lines[first], 0, lines) }
+    invariant every surname in right.added { is_recorded(surname, lines[first], 1, lines) }
 
-    [c, d] = lines[i].partners
-    is_swapped = if name(a) == name(b) {
-      sizes_after(one, d, other, c) < sizes_after(one, c, other, d)
+    repeat = lines[place].partners
+    is_swapped = if name(partners[0]) == name(partners[1]) {
+      guess_is_swapped(left, right, repeat)
     } else {
-      name(a) != name(c)
+      name(partners[0]) != name(repeat[0])
     }
 
-    one.add(if is_swapped { d } else { c })
-    other.add(if is_swapped { c } else { d })
+    left.add(if is_swapped { repeat[1] } else { repeat[0] })
+    right.add(if is_swapped { repeat[0] } else { repeat[1] })
   }
 
-  (one.added, other.added)
+  (left.added, right.added)
 }
 
-// Only their former surnames can tell two partners of the same name apart. So a repeat is taken the
-// way round that makes the fewest surnames, and then the fewest pairs, lest one stand for both.
-fn sizes_after(one: Gathered, to_one: Partner, other: Gathered, to_other: Partner) -> (Int, Int) {
-  (a, b) = (one.size_with(to_one), other.size_with(to_other))
-  (a + b, a * b)
+// The guess in NOTES.md, for two partners of the same name, whom only their former surnames can
+// tell apart. A repeat is taken the way round that makes the fewest surnames, and then the fewest
+// pairs, lest one stand for both. On a tie, it's taken as it's written.
+fn guess_is_swapped(left: Gathered, right: Gathered, repeat: [Partner; 2]) -> Bool {
+  as_written = surnames_and_pairs(left.size_with(repeat[0]), right.size_with(repeat[1]))
+  swapped = surnames_and_pairs(left.size_with(repeat[1]), right.size_with(repeat[0]))
+  swapped < as_written
 }
+
+fn surnames_and_pairs(left: Int, right: Int) -> (Int, Int) { (left + right, left * right) }
 
 // One partner's former surnames from the lines so far, and those that the first line lacks.
 type Gathered { all: Set<Text>, added: List<Text> = [] }
