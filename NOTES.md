@@ -67,7 +67,7 @@ These add to what SPEC.md and README.md say.
 - Other columns are ignored, but no two may have the same name.
 - A space, a hyphen or a slash doesn't separate former surnames, and a present surname is never
   split. Spaces around each are dropped, empty parts are ignored, and they're listed in the cell's
-  order. A line break in a cell is LF, CR or both.
+  order. A line break in a cell is LF, CR or both. `invent` writes semicolons.
 - In the check for quotes that join entries, a line ends with LF or CR LF. It looks like an entry if
   it has a whole row's commas, and three cells that are numbers or just quotes.
 - The check for a cell that begins as a bare ditto's would covers the header and ignored columns too.

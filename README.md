@@ -1,25 +1,44 @@
 # Marriage Register Search
 
-Finds marriages in a register from just the beginnings of both partners' surnames, and perhaps their
-given names and roughly the year. The clerk gets volume and page numbers, or the best question for
-narrowing a long list.
+Visitors to a city's marriage office often remember only how two surnames began, and roughly the
+year. This command searches the office's register with just that, and tells the clerk which volume
+and page to fetch. If too many marriages fit, it tells the clerk what to ask the visitor next.
 
-## Run it
+## An example
 
-Build it with `stet build -o tmp/marriages`. Then make up a register, and search it:
+Build the program, and have it make up a register of 100,000 marriages:
 
+    $ stet build -o tmp/marriages
     $ tmp/marriages invent 100000 > tmp/register.csv
+
+A visitor remembers that a Mü… married a Sch… in about 1950:
+
     $ tmp/marriages find tmp/register.csv Mü Sch 1950
     38 marriages between mu… and sch… from 1948 to 1952. That's too many to list.
     Ask: which letter comes after "sch"? That leaves at most 10.
       scha 6  schm 10  schn 7  scho 8  schu 7
-    $ tmp/marriages find tmp/register.csv Schn Mül 1952-1952
-    2 marriages between mul… and schn… in 1952:
+
+The last line says how many marriages each answer would leave. The visitor says that it's an n:
+
+    $ tmp/marriages find tmp/register.csv Mü Schn 1950
+    7 marriages between mu… and schn… from 1948 to 1952:
     Volume  Page  Year  Partners
+        49    66  1948  Lena Müller and Carl Schneider
+        51   304  1950  Olga Müller and Priya Schneider (formerly Salham)
+        51   349  1950  Otto Schneider and José Müller
+        52   151  1951  Greta Munesić and Noor Schneider
+        52   353  1951  Tomas Schneider and Elif Müller
         53   241  1952  Nils Müller and Eva Müller (formerly Schneider)
         53   373  1952  David Schneider and Marek Nesarkin (formerly Müller)
 
-- Case, accents, spaces and punctuation are ignored, and former surnames match too.
+The visitor recognizes Lena and Carl, so the clerk opens volume 49 at page 66.
+
+## Searching
+
+`find` takes a register, the beginnings of two surnames in either order, and perhaps a year.
+
+- Case, accents and punctuation are ignored in any name. So are spaces, except at the desk.
+- Former surnames match too.
 - Give `-` for a name that's forgotten. End a name with `$` if it's whole: `Li$` isn't Lind.
 - Add `+` and the beginning of that partner's given name, as in `mu+ada sch`, `li$+ada$ kim+b`, or
   `+ada sch` if her surname is forgotten. It may begin any word of the given name, or all of them
@@ -31,17 +50,20 @@ Build it with `stet build -o tmp/marriages`. Then make up a register, and search
 - The year is optional. `1950` means 1948 to 1952, and a range such as `1945-1955` is exact, so
   an exact year is typed `1950-1950`. A year with fewer than four digits is refused, so the year 50
   is `0050`.
-- Up to 20 marriages are listed. `--limit N` changes that, and `--all` lists them all.
-- It exits with 1 if `find` finds nothing, and with 2 for a mistake in the input.
+- Up to 20 marriages are listed. `--limit N` changes that, and `--all` lists them all. They're in
+  order of year, volume and page, and then as in the file.
+- The program exits with 1 if `find` finds nothing, and with 2 for a mistake in the input.
 
-`desk` loads the register once, and takes a search on each line. A line with just a letter answers
-the question about a surname, and `all` lists the whole of the last search.
+## At the desk
 
-    $ printf 'mu sch 1950\nn\n' | tmp/marriages desk tmp/register.csv
+`desk` loads the register once, and takes a search on each line of its input. A line with just a
+letter answers the question about a surname, and `all` lists the whole of the last search.
 
-If the surnames may not shorten a long list, there's a question about a given name too:
+If the surnames may not shorten a long list, both commands ask about a given name too. At the desk,
+one word that begins with `+` answers that. It's the whole given beginning so far, such as `+a` and
+then `+ad`, or `+ada$` at once. Here the clerk types a search, and then `+z`:
 
-    $ tmp/marriages find tmp/register.csv 'Müller$' 'Schmidt$'
+    $ printf 'Müller$ Schmidt$\n+z\n' | tmp/marriages desk tmp/register.csv
     202 marriages between muller$ and schmidt$ in any year. That's too many to list.
     Both names are whole. Ask roughly which year it was, or list them with --all (at the desk, type all).
     Or ask: which letter comes next in the given name of schmidt$? That leaves at most 17.
@@ -50,8 +72,14 @@ If the surnames may not shorten a long list, there's a question about a given na
       +m 12  +n 17  +o 17  +p 9  +r 7   +s 11
       +t 8   +v 3   +z 4
 
-At the desk, one word that begins with `+` answers it. That's the whole given beginning so far, such
-as `+a` and then `+ad`, or `+ada$` at once.
+    4 marriages between muller$ and schmidt$ (given z…) in any year:
+    Volume  Page  Year  Partners
+        67   236  1966  Noor Müller and Zoë Schmidt (formerly Schmitt)
+        97   382  1996  Elif Müller and Zoë Schmidt
+       109   273  2008  Dora Kramni (formerly Müller) and Zoë Schmidt
+       124   167  2023  Ida Müller and Zoë Schmidt
+
+## The register
 
 A register is a CSV file in UTF-8, with these columns in any order. Semicolons, commas or line
 breaks separate a partner's former surnames, in any mix, and so do the Chinese and Arabic ， 、 ، ；
@@ -67,7 +95,7 @@ former surnames of all of them find the marriage, even one that the first line d
 
 ## Limits
 
-Names:
+### Names
 
 - A surname is matched from its very start. "berg" doesn't find van der Berg, nor "jones"
   Smith-Jones, nor "weiss" "née Weiß", nor "mu" `?` or M?ller.
@@ -78,13 +106,13 @@ Names:
 - A shortened given name only fits names that start with its letters. Wm. doesn't fit William, and
   N.N. is just two initials, not an unknown name.
 
-Typing:
+### Typing
 
 - The full-width ＋ and ＄ are dropped as punctuation, so they don't work as `+` and `$`.
 - At the desk, a space separates names, so `de vries` is two. Type `devries` for one.
 - At the desk, an arrow key adds a letter to the name that's being typed.
 
-The register:
+### Entries
 
 - A short year, such as 50, gets no warning. It's the year 50, so a search around 1950 misses it.
 - A former surname can't have a comma in it. "Vries, de" becomes two, Vries and de.
@@ -97,7 +125,9 @@ The register:
   guess, which NOTES.md gives. A search for former surnames from two different lines can then be
   answered wrongly.
 
-Ditto marks, of which CSV takes a bare `"` for the start of a quoted cell:
+### Ditto marks
+
+CSV takes a bare `"` for the start of a quoted cell, so one that's meant as a ditto garbles its row.
 
 - A register is refused if quotes join a line that looks like an entry to another, or to the header.
   A real cell with a line break and many commas, beside numbers or empty quoted cells, can look like
@@ -116,16 +146,24 @@ Ditto marks, of which CSV takes a bare `"` for the start of a quoted cell:
 
 ## How it works
 
-Lines that repeat an entry are merged first (src/repeats.stet).
+The register is read (src/register.stet, src/dittos.stet), its repeats are merged (src/repeats.stet),
+and an index is built (src/index.stet).
 
-The sorted surnames run along both sides of a grid, so a beginning is a range and two beginnings
-are a rectangle (src/dictionary.stet). Each pair of a couple's surnames is a point. Several of those
-can fall in one rectangle, so "minus" points cancel the extra ones (src/points.stet), and a count is
-exact without listing anything. Each year keeps its plus and minus points in two wavelet trees
-(src/grid.stet, src/index.stet).
+Picture a grid with all the surnames, sorted, along both sides. Each pair of a couple's surnames is a
+point on it. The surnames with one beginning are neighbors, so two beginnings mark out a rectangle,
+and the marriages that fit are the points inside it (src/dictionary.stet).
+
+A wavelet tree counts those points without visiting them (src/grid.stet). It's a stack of rows of
+bits. The first row says which half of the grid each point is in, the next says which half of that
+half, and so on. A count takes a few steps in each row, however many marriages fit. That makes it
+cheap to count what each next letter would leave, and so to choose a question. The same rows lead to
+the marriages themselves when it's time to list them (src/grid_search.stet).
+
+One marriage can have several points in a rectangle, so "minus" points cancel the extra ones
+(src/points.stet). Each year has one tree for its plus points, and one for its minus points.
 
 The grids only know surnames. A search with a given name, or a question about one, tries each
-marriage of its years instead (src/sifting.stet, src/tally.stet).
+marriage of its years instead (src/sifting.stet). src/search.stet chooses between the two ways.
 
 On four cores, a million lines load in about a second and 500 MB, with or without repeats, and ten
 million in about 10 seconds and 4.7 GB. With a million loaded, a search takes about 0.1 ms with a
@@ -139,90 +177,46 @@ years.
 
 ## What's proved
 
-The proofs cover the search itself, for every register and every search. Most of the reading that
-comes before it, and the printing after it, is only tested. The next section lists those parts.
+`stet prove` proves the following for every register and every search. The proofs start from names
+that have already been read and "folded", which drops their case, accents and punctuation. They end
+before a reply is worded and laid out. src/fit.stet says what a right answer is.
 
-Searching:
-
-- **The right marriages are found.** A list has every marriage that fits, by present or former
-  surnames and any given beginnings, and no other.
-- **A given name counts only for its own partner,** and adding one never adds a marriage. What's
-  typed before a `+` is the surname's beginning, and what's after it is the given name's. A name
-  with a second `+` is refused.
-- **A shortened word loses nobody.** Any beginning that fits a word also fits a partner who has that
-  word's first letters as a shortened word. Which words count as shortened is only tested.
-- **Each marriage is listed once and counted once.** A list is held back exactly when the count is
-  over the search's limit.
+- **The right marriages are found.** A list has every marriage that fits and no other, once each and
+  in order, with its own volume, page and year. It's held back just when the count is over the limit.
 - **Swapping the two names** never changes the answer.
-- **The volume, page and year in a list are the marriage's own,** up to where the table is laid out.
-  When `find` lists marriages, it prints their heading and that table.
+- **A given name counts only for its own partner,** and never adds a marriage. A word that counts as
+  shortened fits every beginning that the whole word would.
+- **Each question is the best one.** Its counts are exact, every marriage is left by some answer, and
+  asking about the other partner wouldn't have a smaller worst case. A given name is only asked about
+  if no surname question is sure to shorten the list.
+- **At the desk, an answer changes only the name that was asked about.** A refused line leaves the
+  last search and its questions alone.
+- **No row of an accepted file is skipped.** Stray quotes can still make one row of several lines
+  (see Limits).
+- **An entry that's typed twice is one marriage,** and different entries stay apart. Any search that
+  fits one of an entry's rows fits its marriage.
 
-When there are too many to list:
-
-- **The surname question is the best one.** There's one unless both surnames are whole. It offers
-  every letter that would leave any marriages, with just how many, and every marriage is left by one
-  of them. Asking about the other surname wouldn't have a smaller worst case.
-- **So is the given-name question.** It's asked just when no surname question is sure to shorten the
-  list, and a partner has a letter to offer. It offers the next letters of the given names in the
-  list. Each count is just what that answer leaves, including the marriages where that name is
-  unknown, or is shortened before that letter.
-
-At the desk:
-
-- **An answer changes only the name that was asked about.** A letter is added to that surname. A
-  word such as `+ada` replaces that given beginning, and is refused if no such question is open.
-- **A refused line** leaves the last search and its open questions alone.
-
-The register:
-
-- **No row is skipped.** If the file is accepted, each CSV row is read with its own volume, page,
-  year and present surnames. A row isn't always one line: stray quotes can join several, and the
-  check for that is only tested.
-- **An entry that's typed twice is one marriage,** as its first row has it. Rows stay apart if their
-  volume, page, year, given names or present surnames differ. Former surnames don't keep them apart.
-- **A repeat's former surnames still find the marriage.** Any search that fits one of an entry's
-  rows fits its marriage. A partner only gains former surnames that one of those rows gives to
-  someone of the same name. If both partners have that name, which one gains them is a guess (see
-  Limits).
-- **A list is in order** of year, volume and page, and then as in the file.
-
-Years, for which just one step of each rule is proved:
-
-- **A rough year means two years either way.** The widening is proved. That a single typed year is
-  widened, and a range isn't, is only tested.
-- **A year with fewer than four digits is refused,** alone or in a range, by the function that reads
-  years. That it accepts the other years is only tested.
-
-The proofs are about calls that return, and rely on the claims of Stet's own libraries. src/fit.stet
-says what it means for a marriage to fit, and the longer proofs are in src/proofs/.
+The proofs rely on the claims of Stet's own libraries, and don't show that the program always
+finishes or never crashes. Some things are checked as it runs instead, and stop it if they fail: that
+every name is in the index, that the grids are only asked what they can answer, and any indexing or
+arithmetic that the compiler can't prove safe.
 
 ## What's only tested
 
-- How case, accents and punctuation are dropped from names ("folding"), and so that a letter which
-  the desk offers means the same when it's typed. Also how a given name is split into words, which
-  of those are shortened, and which names count as unknown.
-- That each partner's given name and former surnames are read from that partner's own cells, without
-  the spaces around them.
-- How a cell becomes a number or a list of former surnames, and which registers are refused,
-  including those with stray quotes or ditto marks.
-- That `find` and the desk search with the names, year and limit that were typed. That includes
-  which lines the desk takes for a letter, a `+` word or `all`, and what a lone `+` does.
-- The guess for partners with the same name, and that writing a former surname twice doesn't change
-  it. Also that a list doesn't show the former surnames that only a repeat has.
-- The table's layout and its names, and the rest of what's printed: the heading with its count, "No
-  marriages", and a question with its counts. Also the exit codes, and that the desk prints its
-  replies.
-- The order of a heading's partners and of a question's choices, and which partner is asked about
-  when both have the same worst case.
+`stet test --scripts` runs the tests. Nothing else checks these parts:
+
+- **Names.** Tests check how they're folded, and that an offered letter means the same when it's
+  typed back. They also check a given name's words, and which are shortened or unknown.
+- **Reading a register.** Tests check how cells become numbers and each partner's names, and which
+  files are refused, including those with stray quotes or ditto marks.
+- **Repeats.** Tests check the guess for two partners with the same name.
+- **What's typed.** Tests check that `find` and the desk search with the names, years and limit that
+  were typed, and which lines the desk takes for an answer or `all`. Only single steps of that are
+  proved, such as splitting a name at its `+` and refusing a short year.
+- **What's printed.** Tests check the headings, tables, questions and exit codes, including the order
+  of a question's choices and which partner is asked about in a tie.
 
 The search is also compared with a plain one, on generated registers in Latin, Cyrillic, Greek,
-Korean and Chinese letters. A generated visitor answers the desk, letter by letter, until each
-marriage is listed. The built program is compared with a scan in Python on a million marriages
-(test/large.py), and has to answer the same when half of them are typed again.
-
-## What's checked at run time
-
-It isn't proved that the program never panics or always finishes. That each surname and given name
-has been folded is checked as the index is built. That the grids are never asked about a given name,
-or when they weren't built, is checked on every call, as are any indexes and arithmetic that the
-compiler doesn't prove safe. If such a check fails, the program stops.
+Korean and Chinese letters (src/model.tests). A generated visitor answers the desk, letter by letter,
+until each marriage is listed. The built program is compared with a scan in Python on a million
+marriages (test/large.py), and has to answer the same when half of them are typed again.
