@@ -203,7 +203,7 @@ arithmetic that the compiler can't prove safe.
 
 ## What's only tested
 
-`stet test --scripts` runs the tests. Nothing else checks these parts:
+These parts rest on the tests, which `stet test --scripts` runs:
 
 - **Names.** Tests check how they're folded, and that an offered letter means the same when it's
   typed back. They also check a given name's words, and which are shortened or unknown.
@@ -212,7 +212,7 @@ arithmetic that the compiler can't prove safe.
 - **Repeats.** Tests check the guess for two partners with the same name.
 - **What's typed.** Tests check that `find` and the desk search with the names, years and limit that
   were typed, and which lines the desk takes for an answer or `all`. Only single steps of that are
-  proved, such as splitting a name at its `+` and refusing a short year.
+  proved, such as splitting a name at its `+` and widening a rough year.
 - **What's printed.** Tests check the headings, tables, questions and exit codes, including the order
   of a question's choices and which partner is asked about in a tie.
 
