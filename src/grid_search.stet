@@ -78,6 +78,8 @@ pub fn Index.list(self, query: Query) -> List<u32> {
   places.dedup()
   proof {
     found_means_fits(self, xs, ys, query.first.surname, query.second.surname, query.years)
+
+    // With no given names, fitting by surnames is all there is to fitting.
     fit.surnames_are_enough(@marriages, query.first, query.second, query.years)
     size_is_count(places, @marriages, query.first, query.second, query.years)
   }

@@ -39,6 +39,8 @@ proof fn one_more_year(index: Index, i: Int, xs: Span, ys: Span, years: Years?) 
   span = index.years[i].span
   unfold grids.is_right(span, index.marriages, index.dictionary, index.spellings)
   of_year = index.marriages[span.start..span.end]
+
+  // The count splits into the earlier years' and this one's.
   prove index.marriages[..span.end] == index.marriages[..span.start] + of_year
   prove of_year.count(marriage => index.is_found(marriage, xs, ys, years))
     == if fit.is_during(year, years) {
